@@ -1,0 +1,53 @@
+// Text that a player can dig with, and the letters in it that count.
+import unicode
+
+// The letters of a text, without its capitals, spaces and punctuation.
+pub spec fn letters_of(text: [Char]) -> [Char] {
+  text.filter(c => unicode.is_letter(c)).map(c => unicode.fold_char(c))
+}
+
+pub fn letters_in(text: Str) -> List<Char> {
+  claim result == letters_of(text.char_list())
+
+  text.char_list().filter(c => unicode.is_letter(c)).map(c => unicode.fold_char(c))
+}
+
+pub fn spell(letters: [Char]) -> Text {
+  var text = ""
+  for letter in letters { text.push_char(letter) }
+  text
+}
+
+pub fn is_palindrome(letters: [Char]) -> Bool {
+  claim result == (letters == letters.reversed())
+
+  every at in 0..letters.size { letters[at] == letters[letters.size - 1 - at] }
+}
+
+// One or more words, as they're written.
+pub type Phrase { pub readonly text: Text, pub readonly letters: List<Char> }
+  claim @letters == letters_of(@text.char_list()) and @letters.size > 0
+
+pub type Unreadable = no_letters | bad_character(Char)
+
+// A digit is neither a letter to mirror nor punctuation to ignore, so it's refused.
+fn is_allowed(c: Char) -> Bool {
+  c == ' ' or unicode.is_letter(c) or unicode.is_punctuation_or_symbol(c)
+}
+
+pub fn Phrase.parse(typed: Str) -> Phrase {
+  // Composing joins an accent to its letter, however the keyboard or the file encoded them.
+  text = unicode.words(unicode.nfc(typed)).join(" ")
+  for c in text.chars {
+    if not is_allowed(c) { fail Unreadable.bad_character(c) }
+  }
+
+  letters = letters_in(text)
+  if letters.is_empty() { fail Unreadable.no_letters }
+  Phrase { text, letters }
+}
+
+// Whether the text has this word standing by itself, and not just inside a longer one.
+pub fn has_word(text: Str, word: [Char]) -> Bool {
+  text.split(' ').any(part => letters_in(part) == word)
+}

@@ -1,0 +1,30 @@
+fn letters(text: Str) -> Text { spell(Phrase.parse(text).letters) }
+
+test "capitals, spaces and punctuation don't count" {
+  expect letters("Madam, I'm Adam!") == "madamimadam"
+  expect letters("«Été» — à+") == "étéà"
+}
+
+test "a phrase keeps its spelling, with its spaces tidied" {
+  expect Phrase.parse("  A man,\t a  plan ").text == "A man, a plan"
+}
+
+test "an accent is part of its letter, however it's encoded" { expect letters("e\u{301}") == "é" }
+
+test "a phrase needs a letter, and can't have digits or control characters" {
+  expect Phrase.parse("") fails :no_letters
+  expect Phrase.parse(" ?! ") fails :no_letters
+  expect Phrase.parse("r2d2") fails :bad_character('2')
+  expect Phrase.parse("a\x1b[m") fails :bad_character('\x1b')
+}
+
+test "palindromes of odd, even and no length" {
+  expect is_palindrome(letters_in(each("", "a", "noon", "Level")))
+  expect not is_palindrome(letters_in(each("ab", "abca", "éte")))
+}
+
+test "a word has to stand by itself" {
+  star = letters_in("star")
+  expect has_word(each("star", "rats, Star!", "a star rats a"), star)
+  expect not has_word(each("", "start", "st ar", "rats"), star)
+}
