@@ -51,3 +51,13 @@ pub fn Phrase.parse(typed: Str) -> Phrase {
 pub fn has_word(text: Str, word: [Char]) -> Bool {
   text.split(' ').any(part => letters_in(part) == word)
 }
+
+// Puts a space between two texts, unless one is empty.
+pub fn joined(first: Str, second: Str) -> Text {
+  claim letters_of(result.char_list())
+    == letters_of(first.char_list()) + letters_of(second.char_list())
+
+  if first.is_empty() { return second }
+  if second.is_empty() { return first }
+  "{first} {second}"
+}
