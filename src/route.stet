@@ -1,0 +1,88 @@
+// Searching the word list for a way to a breakthrough.
+import random { Rng }
+import ./phrase { Phrase, is_palindrome }
+import ./rock { Crew, Rock }
+import ./word_list { WordList }
+
+// A word, by its position in the list, and the crew that digs it.
+pub data Move { crew: Crew, position: Size }
+
+// All that matters about a tunnel for how it can be finished.
+type Place { rock: Rock, needs_word: Bool }
+
+fn Place.is_goal(self) -> Bool { not @needs_word and @rock.is_breakable() }
+
+// A place, with the earlier visit and the move that led to it.
+type Visit { place: Place, came_by: (Size, Move)? }
+
+fn moves_to_last(visits: [Visit]) -> List<Move> {
+  var moves = List<Move>(), at = visits.size - 1
+  while visits[at].came_by is some((earlier, move)) {
+    moves.push(move)
+    at = earlier
+  }
+
+  moves.reversed()
+}
+
+// The fewest listed words that lead from this rock to a breakthrough, and include `needed` if it's
+// given. It's none if there's no way.
+//
+// Only the crew that's behind digs. Any palindrome can be built in that order, and it keeps the
+// rock from outgrowing a word, so the search ends.
+pub fn shortest(list: WordList, from: Rock, needed: Phrase?) -> List<Move>? {
+  start = Place { rock: from, needs_word: needed is not none }
+  if start.is_goal() { return [] }
+
+  var visits: List<Visit> = [Visit { place: start, came_by: none }], seen = Set.of([start]), at = 0
+  while at < visits.size {
+    here = visits[at].place
+    crew = here.rock.behind()
+    for position in list.matching(crew, here.rock.letters) {
+      word = list.words[position]
+      next = Place {
+        rock: here.rock.after(crew, word.letters) else panic("a matching word fits"),
+        needs_word: here.needs_word and needed is some(wanted) and wanted.letters != word.letters,
+      }
+
+      if seen.has(next) { continue }
+
+      visits.push(Visit { place: next, came_by: (at, Move { crew, position }) })
+      if next.is_goal() { return moves_to_last(visits) }
+      seen.add(next)
+    }
+
+    at += 1
+  }
+
+  none
+}
+
+pub fn is_dead_end(list: WordList, from: Rock) -> Bool { shortest(list, from, none) is none }
+
+// Whether the list can finish a palindrome that starts or ends with this word.
+fn opens_a_route(list: WordList, word: Phrase) -> Bool {
+  Crew.all.any(crew => not is_dead_end(list, Rock {
+    ahead: crew,
+    letters: crew.inward(word.letters),
+  }))
+}
+
+// A word is too easy if it's very short, or if it's a palindrome by itself.
+fn is_a_challenge(word: Phrase) -> Bool {
+  word.letters.size >= 4 and not is_palindrome(word.letters)
+}
+
+// Draws a round's required word. It prefers one that the list can win with, and then a challenge.
+pub fn draw_word(list: WordList, edit rng: Rng) -> Phrase {
+  require not list.words.is_empty()
+
+  var order = List.filled_by(list.words.size, at => at)
+  rng.shuffle(edit order)
+  position = order.first_where(
+    at => is_a_challenge(list.words[at]) and opens_a_route(list, list.words[at])
+  )
+    else order.first_where(at => opens_a_route(list, list.words[at]))
+    else order[0]
+  list.words[position]
+}

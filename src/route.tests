@@ -1,0 +1,69 @@
+import ./tunnel { Tunnel }
+
+fn list_of(text: Str) -> WordList { WordList.new(word_list.parse(text).words) }
+
+// The sentence that the shortest route through this word makes, when it's really dug.
+fn solution(list: WordList, word: Phrase) -> Text? {
+  var dug = Tunnel.new()
+  for move in try shortest(list, dug.rock, word) {
+    dug = dug.after(move.crew, list.words[move.position]) else panic("the route doesn't fit")
+  }
+
+  sentence = dug.breakthrough() else panic("the route doesn't break through")
+  expect phrase.has_word(sentence, word.letters)
+  sentence
+}
+
+test "a route may have the word in its middle" {
+  expect solution(list_of("never odd or even zebra"), Phrase.parse("odd")) == "never odd or even"
+}
+
+test "there's no route through a word that nothing mirrors" {
+  list = list_of("never odd or even zebra")
+  expect solution(list, Phrase.parse("zebra")) is none
+  expect is_dead_end(list, Rock { ahead: :left, letters: "zebra".char_list() })
+  expect not is_dead_end(list, Rock { ahead: :left, letters: "never".char_list() })
+}
+
+test "the search ends when words could be added for ever" {
+  expect is_dead_end(list_of("abc bca cba"), Rock { ahead: :left, letters: "xy".char_list() })
+  expect solution(list_of("evil live zebra"), Phrase.parse("zebra")) is none
+}
+
+test "the built-in list can win with the words that are drawn from it" {
+  list = WordList.new(word_list.built_in())
+  var rng = random.new(1)
+  for _ in 0..40 {
+    word = draw_word(list, edit rng)
+    expect is_a_challenge(word) and solution(list, word) is not none
+  }
+}
+
+test "a poor list still gives a word" {
+  var rng = random.new(each(1..6))
+  expect draw_word(list_of("zebra noon quartz"), edit rng).text == "noon"
+  expect draw_word(list_of("zebra"), edit rng).text == "zebra"
+}
+
+type Letter = a | b | c
+type FewWords = List<(Letter, List<Letter>)> where 1 <= it.size <= 5
+
+test "a route is as short as the best that trying every sentence finds" (words: FewWords) {
+  list = list_of(
+    words.map(((first, rest)) => first.name + rest.map(letter => letter.name).join("")).join(" ")
+  )
+  word = list.words[0]
+  found = solution(list, word).map(sentence => sentence.words().count())
+
+  var sentences: List<List<Text>> = [[]]
+  for size in 1..=4 {
+    sentences = sentences.flat_map(sentence => list.words.map(next => sentence + [next.text]))
+    can_win = sentences.any(sentence => {
+      whole = sentence.join("")
+      sentence.has(word.text) and whole.bytes == whole.bytes.reversed()
+    })
+
+    expect can_win == (found == size)
+    if can_win { return }
+  }
+}
