@@ -1,0 +1,85 @@
+// One round: its required word, the tunnel so far, and whose turn it is.
+import ./offers { Offer }
+import ./phrase { Phrase }
+import ./rock { Crew }
+import ./route { Move }
+import ./tunnel { Tunnel }
+import ./word_list { WordList }
+
+// What a crew dug, and the tunnel from before it did.
+type Step { before: Tunnel, crew: Crew, text: Text }
+
+// The screen copies its state for every key, so what can grow large is frozen.
+pub type Round {
+  pub readonly list: Frozen<WordList>,
+  pub readonly required: Phrase,
+  pub readonly tunnel: Tunnel,
+  pub readonly crew: Crew,
+  pub readonly offers: Frozen<List<Offer>>,
+  steps: List<Frozen<Step>>,
+}
+  // What's suggested fits the tunnel as it is now, at the end that's being dug.
+  claim every offer in @offers.value { @tunnel.fits(@crew, offer.word) }
+
+pub fn Round.new(list: Frozen<WordList>, required: Phrase) -> Round {
+  var round = Round {
+    list,
+    required,
+    tunnel: Tunnel.new(),
+    crew: :left,
+    offers: Frozen.of([]),
+    steps: [],
+  }
+
+  round.stand_at(Tunnel.new(), :left)
+  round
+}
+
+fn is_ahead(dug: Tunnel, crew: Crew) -> Bool {
+  crew == dug.rock.ahead and not dug.rock.letters.is_empty()
+}
+
+// A crew that's ahead can dig anything, but matches no rock by it, so it gets no suggestions.
+pub fn Round.is_digging_ahead(self) -> Bool { is_ahead(@tunnel, @crew) }
+
+fn Round.stand_at(edit self, take dug: Tunnel, crew: Crew) {
+  found: List<Offer> = if is_ahead(dug, crew) {
+    []
+  } else {
+    offers.fitting(@list.value, dug, crew, @required)
+  }
+
+  (@tunnel, @crew, @offers) = (dug, crew, Frozen.of(found))
+}
+
+pub fn Round.give_turn(edit self, crew: Crew) {
+  if crew != @crew { @stand_at(@tunnel, crew) }
+}
+
+// Digs at the current crew's end, and gives the turn to the crew that's then behind. Returns false
+// if the words don't fit.
+pub fn Round.dig(edit self, words: Phrase) -> Bool {
+  claim result == (old @tunnel).fits(old @crew, words)
+  claim result or identical(self, old self)
+
+  next = @tunnel.after(@crew, words) else return false
+  @steps.push(Frozen.of(Step { before: @tunnel, crew: @crew, text: words.text }))
+  @stand_at(next, next.rock.behind())
+  true
+}
+
+// Undoes the last dig, and returns what it had dug.
+pub fn Round.take_back(edit self) -> Text? {
+  step = try @steps.pop()
+  @stand_at(step.before, step.crew)
+  step.text
+}
+
+pub fn Round.has_required_word(self) -> Bool {
+  phrase.has_word(phrase.joined(@tunnel.start, @tunnel.end), @required.letters)
+}
+
+// The fewest listed words that win from here, or none if the list can't.
+pub fn Round.route_to_win(self) -> List<Move>? {
+  route.shortest(@list.value, @tunnel.rock, if @has_required_word() { none } else { @required })
+}
