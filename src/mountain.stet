@@ -36,7 +36,7 @@ fn draw_skyline(edit frame: Frame, rows: Int) {
 
 fn draw_stone(edit frame: Frame, row: Int) {
   for column in 0..frame.columns {
-    is_speckled = (column * column + row * 5 + column * row) % 7 < 2
+    is_speckled = (column * column * 37 + column * row * 59 + row * 17) % 101 < 22
     frame.put(column, row, if is_speckled { "▒" } else { "▓" }, stone_style)
   }
 }
