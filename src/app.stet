@@ -1,5 +1,6 @@
 // The state of the interface, and what the player can do to it. There are no ports here.
 import random { Rng }
+import ./collection { Find }
 import ./phrase { Phrase, Unreadable }
 import ./round { Round }
 import ./route
@@ -15,17 +16,28 @@ pub data App {
   // A position in `suggestions()`, if the player has moved into them.
   chosen: Size? = none,
   notice: Text = "",
+  // The collection as it was last read or saved, and the finds that have yet to reach it.
+  finds: Frozen<List<Find>>,
+  unsaved: List<Find> = [],
+  // Why the last save failed. It's cleared to have the save tried again.
+  save_error: Text? = none,
+  is_browsing: Bool = false,
 }
 
 // The first round's word is drawn from the list, unless it's given.
-pub fn App.new(take words: List<Phrase>, first_word: Phrase?, seed: Int) -> App {
+pub fn App.new(
+  take words: List<Phrase>,
+  first_word: Phrase?,
+  seed: Int,
+  take finds: List<Find>,
+) -> App {
   require not words.is_empty()
 
   if first_word is some(word) { words.push(word) }
   list = Frozen.of(WordList.new(words))
   var rng = random.new(seed)
   required = first_word else route.draw_word(list.value, edit rng)
-  App { round: Round.new(list, required), rng }
+  App { round: Round.new(list, required), rng, finds: Frozen.of(finds) }
 }
 
 pub fn App.next_round(edit self) {
@@ -92,6 +104,12 @@ pub fn App.take_back(edit self) {
 }
 
 pub fn App.break_through(edit self) {
+  claim if (old self).round.tunnel.breakthrough() is some(sentence) { @stage == :through(sentence) }
+  claim match Find.of((old self).round.tunnel, (old self).round.required) {
+    some(find) => @unsaved == old @unsaved + [find]
+    none => @unsaved == old @unsaved
+  }
+
   sentence = @round.tunnel.breakthrough() else {
     @notice = if @round.tunnel.is_untouched() {
       "Dig a word first."
@@ -102,9 +120,16 @@ pub fn App.break_through(edit self) {
     return
   }
 
+  if Find.of(@round.tunnel, @round.required) is some(find) {
+    @unsaved.push(find)
+    @save_error = none
+  }
+
   @stage = :through(sentence)
   @set_line("")
 }
+
+pub fn App.is_save_due(self) -> Bool { not @unsaved.is_empty() and @save_error is none }
 
 pub fn App.keep_digging(edit self) { @stage = :digging }
 

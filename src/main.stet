@@ -1,12 +1,15 @@
-// tunnels [--words FILE] [--word WORD] [--seed N]
+// tunnels [--words FILE] [--word WORD] [--seed N] [--data DIR]
 //
-// Reads the options and the word list, and runs the game on the terminal.
+// Reads the options and the word list, runs the game on the terminal, and saves what's won.
 import cli
 import io
 import screen_io { ScreenIo }
+import settings
+import system
 import terminal
 import extra/term_ui as ui
 import ./app { App }
+import ./collection
 import ./phrase { Phrase }
 import ./view
 import ./word_list
@@ -16,25 +19,42 @@ data Options {
   words: cli.File?,  // suggest words from this file, in place of the built-in list
   word: Text?,       // the first round's required word
   seed: Int?,        // draw the same required words as another game with this seed
+  data: cli.File?,   // keep the collection in this folder
 }
 
 Options is cli.Cli {
-  words as "--words FILE", word as "--word WORD", seed as "--seed N"
+  words as "--words FILE", word as "--word WORD", seed as "--seed N", data as "--data DIR"
 }
 
 type CantStart { message: LogLine }
 
+CantStart is Shown {
+  fn text(self) -> LogLine { @message }
+}
+
 // How long the program has to finish after a signal such as SIGTERM.
 const time_to_stop = 5s
 
+fn save_finds(edit app: App, folder: Path) {
+  finds = collection.add(folder, app.unsaved) catch e {
+    app.save_error = "{e}"
+    return
+  }
+
+  (app.finds, app.unsaved, app.save_error) = (Frozen.of(finds), [], none)
+}
+
 // Takes over the terminal, runs the view until it ends, and then puts the terminal back.
-fn run_on_screen(edit app: App) -> ui.Ending {
+fn run_on_screen(edit app: App, folder: Path) -> ui.Ending {
   (ending, received) = terminal.full_screen(time_to_stop, screen => with ScreenIo = screen.io() {
     // Without the mouse, the terminal lets the player select and copy a sentence.
     ui.run(
       edit app,
       ui.Options { uses_mouse: false },
-      (edit draft, edit provider) => with ui.View = edit provider { view.show(edit draft) },
+      (edit draft, edit provider) => with ui.View = edit provider {
+        view.show(edit draft)
+        if draft.is_save_due() and ui.every("save", 10ms) { save_finds(edit draft, folder) }
+      },
     )
   })
 
@@ -66,9 +86,23 @@ fn first_word(given: Text?) -> Phrase? {
   parsed.words[0]
 }
 
-fn new_game(options: Options) -> App {
+fn data_folder(given: cli.File?) -> Path {
+  given?.path()
+    else settings.path("XDG_DATA_HOME/tunnels")
+    else settings.path("HOME/.local/share/tunnels")
+    else fail CantStart {
+      message: "HOME isn't set, so name a folder for the collection with --data",
+    }
+}
+
+fn new_game(options: Options, folder: Path) -> App {
+  finds = collection.load(folder) catch e {
+    fail CantStart { message: "can't read collection.json in {folder.display()}: {e}" }
+  }
+
   parsed = load_words(options.words)
-  var app = App.new(parsed.words, first_word(options.word), options.seed else Random.below(1 << 62))
+  var app =
+    App.new(parsed.words, first_word(options.word), options.seed else Random.below(1 << 62), finds)
   if parsed.skipped > 0 {
     app.notice =
       "Skipped {parsed.skipped.with_noun("entry", "entries")} of the list that can't be dug."
@@ -77,10 +111,8 @@ fn new_game(options: Options) -> App {
   app
 }
 
-fn main() -> u8 {
-  options = cli.read<Options>("tunnels") catch e { return cli.report(e) }
-  var app = new_game(options) catch e { return io.report(2, "tunnels: {e.message}") }
-  ending = run_on_screen(edit app) catch e {
+fn play(edit app: App, folder: Path) -> u8 {
+  ending = run_on_screen(edit app, folder) catch e {
     return io.report(1, "tunnels: can't use the terminal: {e}")
   }
 
@@ -88,4 +120,18 @@ fn main() -> u8 {
     :quit => 0
     :interrupted => 130  // as a shell reports Ctrl-C
   }
+}
+
+fn main() -> u8 {
+  options = cli.read<Options>("tunnels") catch e { return cli.report(e) }
+  folder = data_folder(options.data) catch e { return io.report(2, "tunnels: {e}") }
+  var app = new_game(options, folder) catch e { return io.report(2, "tunnels: {e}") }
+  exit_code = play(edit app, folder)
+
+  // However the game ended, a find is either saved or left on the screen to be copied.
+  if app.unsaved.is_empty() { return exit_code }
+  save_finds(edit app, folder)
+  reason = app.save_error else return exit_code
+  for find in app.unsaved { Console.print(find.sentence) }
+  io.report(1, "tunnels: the palindromes above weren't saved: {system.unquoted_line(reason)}")
 }

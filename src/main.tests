@@ -1,6 +1,9 @@
 // These tests run the real main on a simulated machine.
+import json
 import extra/tui
-import server/scenarios { HostProcess, becomes_true, run_command, start_command }
+import server/scenarios {
+  HostProcess, becomes_true, main_host, read_file, run_command, start_command, write_file,
+}
 
 const quit = "\x11"
 
@@ -26,7 +29,7 @@ fn press(game: HostProcess, keys: Str, expected: Str) {
 }
 
 fn start(arguments: Str) -> HostProcess {
-  game = start_command(arguments, has_terminal: true)
+  game = start_command("{arguments} --data data", has_terminal: true)
   expect becomes_true(1s, () => screen(game).contains("Required word"))
   game
 }
@@ -53,8 +56,76 @@ test "a seed repeats the required word" with scenarios {
   with_game(() => expect screen(start("--seed 7")) == screen(start("--seed 7")))
 }
 
+const evil_round = "--words words --word evil"
+
+fn saved_sentences() -> List<Text> {
+  saved = read_file("data/collection.json") else return []
+  json.parse(saved).at("finds").decode<List<collection.Find>>().map(find => find.sentence)
+}
+
+test "a win is in the collection of the next game, even after a kill" with scenarios {
+  with_game(() => {
+    first = start(evil_round)
+    press(first, "Live\revil!\r\r", "It's in your collection.")
+    first.signal(:kill)
+
+    second = start(evil_round)
+    expect screen(second).contains("Collected: 1")
+    press(second, "\x0f", "Live evil!   evil · 8 letters")
+  })
+}
+
+test "a win is saved if the player quits in the same instant" with scenarios {
+  key = each(quit, "\x03")
+  with_game(() => {
+    game = start(evil_round)
+    game.type_text("live\revil\r\r{key}")
+    expect game.wait_for_exit(1s) is not none and saved_sentences() == ["live evil"]
+  })
+}
+
+test "two games that win at once both keep their finds" with scenarios {
+  with_game(() => {
+    games = [start(evil_round), start(evil_round)]
+    games[0].type_text("live\revil\r\r{quit}")
+    games[1].type_text("evil\rlive\r\r{quit}")
+    expect games.all(game => game.wait_for_exit(5s) == 0)
+    expect saved_sentences().sorted() == ["evil live", "live evil"]
+  })
+}
+
+test "a save that fails can be tried again" with scenarios {
+  with_game(() => {
+    game = start(evil_round)
+    main_host().edit_disk(disk => disk.free_bytes = 0)
+    press(game, "live\revil\r\r", "Not saved")
+    main_host().edit_disk(disk => disk.free_bytes = 1 << 20)
+    press(game, "\r", "It's in your collection.")
+    expect saved_sentences() == ["live evil"]
+  })
+}
+
+test "a find that can't be saved is printed at the end" with scenarios {
+  with_game(() => {
+    game = start(evil_round)
+    main_host().edit_disk(disk => disk.free_bytes = 0)
+    press(game, "live\revil\r\r", "Not saved")
+    press(game, "\x0e", "Unsaved: 1")
+    game.type_text(quit)
+    expect game.wait_for_exit(1s) == 1 and screen(game).contains("live evil")
+  })
+}
+
+test "a damaged collection stops the game from starting, and is left alone" with scenarios {
+  with_game(() => {
+    write_file("data/collection.json", "oops")
+    expect_refusal("--words words", 2, "can't read collection.json")
+    expect read_file("data/collection.json") == "oops"
+  })
+}
+
 fn expect_refusal(arguments: Str, exit_code: Int, reason: Str) {
-  outcome = run_command(arguments)
+  outcome = run_command("{arguments} --data data")
   expect outcome.exit_code == exit_code and outcome.stderr.contains(reason)
 }
 

@@ -10,12 +10,15 @@ import ./round { Round }
 
 const muted = Style { dim: true }
 const accent = Style { color: :cyan, bold: true }
+const alarm = Style { color: :red, bold: true }
 const suggestion_width = 25
 const page = 10
 
 pub fn show(edit app: App) {
   ui.with_size((columns, rows) => {
-    header(app.round)
+    header(app)
+    if app.is_browsing { return collection_page(edit app) }
+
     picture_height = ui.Length.fixed(mountain.tunnel_rows + if rows >= 22 { 4 } else { 0 })
     match copy app.stage {
       :digging | :giving_up => digging(edit app, columns, picture_height)
@@ -23,10 +26,12 @@ pub fn show(edit app: App) {
     }
   })
 
+  if ui.is_pressed(:char('o'), mods: :ctrl) { app.is_browsing = not app.is_browsing }
   if ui.is_pressed(:char('q'), mods: :ctrl) { ui.quit() }
 }
 
-fn header(round: Round) {
+fn header(app: App) {
+  round = app.round
   is_dug = round.has_required_word()
   ui.row(gap: 2, padding: (1, 0), () => {
     runs: List<Run> = [
@@ -35,7 +40,9 @@ fn header(round: Round) {
       Run { text: if is_dug { " ✓" } else { "" }, style: success_style },
     ]
     ui.styled_text(runs, wraps: false)
-    ui.label("Tunnels That Meet Midway", style: muted, align: :right, width: :fill)
+    ui.label("Tunnels That Meet Midway", style: muted, align: :center, width: :fill)
+    ui.label("Collected: {app.finds.value.size}")
+    if app.save_error is not none { ui.label("Unsaved: {app.unsaved.size}", style: alarm) }
   })
 }
 
@@ -78,7 +85,13 @@ fn digging(edit app: App, columns: Size, picture_height: ui.Length) {
     ("Backspace", "take back"),
     ("Esc", "clear"),
   ])
-  key_line([("^G", "hint"), ("^T", "break through"), ("^N", "new round"), ("^Q", "quit")])
+  key_line([
+    ("^G", "hint"),
+    ("^T", "break through"),
+    ("^N", "new round"),
+    ("^O", "collection"),
+    ("^Q", "quit"),
+  ])
 }
 
 fn digging_keys(edit app: App) {
@@ -241,9 +254,43 @@ fn finished(edit app: App, sentence: Str, picture_height: ui.Length) {
       style: muted,
       align: :center,
     )
+    save_report(edit app)
   })
 
-  key_line([("^N", "new round"), ("Esc", "keep digging"), ("^Q", "quit")])
+  key_line([("^N", "new round"), ("Esc", "keep digging"), ("^O", "collection"), ("^Q", "quit")])
   if ui.is_pressed(:char('n'), mods: :ctrl) { app.next_round() }
   if ui.is_pressed(:escape) { app.keep_digging() }
+}
+
+fn save_report(edit app: App) {
+  if not app.round.has_required_word() {
+    ui.text("It lacks “{app.round.required.text}”, so it isn't saved.", align: :center)
+  } else if app.save_error is some(reason) {
+    ui.text("Not saved: {reason}. Enter tries again.", style: alarm, align: :center)
+    if ui.is_pressed(:enter) { app.save_error = none }
+  } else {
+    status = if app.unsaved.is_empty() { "It's in your collection." } else { "Saving…" }
+    ui.text(status, style: accent, align: :center)
+  }
+}
+
+fn collection_page(edit app: App) {
+  finds = copy app.finds
+  ui.panel("Your collection, newest first", height: :fill, padding: (1, 0), () => {
+    if finds.value.is_empty() {
+      return ui.text("Break through with a round's required word, and the sentence is kept here.")
+    }
+
+    ui.scroll_list("finds", finds.value.size, row => {
+      find = finds.value[finds.value.size - 1 - row]
+      size = phrase.letters_in(find.sentence).size.with_noun("letter", "letters")
+      ui.styled_text([
+        Run { text: find.sentence },
+        Run { text: "   {find.word} · {size}", style: muted },
+      ])
+    })
+  })
+
+  key_line([("↑↓", "scroll"), ("Esc", "back"), ("^Q", "quit")])
+  if ui.is_pressed(:escape) { app.is_browsing = false }
 }

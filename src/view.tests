@@ -7,13 +7,14 @@ const backspace = "\x7f"
 const escape = "\x1b"
 const hint = "\x07"
 const break_through = "\x14"
+const browse = "\x0f"
 const new_round = "\x0e"
 
 type Game { app: App, session: ui.Session }
 
 fn Game.new(required: Str, size: (Int, Int) = (80, 24)) -> Game {
   words = word_list.parse("never odd or even seven eve step on no pets zebra").words
-  Game { app: App.new(words, Phrase.parse(required), 1), session: ui.Session.new(size) }
+  Game { app: App.new(words, Phrase.parse(required), 1, []), session: ui.Session.new(size) }
 }
 
 // Returns the text on the screen after these keys are typed.
@@ -67,6 +68,20 @@ test "after a breakthrough, the player can dig on or start again" {
   expect screen_after("never\reven\r\r{new_round}").contains("No leftover rock")
 }
 
+test "only a breakthrough with the required word is put up for saving" {
+  var game = Game.new("odd")
+  expect game.press("never\reven\r\r").contains("It lacks “odd”") and not game.app.is_save_due()
+
+  game = Game.new("odd")
+  expect game.press("never odd\ror even\r\r").contains("Saving…")
+  expect game.app.unsaved.map(find => find.sentence) == ["never odd or even"]
+}
+
+test "looking at the collection leaves the dig as it was" {
+  expect screen_after("step\rpe{browse}").contains("the sentence is kept here")
+  expect screen_after("step\rpe{browse}x\r{escape}") == screen_after("step\rpe")
+}
+
 test "a new round asks before it throws away a tunnel" {
   expect screen_after("step\r{new_round}").contains("Give up this tunnel?")
   expect screen_after("step\r{new_round}n").contains("Leftover rock: step")
@@ -97,6 +112,7 @@ table Keys  | text: Str {
   ask       | hint
   finish    | break_through
   restart   | new_round
+  look      | browse
 }
 
 test "whatever is pressed, on a screen of any size, the rules hold" (
