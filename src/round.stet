@@ -16,23 +16,18 @@ pub type Round {
   pub readonly tunnel: Tunnel,
   pub readonly crew: Crew,
   pub readonly offers: Frozen<List<Offer>>,
+  // The left crew's offers whenever there's no rock. Every word fits then, which makes them the
+  // slowest to work out.
+  openings: Frozen<List<Offer>>,
   steps: List<Frozen<Step>>,
 }
   // What's suggested fits the tunnel as it is now, at the end that's being dug.
   claim every offer in @offers.value { @tunnel.fits(@crew, offer.word) }
 
 pub fn Round.new(list: Frozen<WordList>, required: Phrase) -> Round {
-  var round = Round {
-    list,
-    required,
-    tunnel: Tunnel.new(),
-    crew: :left,
-    offers: Frozen.of([]),
-    steps: [],
-  }
-
-  round.stand_at(Tunnel.new(), :left)
-  round
+  untouched = Tunnel.new()
+  openings = Frozen.of(offers.fitting(list.value, untouched, :left, required))
+  Round { list, required, tunnel: untouched, crew: :left, offers: openings, openings, steps: [] }
 }
 
 fn is_ahead(dug: Tunnel, crew: Crew) -> Bool {
@@ -43,13 +38,15 @@ fn is_ahead(dug: Tunnel, crew: Crew) -> Bool {
 pub fn Round.is_digging_ahead(self) -> Bool { is_ahead(@tunnel, @crew) }
 
 fn Round.stand_at(edit self, take dug: Tunnel, crew: Crew) {
-  found: List<Offer> = if is_ahead(dug, crew) {
-    []
+  found: Frozen<List<Offer>> = if is_ahead(dug, crew) {
+    Frozen.of([])
+  } else if dug.rock.letters.is_empty() and crew is :left {
+    @openings
   } else {
-    offers.fitting(@list.value, dug, crew, @required)
+    Frozen.of(offers.fitting(@list.value, dug, crew, @required))
   }
 
-  (@tunnel, @crew, @offers) = (dug, crew, Frozen.of(found))
+  (@tunnel, @crew, @offers) = (dug, crew, found)
 }
 
 pub fn Round.give_turn(edit self, crew: Crew) {

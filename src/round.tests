@@ -55,3 +55,11 @@ test "the required word counts at either end, but not across the middle" {
   round.dig_all(["never", "Even."])
   expect round.has_required_word() and round.route_to_win() == []
 }
+
+test "once the rock is cleared, each crew is offered what a fresh search finds" {
+  var round = round_for("odd")
+  round.dig_all(["never", "reven"])
+  round.give_turn(each(Crew.all))
+  expect round.offers.value
+    == offers.fitting(round.list.value, round.tunnel, round.crew, round.required)
+}
