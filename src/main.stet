@@ -47,10 +47,11 @@ fn save_finds(edit app: App, folder: Path) {
 // Takes over the terminal, runs the view until it ends, and then puts the terminal back.
 fn run_on_screen(edit app: App, folder: Path) -> ui.Ending {
   (ending, received) = terminal.full_screen(time_to_stop, screen => with ScreenIo = screen.io() {
-    // Without the mouse, the terminal lets the player select and copy a sentence.
+    // Without the mouse, the terminal lets the player select and copy a sentence. Without Alt, a
+    // key that comes right after Esc is still that key.
     ui.run(
       edit app,
-      ui.Options { uses_mouse: false },
+      ui.Options { uses_mouse: false, uses_alt: false },
       (edit draft, edit provider) => with ui.View = edit provider {
         view.show(edit draft)
         if draft.is_save_due() and ui.every("save", 10ms) { save_finds(edit draft, folder) }

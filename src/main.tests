@@ -52,6 +52,10 @@ test "Ctrl-C isn't a success" with scenarios {
   })
 }
 
+test "Esc and a quick Backspace are two keys" with scenarios {
+  with_game(() => press(start("--words words"), "live\rxyz\x1b\x7f", "Left crew ► live"))
+}
+
 test "a seed repeats the required word" with scenarios {
   with_game(() => expect screen(start("--seed 7")) == screen(start("--seed 7")))
 }

@@ -53,7 +53,7 @@ fn key_line(keys: [(Str, Str)]) {
     runs.push(Run { text: " {action} ", style: muted })
   }
 
-  ui.styled_text(runs)
+  ui.styled_text(runs, wraps: false)
 }
 
 fn digging(edit app: App, columns: Size, picture_height: ui.Length) {
@@ -121,6 +121,7 @@ fn give_up_dialog(edit app: App) {
       app.keep_digging()
     }
 
+    if ui.is_pressed(:char('q'), mods: :ctrl) { ui.quit() }
     ui.key_help()
   })
 }

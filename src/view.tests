@@ -89,6 +89,18 @@ test "a new round asks before it throws away a tunnel" {
   expect not screen_after(new_round).contains("Give up")
 }
 
+test "Ctrl-Q quits from every screen" {
+  var game = Game.new("odd")
+  _ = game.press(each("", "step\r{new_round}", "eve\r\r", browse) + "\x11")
+  expect game.session.has_quit()
+}
+
+test "a small screen still has the rock, the line and a suggestion" {
+  var game = Game.new("odd", (44, 14))
+  screen = game.press("step\r")
+  expect screen.contains("pets ◄") and screen.contains("Right crew ◄") and screen.contains("★ pets")
+}
+
 test "following the hints wins the round" {
   expect screen_after(hint).contains("You can win in 4 words.")
   expect screen_after("{hint}\r".repeat(4) + "\r").contains("even odd on eve")
