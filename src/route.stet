@@ -60,17 +60,19 @@ pub fn shortest(list: WordList, from: Rock, needed: Phrase?) -> List<Move>? {
 
 pub fn is_dead_end(list: WordList, from: Rock) -> Bool { shortest(list, from, none) is none }
 
-// Whether the list can finish a palindrome that starts or ends with this word.
-fn opens_a_route(list: WordList, word: Phrase) -> Bool {
-  Crew.all.any(crew => not is_dead_end(list, Rock {
-    ahead: crew,
-    letters: crew.inward(word.letters),
-  }))
+// The fewest other words that finish a palindrome that starts or ends with this one.
+fn words_to_win(list: WordList, word: Phrase) -> Size? {
+  Crew.all
+    .filter_map(crew => {
+      moves = try shortest(list, Rock { ahead: crew, letters: crew.inward(word.letters) }, none)
+      moves.size
+    })
+    .min()
 }
 
-// A word is too easy if it's very short, or if it's a palindrome by itself.
-fn is_a_challenge(word: Phrase) -> Bool {
-  word.letters.size >= 4 and not is_palindrome(word.letters)
+// A round is dull if its word is very short, or one more word wins it, as with "gums mug".
+fn is_a_challenge(list: WordList, word: Phrase) -> Bool {
+  word.letters.size >= 4 and words_to_win(list, word) is some(count) and count >= 2
 }
 
 // Draws a round's required word. It prefers one that the list can win with, and then a challenge.
@@ -79,10 +81,8 @@ pub fn draw_word(list: WordList, edit rng: Rng) -> Phrase {
 
   var order = List.filled_by(list.words.size, at => at)
   rng.shuffle(edit order)
-  position = order.first_where(
-    at => is_a_challenge(list.words[at]) and opens_a_route(list, list.words[at])
-  )
-    else order.first_where(at => opens_a_route(list, list.words[at]))
+  position = order.first_where(at => is_a_challenge(list, list.words[at]))
+    else order.first_where(at => words_to_win(list, list.words[at]) is not none)
     else order[0]
   list.words[position]
 }

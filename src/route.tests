@@ -35,7 +35,8 @@ test "the built-in list can win with the words that are drawn from it" {
   var rng = random.new(1)
   for _ in 0..40 {
     word = draw_word(list, edit rng)
-    expect is_a_challenge(word) and solution(list, word) is not none
+    expect word.letters.size >= 4
+    expect solution(list, word) is some(sentence) and sentence.words().count() >= 3
   }
 }
 
