@@ -54,6 +54,11 @@ pub fn Tunnel.rock_after(self, crew: Crew, word: Phrase) -> Rock? {
 pub fn Tunnel.after(self, crew: Crew, word: Phrase) -> Tunnel? {
   claim (result is not none) == @fits(crew, word)
 
+  // The new letters go at the crew's rock face, and none that were dug before are lost.
+  claim if result is some(next) {
+    letters(next.start) + letters(next.end) == letters(@start) + word.letters + letters(@end)
+  }
+
   leftover = try @rock_after(crew, word)
   match crew {
     :left => Tunnel { start: joined(@start, word.text), end: @end, rock: leftover }
