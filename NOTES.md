@@ -14,3 +14,13 @@
 
 ## Other rules
 - Capitals don't matter, but accents do: é is a different letter from e. Symbols count as punctuation. Digits are refused.
+- The required word counts only where it stands by itself between spaces, with any capitals or punctuation. It doesn't count inside a longer word.
+- After a dig, the turn goes to the crew that has rock to match, or to the left crew if there's none.
+- The crew that's ahead may dig further ahead, but gets no suggestions, since it has nothing to match.
+- Suggestions have the required word first and dead ends last, and otherwise longer words come first.
+- A required word is drawn so that the list can win with it, and if possible so that it has four letters or more and takes three words or more. If the list can't win with any, the player has to bring words of their own. A word from `--word` joins the list, and may not be winnable.
+- A list's entries that can't be dug, such as "3rd", are skipped, and the game says how many. Of entries with the same letters, the shortest spelling is kept.
+- The same sentence for the same required word is collected once.
+- A round that's in progress isn't saved. Ctrl-N asks before dropping it, and quitting doesn't.
+- If a save fails, the game says so and goes on. It tries again on request, at the next win and on exit, and if that fails too, it prints the sentences and exits with 1.
+- A collection file that's damaged is never overwritten. The game says what's wrong and exits with 2, as it does for a bad option or word list.
