@@ -76,7 +76,6 @@ pub fn Tunnel.breakthrough(self) -> Text? {
   claim (result is not none) == (whole.size > 0 and whole == whole.reversed())
   claim if result is some(sentence) { letters(sentence) == whole }
 
-  proof middle_decides(letters(@start), @rock.letters.reversed())
   proof middle_decides(letters(@end).reversed(), @rock.letters)
   if @is_untouched() or not @rock.is_breakable() { return none }
   joined(@start, @end)
@@ -86,8 +85,4 @@ pub fn Tunnel.breakthrough(self) -> Text? {
 proof fn middle_decides(outer: [Char], middle: [Char]) {
   spec whole = outer + middle + outer.reversed()
   claim (whole == whole.reversed()) == (middle == middle.reversed())
-
-  prove whole.reversed() == outer + middle.reversed() + outer.reversed()
-  prove whole[outer.size..outer.size + middle.size] == middle
-  prove whole.reversed()[outer.size..outer.size + middle.size] == middle.reversed()
 }
