@@ -4,7 +4,7 @@ import ./collection { Find }
 import ./phrase { Phrase, Unreadable }
 import ./round { Round }
 import ./route
-import ./word_list { WordList }
+import ./word_list { WordList, covers }
 
 pub type Stage = digging | giving_up | through(sentence: Text)
 
@@ -32,6 +32,10 @@ pub fn App.new(
   take finds: List<Find>,
 ) -> App {
   require not words.is_empty()
+  claim every word in old words { covers(result.round.list.words, word) }
+  claim if first_word is some(word) {
+    result.round.required == word and covers(result.round.list.words, word)
+  }
 
   if first_word is some(word) { words.push(word) }
   list = Frozen.of(WordList.new(words))
@@ -41,6 +45,8 @@ pub fn App.new(
 }
 
 pub fn App.next_round(edit self) {
+  claim @round.list == old @round.list and @round.tunnel.is_untouched()
+
   @round = Round.new(@round.list, route.draw_word(@round.list.value, edit @rng))
   @stage = :digging
   @set_line("")

@@ -18,10 +18,18 @@ pub type WordList {
 // `skipped` counts the entries that aren't words, such as "3rd".
 pub data Parsed { words: List<Phrase>, skipped: Size }
 
+fn entries_in(text: Str) -> List<Str> { unicode.words(text.trim_prefix("\u{feff}")) }
+
 // Reads words that are separated by spaces or line breaks.
 pub fn parse(text: Str) -> Parsed {
+  claim every entry in entries_in(text) {
+    if Phrase.parse(entry) returns word { result.words.has(word) }
+  }
+
+  claim result.words.size + result.skipped == entries_in(text).size
+
   var words = List<Phrase>()
-  entries = unicode.words(text.trim_prefix("\u{feff}"))
+  entries = entries_in(text)
   for entry in entries {
     words.push(Phrase.parse(entry) catch _ { continue })
   }
@@ -40,11 +48,33 @@ fn index(words: [Phrase], crew: Crew) -> List<Entry> {
   entries
 }
 
+// Whether these have the word, or one with the same letters that's spelled at least as briefly.
+pub spec fn covers(words: [Phrase], word: Phrase) -> Bool {
+  any kept in words {
+    kept.letters == word.letters and kept.text.size <= word.text.size
+  }
+}
+
 pub fn WordList.new(take words: List<Phrase>) -> WordList {
+  // No word is lost, and none is made up.
+  claim every word in old words { covers(result.words, word) }
+  claim every kept in result.words { (old words).has(kept) }
+
   // Of "cats" and "cat's", the plainer spelling is kept.
-  words.sort_by(word => (word.letters[..], word.text.size))
+  words.sort_with((a, b) => (a.letters[..], a.text.size) < (b.letters[..], b.text.size))
+  proof dedup_keeps_shortest(words)
   words.dedup_by(word => word.letters[..])
   WordList { from_left: index(words, :left), from_right: index(words, :right), words }
+}
+
+proof fn dedup_keeps_shortest(words: [Phrase]) {
+  require every at in 1..words.size {
+    if words[at - 1].letters == words[at].letters { words[at - 1].text.size <= words[at].text.size }
+  }
+
+  claim every word in words { covers(words.deduped_by(each => each.letters[..]), word) }
+
+  if words.size > 0 { dedup_keeps_shortest(words[..words.size - 1]) }
 }
 
 // The positions of the words with which this crew would use up part of the rock, all of it, or all

@@ -44,3 +44,12 @@ test "the index finds the same words as trying each one" (
       == if leftover.after(crew, word.letters) is none { 0 } else { 1 }
   }
 }
+
+type Spelling = ab | a_b | a_b_ | ba | b_a | a
+
+test "a list has each set of letters once, in its shortest spelling" (spellings: List<Spelling>) {
+  listed = list_of(spellings.map(spelling => spelling.name).join(" ")).words.map(word => word.text)
+  by_length: List<List<Spelling>> = [[:a], [:ab, :a_b, :a_b_], [:ba, :b_a]]
+  expect listed
+    == by_length.filter_map(same => same.first_where(one => spellings.has(one)).map(one => "{one}"))
+}
