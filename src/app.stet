@@ -58,6 +58,10 @@ pub fn App.give_up(edit self) {
 
 // The positions of the round's offers that begin with what's been typed.
 pub fn App.suggestions(self) -> List<Size> {
+  claim result == range_list(0, @round.offers.value.size).filter(at => {
+    @round.offers.value[at].word.letters.starts_with(phrase.letters_in(@typed))
+  })
+
   prefix = phrase.letters_in(@typed)
   var found = List<Size>()
   for at, offer in @round.offers.value {

@@ -15,22 +15,36 @@ fn outlook(list: WordList, leftover: Rock) -> Outlook {
   if route.is_dead_end(list, leftover) { :dead_end } else { :open }
 }
 
+// Whether the offers are exactly the listed words that fit.
+pub spec fn are_fitting_words(found: [Offer], list: WordList, dug: Tunnel, crew: Crew) -> Bool {
+  (every offer in found { dug.fits(crew, offer.word) and list.words.has(offer.word) })
+    and every word in list.words {
+      if dug.fits(crew, word) {
+        any offer in found { offer.word == word }
+      }
+    }
+}
+
 // The required word comes first and dead ends last. Otherwise longer words do, as they're the ones
 // that a player is least likely to spot.
 pub fn fitting(list: WordList, dug: Tunnel, crew: Crew, required: Phrase) -> List<Offer> {
-  claim every offer in result { dug.fits(crew, offer.word) }
-  claim every word in list.words {
-    if dug.fits(crew, word) {
-      any offer in result { offer.word == word }
-    }
-  }
+  claim are_fitting_words(result, list, dug, crew)
 
   var found = List<Offer>()
-  for word in list.words {
+  for at, word in list.words {
+    invariant every offer in found { dug.fits(crew, offer.word) and list.words.has(offer.word) }
+    invariant every done in list.words[..at] {
+      if dug.fits(crew, done) {
+        any offer in found { offer.word == done }
+      }
+    }
+
     leaves = dug.rock_after(crew, word) else continue
     found.push(Offer { word, outlook: outlook(list, leaves), leaves })
   }
 
+  // Proving this before the sort keeps the search short.
+  prove are_fitting_words(found, list, dug, crew)
   found.sort_by(
     offer => (
       offer.word.letters != required.letters,

@@ -1,5 +1,5 @@
 // One round: its required word, the tunnel so far, and whose turn it is.
-import ./offers { Offer }
+import ./offers { Offer, are_fitting_words }
 import ./phrase { Phrase }
 import ./rock { Crew }
 import ./route { Move }
@@ -23,6 +23,13 @@ pub type Round {
 }
   // What's suggested fits the tunnel as it is now, at the end that's being dug.
   claim every offer in @offers.value { @tunnel.fits(@crew, offer.word) }
+  // Every listed word that fits is suggested, unless the crew has dug more than the other one.
+  claim if @tunnel.lead(@crew) > 0 {
+    @offers.value.is_empty()
+  } else {
+    are_fitting_words(@offers.value, @list.value, @tunnel, @crew)
+  }
+  claim are_fitting_words(@openings.value, @list.value, Tunnel.new(), :left)
 
 pub fn Round.new(list: Frozen<WordList>, required: Phrase) -> Round {
   untouched = Tunnel.new()
@@ -35,7 +42,11 @@ fn is_ahead(dug: Tunnel, crew: Crew) -> Bool {
 }
 
 // A crew that's ahead can dig anything, but matches no rock by it, so it gets no suggestions.
-pub fn Round.is_digging_ahead(self) -> Bool { is_ahead(@tunnel, @crew) }
+pub fn Round.is_digging_ahead(self) -> Bool {
+  claim result == (@tunnel.lead(@crew) > 0)
+
+  is_ahead(@tunnel, @crew)
+}
 
 fn Round.stand_at(edit self, take dug: Tunnel, crew: Crew) {
   found: Frozen<List<Offer>> = if is_ahead(dug, crew) {

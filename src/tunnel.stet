@@ -36,6 +36,14 @@ pub fn Tunnel.is_untouched(self) -> Bool {
   phrase.letters_in(@start).is_empty() and phrase.letters_in(@end).is_empty()
 }
 
+// How many more letters this crew has dug than the other one.
+pub spec fn Tunnel.lead(self, crew: Crew) -> Int {
+  match crew {
+    :left => letters(@start).size - letters(@end).size
+    :right => letters(@end).size - letters(@start).size
+  }
+}
+
 pub spec fn Tunnel.fits(self, crew: Crew, word: Phrase) -> Bool {
   match crew {
     :left => ends_agree(letters(@start) + letters(word.text), letters(@end))
