@@ -56,6 +56,8 @@ pub fn has_word(text: Str, word: [Char]) -> Bool {
 pub fn joined(first: Str, second: Str) -> Text {
   claim letters_of(result.char_list())
     == letters_of(first.char_list()) + letters_of(second.char_list())
+  claim result
+    == if first.is_empty() or second.is_empty() { first + second } else { first + " " + second }
 
   if first.is_empty() { return second }
   if second.is_empty() { return first }

@@ -30,8 +30,16 @@ pub type Round {
     are_fitting_words(@offers.value, @list.value, @tunnel, @crew)
   }
   claim are_fitting_words(@openings.value, @list.value, Tunnel.new(), :left)
+  // Digs can be taken back until the tunnel is untouched again.
+  claim @tunnel.is_untouched() == @steps.is_empty()
+  claim every at, step in @steps { step.before.is_untouched() == (at == 0) }
+  // The list and the required word stay the same for the whole round.
+  claim every method { @list == old @list and @required == old @required }
 
 pub fn Round.new(list: Frozen<WordList>, required: Phrase) -> Round {
+  claim result.list == list and result.required == required
+  claim result.tunnel == Tunnel.new() and result.crew is :left
+
   untouched = Tunnel.new()
   openings = Frozen.of(offers.fitting(list.value, untouched, :left, required))
   Round { list, required, tunnel: untouched, crew: :left, offers: openings, openings, steps: [] }
@@ -48,20 +56,20 @@ pub fn Round.is_digging_ahead(self) -> Bool {
   is_ahead(@tunnel, @crew)
 }
 
-fn Round.stand_at(edit self, take dug: Tunnel, crew: Crew) {
-  found: Frozen<List<Offer>> = if is_ahead(dug, crew) {
+fn Round.offers_for(self, dug: Tunnel, crew: Crew) -> Frozen<List<Offer>> {
+  if is_ahead(dug, crew) {
     Frozen.of([])
   } else if dug.rock.letters.is_empty() and crew is :left {
     @openings
   } else {
     Frozen.of(offers.fitting(@list.value, dug, crew, @required))
   }
-
-  (@tunnel, @crew, @offers) = (dug, crew, found)
 }
 
 pub fn Round.give_turn(edit self, crew: Crew) {
-  if crew != @crew { @stand_at(@tunnel, crew) }
+  claim @crew == crew and @tunnel == old @tunnel and @steps == old @steps
+
+  if crew != @crew { (@crew, @offers) = (crew, @offers_for(@tunnel, crew)) }
 }
 
 // Digs at the current crew's end, and gives the turn to the crew that's then behind. Returns false
@@ -69,17 +77,35 @@ pub fn Round.give_turn(edit self, crew: Crew) {
 pub fn Round.dig(edit self, words: Phrase) -> Bool {
   claim result == (old @tunnel).fits(old @crew, words)
   claim result or identical(self, old self)
+  claim if result { (old @tunnel).after(old @crew, words) == @tunnel }
+  claim if result { (@crew is :right) == (@tunnel.lead(:left) > 0) }
+  claim if result {
+    @steps
+      == old @steps + [Frozen.of(Step { before: old @tunnel, crew: old @crew, text: words.text })]
+  }
 
   next = @tunnel.after(@crew, words) else return false
-  @steps.push(Frozen.of(Step { before: @tunnel, crew: @crew, text: words.text }))
-  @stand_at(next, next.rock.behind())
+  crew = next.rock.behind()
+  step = Step { before: @tunnel, crew: @crew, text: words.text }
+  (@tunnel, @crew, @offers) = (next, crew, @offers_for(next, crew))
+  @steps.push(Frozen.of(step))
   true
 }
 
 // Undoes the last dig, and returns what it had dug.
 pub fn Round.take_back(edit self) -> Text? {
-  step = try @steps.pop()
-  @stand_at(step.before, step.crew)
+  claim (result is none) == (old @tunnel).is_untouched()
+  claim match (old @steps).last() {
+    some(step) => result == step.text
+      and @tunnel == step.before
+      and @crew == step.crew
+      and @steps + [step] == old @steps
+    none => identical(self, old self)
+  }
+
+  step = try @steps.last()
+  (@tunnel, @crew, @offers) = (step.before, step.crew, @offers_for(step.before, step.crew))
+  _ = @steps.pop()
   step.text
 }
 

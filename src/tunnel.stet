@@ -67,6 +67,14 @@ pub fn Tunnel.after(self, crew: Crew, word: Phrase) -> Tunnel? {
     letters(next.start) + letters(next.end) == letters(@start) + word.letters + letters(@end)
   }
 
+  // The words join that crew's end as they were written, and the other end stays as it was.
+  claim if result is some(next) {
+    match crew {
+      :left => next.start == joined(@start, word.text) and next.end == @end
+      :right => next.start == @start and next.end == joined(word.text, @end)
+    }
+  }
+
   leftover = try @rock_after(crew, word)
   match crew {
     :left => Tunnel { start: joined(@start, word.text), end: @end, rock: leftover }
