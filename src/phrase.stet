@@ -49,7 +49,18 @@ pub fn Phrase.parse(typed: Str) -> Phrase {
 
 // Whether the text has this word standing by itself, and not just inside a longer one.
 pub fn has_word(text: Str, word: [Char]) -> Bool {
+  claim if not text.has(' ') { result == (letters_of(text.char_list()) == word) }
+
   text.split(' ').any(part => letters_in(part) == word)
+}
+
+// A word is on one side of a space or the other, and never across it. With the claim above, this
+// settles `has_word` for every text.
+pub proof fn spaces_separate_words(text: Str, first: Str, second: Str, word: [Char]) {
+  require text == first + " " + second
+  claim has_word(text, word) == (has_word(first, word) or has_word(second, word))
+
+  parts_join(first, ' ', second)
 }
 
 // Puts a space between two texts, unless one is empty.
@@ -58,6 +69,10 @@ pub fn joined(first: Str, second: Str) -> Text {
     == letters_of(first.char_list()) + letters_of(second.char_list())
   claim result
     == if first.is_empty() or second.is_empty() { first + second } else { first + " " + second }
+  claim every word: Phrase {
+    has_word(result, word.letters)
+      == (has_word(first, word.letters) or has_word(second, word.letters))
+  }
 
   if first.is_empty() { return second }
   if second.is_empty() { return first }

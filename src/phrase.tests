@@ -28,3 +28,25 @@ test "a word has to stand by itself" {
   expect has_word(each("star", "rats, Star!", "a star rats a"), star)
   expect not has_word(each("", "start", "st ar", "rats"), star)
 }
+
+table Mark | text: Str | counts_as: Str {
+  a        | "a"       | "a"
+  big_a    | "A"       | "a"
+  accented | "É"       | "é"
+  comma    | ","       | ""
+  dash     | "—"       | ""
+  space    | " "       | " "
+}
+
+test "a word is found where a reader would see it between spaces" (marks: List<Mark>) {
+  text = marks.map(mark => mark.text).join("")
+  plain = " " + marks.map(mark => mark.counts_as).join("") + " "
+  for word in ["a", "é", "aa", "aé", "éa"] {
+    expect has_word(text, word.char_list()) == plain.contains(" {word} ")
+  }
+}
+
+test "punctuation doesn't separate words" {
+  expect has_word(each("don't", "“Don't!”", "I do-n-t"), letters_in("dont"))
+  expect not has_word(each("rats,star", "star-rats", "star's"), letters_in("star"))
+}

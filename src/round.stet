@@ -1,6 +1,7 @@
 // One round: its required word, the tunnel so far, and whose turn it is.
+import ./collection { Find }
 import ./offers { Offer, are_fitting_words }
-import ./phrase { Phrase }
+import ./phrase { Phrase, has_word }
 import ./rock { Crew }
 import ./route { Move }
 import ./tunnel { Tunnel }
@@ -38,7 +39,7 @@ pub type Round {
 
 pub fn Round.new(list: Frozen<WordList>, required: Phrase) -> Round {
   claim result.list == list and result.required == required
-  claim result.tunnel == Tunnel.new() and result.crew is :left
+  claim result.tunnel == Tunnel.new() and result.crew is :left and not result.has_required_word()
 
   untouched = Tunnel.new()
   openings = Frozen.of(offers.fitting(list.value, untouched, :left, required))
@@ -78,6 +79,11 @@ pub fn Round.dig(edit self, words: Phrase) -> Bool {
   claim result == (old @tunnel).fits(old @crew, words)
   claim result or identical(self, old self)
   claim if result { (old @tunnel).after(old @crew, words) == @tunnel }
+  claim if result {
+    @has_required_word()
+      == ((old self).has_required_word() or has_word(words.text, @required.letters))
+  }
+
   claim if result { (@crew is :right) == (@tunnel.lead(:left) > 0) }
   claim if result {
     @steps
@@ -110,7 +116,13 @@ pub fn Round.take_back(edit self) -> Text? {
 }
 
 pub fn Round.has_required_word(self) -> Bool {
-  phrase.has_word(phrase.joined(@tunnel.start, @tunnel.end), @required.letters)
+  claim result
+    == (has_word(@tunnel.start, @required.letters) or has_word(@tunnel.end, @required.letters))
+
+  // The screen shows this, so it has to agree with what a breakthrough would save.
+  claim (Find.of(@tunnel, @required) is not none) == (result and @tunnel.breakthrough() is not none)
+
+  has_word(phrase.joined(@tunnel.start, @tunnel.end), @required.letters)
 }
 
 // The fewest listed words that win from here, or none if the list can't.

@@ -90,7 +90,9 @@ pub fn Tunnel.breakthrough(self) -> Text? {
   // No palindrome is ever passed over.
   spec whole = letters(@start) + letters(@end)
   claim (result is not none) == (whole.size > 0 and whole == whole.reversed())
-  claim if result is some(sentence) { letters(sentence) == whole }
+  claim if result is some(sentence) {
+    letters(sentence) == whole and sentence == joined(@start, @end)
+  }
 
   proof middle_decides(letters(@end).reversed(), @rock.letters)
   if @is_untouched() or not @rock.is_breakable() { return none }
