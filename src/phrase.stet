@@ -6,6 +6,13 @@ pub spec fn letters_of(text: [Char]) -> [Char] {
   text.filter(c => unicode.is_letter(c)).map(c => unicode.fold_char(c))
 }
 
+// Whether all that `letters_of` leaves out of this text is spaces and punctuation.
+pub spec fn is_plain_writing(text: Str) -> Bool {
+  every c in text.char_list() {
+    unicode.is_letter(c) or c == ' ' or unicode.is_punctuation_or_symbol(c)
+  }
+}
+
 pub fn letters_in(text: Str) -> List<Char> {
   claim result == letters_of(text.char_list())
 
@@ -27,6 +34,7 @@ pub fn is_palindrome(letters: [Char]) -> Bool {
 // One or more words, as they're written.
 pub type Phrase { pub readonly text: Text, pub readonly letters: List<Char> }
   claim @letters == letters_of(@text.char_list()) and @letters.size > 0
+  claim is_plain_writing(@text)
 
 pub type Unreadable = no_letters | bad_character(Char)
 
@@ -36,6 +44,11 @@ fn is_allowed(c: Char) -> Bool {
 }
 
 pub fn Phrase.parse(typed: Str) -> Phrase {
+  // Whatever can be a phrase is accepted, and only its spacing and encoding change.
+  spec tidied = unicode.words(unicode.nfc(typed)).join(" ")
+  claim succeeds == (is_plain_writing(tidied) and letters_of(tidied.char_list()).size > 0)
+  claim if succeeds { result.text == tidied }
+
   // Composing joins an accent to its letter, however the keyboard or the file encoded them.
   text = unicode.words(unicode.nfc(typed)).join(" ")
   for c in text.chars {
@@ -69,6 +82,7 @@ pub fn joined(first: Str, second: Str) -> Text {
     == letters_of(first.char_list()) + letters_of(second.char_list())
   claim result
     == if first.is_empty() or second.is_empty() { first + second } else { first + " " + second }
+  claim if is_plain_writing(first) and is_plain_writing(second) { is_plain_writing(result) }
   claim every word: Phrase {
     has_word(result, word.letters)
       == (has_word(first, word.letters) or has_word(second, word.letters))

@@ -1,5 +1,5 @@
 // A sentence that's being dug from both ends.
-import ./phrase { Phrase, joined, letters_of }
+import ./phrase { Phrase, is_plain_writing, joined, letters_of }
 import ./rock { Crew, Rock }
 
 pub spec fn letters(text: Str) -> [Char] { letters_of(text.char_list()) }
@@ -27,6 +27,7 @@ pub type Tunnel {
 }
   // The rock is exactly the letters that one end has and the other doesn't mirror yet.
   claim is_leftover(@rock, letters(@start), letters(@end))
+  claim is_plain_writing(@start) and is_plain_writing(@end)
 
 pub fn Tunnel.new() -> Tunnel { Tunnel {} }
 
@@ -85,7 +86,7 @@ pub fn Tunnel.after(self, crew: Crew, word: Phrase) -> Tunnel? {
 // The finished sentence, if the crews can break through now.
 pub fn Tunnel.breakthrough(self) -> Text? {
   claim (result is not none) == (not @is_untouched() and @rock.letters == @rock.letters.reversed())
-  claim if result is some(sentence) { reads_both_ways(sentence) }
+  claim if result is some(sentence) { reads_both_ways(sentence) and is_plain_writing(sentence) }
 
   // No palindrome is ever passed over.
   spec whole = letters(@start) + letters(@end)
