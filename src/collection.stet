@@ -1,26 +1,29 @@
 // The player's finished palindromes, and the file that keeps them.
 import io
 import json { Json }
-import ./phrase { Phrase }
-import ./tunnel { Tunnel, reads_both_ways }
+import ./phrase { Phrase, has_word, is_plain_writing, letters_in }
+import ./tunnel { Tunnel, letters, reads_both_ways }
 
 // A palindrome that won a round, and that round's required word.
 pub type Find { pub readonly sentence: Text, pub readonly word: Text }
-  // This is also tested as the file is read.
+  // These are also tested as the file is read.
   claim reads_both_ways(@sentence)
+  claim is_plain_writing(@sentence) and is_plain_writing(@word)
+  claim letters(@word).size > 0 and letters(@sentence).size > 0
+  claim has_word(@sentence, letters_in(@word))
 
 pub Find is Json
 
 // What breaking through now would add to the collection, if anything.
 pub fn Find.of(dug: Tunnel, required: Phrase) -> Find? {
-  claim if dug.breakthrough() is some(sentence) and phrase.has_word(sentence, required.letters) {
-    result is some(find) and find.sentence == sentence
+  claim if dug.breakthrough() is some(sentence) and has_word(sentence, required.letters) {
+    result is some(find) and find.sentence == sentence and find.word == required.text
   } else {
     result is none
   }
 
   sentence = try dug.breakthrough()
-  if not phrase.has_word(sentence, required.letters) { return none }
+  if not has_word(sentence, required.letters) { return none }
   Find { sentence, word: required.text }
 }
 

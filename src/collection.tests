@@ -24,8 +24,30 @@ test "finds are kept in order, and each only once" {
   expect load("data") == [won("noon"), won("Été!"), won("level")]
 }
 
+fn file_with(sentence: Str, word: Str) -> Text {
+  `{"finds":[{"sentence":"` + sentence + `","word":"` + word + `"}]}`
+}
+
+test "a saved word may be written differently from how its sentence has it" {
+  io.make_folders("data")
+  io.save("data/collection.json", file_with("Step on no “pets”!", "Pet's"))
+  expect load("data").map(find => find.word) == ["Pet's"]
+}
+
 test "a file that isn't a collection of palindromes is left alone" {
-  damaged = each("", "\{}", "shopping list", `{"finds":[{"sentence":"moon","word":"moon"}]}`)
+  damaged = each(
+    "",
+    "\{}",
+    "shopping list",
+    file_with("moon", "moon"),
+    file_with("noon", "zebra"),
+    file_with("noon", "no"),
+    file_with("?!", "?!"),
+    file_with("", ""),
+    file_with("noon !", "?"),
+    file_with("12 noon", "noon"),
+    file_with("noon", "noon2"),
+  )
   io.make_folders("data")
   io.save("data/collection.json", damaged)
   expect load("data") fails json.Error { .. }
