@@ -38,30 +38,60 @@ const longest_wait = 3s
 fn Saved.add(edit self, new_finds: [Find]) {
   claim @finds.starts_with(old @finds)
   claim every find in new_finds { @finds.has(find) }
+  claim every find in @finds[(old @finds).size..] {
+    new_finds.has(find) and @finds.count_of(find) == 1
+  }
 
   for find in new_finds { @finds.push_unique(find) }
 }
 
+fn finds_in(contents: [u8]?) -> List<Find> {
+  json.decode_saved<Saved>(contents else return []).finds
+}
+
+// The whole collection once these finds are added, and the file's new contents.
+fn extended(contents: [u8]?, new_finds: [Find]) -> (List<Find>, List<u8>) {
+  // What's written reads back as the whole collection. What was there stays, in its order.
+  claim if succeeds { json.means_as_saved(result.1, Saved { finds: result.0 }) }
+  claim if succeeds { result.0.starts_with(finds_in(contents)) }
+  claim if succeeds {
+    every find in new_finds { result.0.has(find) }
+  }
+
+  claim if succeeds {
+    every find in result.0 { new_finds.has(find) or finds_in(contents).has(find) }
+  }
+
+  claim if finds_in(contents) returns _ { succeeds }
+
+  var saved = Saved { finds: finds_in(contents) }
+  saved.add(new_finds)
+  bytes = (json.pretty(json.encode(saved)) + "\n").into_bytes()
+  (saved.finds, bytes)
+}
+
 pub fn load(folder: Path) -> List<Find> {
   bytes = io.read("{folder}/collection.json") catch io.Error { reason: :missing, .. } { return [] }
-  json.decode_saved<Saved>(bytes).finds
+  finds_in(bytes)
 }
 
 // Adds to whatever the file holds by now, and returns the whole collection. A file that can't be
 // read is left as it is.
 pub fn add(folder: Path, new_finds: [Find]) -> List<Find> {
-  io.make_folders(folder)
-  var saved = Saved { finds: [] }
-  io.update("{folder}/collection.json", wait: longest_wait, f: contents => {
-    saved = if contents is some(bytes) {
-      json.decode_saved<Saved>(bytes)
-    } else {
-      Saved { finds: [] }
-    }
+  claim if succeeds { io.update returned _ }
+  claim if succeeds {
+    every find in new_finds { result.has(find) }
+  }
 
-    saved.add(new_finds)
-    (json.pretty(json.encode(saved)) + "\n").into_bytes()
+  claim never uses files except [io.make_folders, io.update]
+
+  io.make_folders(folder)
+  var whole = List<Find>()
+  io.update("{folder}/collection.json", wait: longest_wait, f: contents => {
+    (finds, bytes) = extended(contents, new_finds)
+    whole = finds
+    bytes
   })
 
-  saved.finds
+  whole
 }

@@ -14,6 +14,9 @@ import ./phrase { Phrase }
 import ./view
 import ./word_list
 
+// Only `collection.add` changes any file.
+claim never uses files except [files.read, collection.add]
+
 // Build a palindrome from both ends, and make the two tunnels meet.
 data Options {
   words: cli.File?,  // suggest words from this file, in place of the built-in list
