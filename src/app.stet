@@ -4,25 +4,47 @@ import ./collection { Find }
 import ./phrase { Phrase, Unreadable }
 import ./round { Round }
 import ./route
+import ./tunnel { reads_both_ways }
 import ./word_list { WordList, covers }
 
 pub type Stage = digging | giving_up | through(sentence: Text)
 
-pub data App {
-  round: Round,
+// What has become of the sentence that the crews broke through with.
+pub type SaveStatus = lacks_word | saving | failed(reason: Text) | collected
+
+pub type App {
+  pub readonly round: Round,
   rng: Rng,
-  stage: Stage = :digging,
-  typed: Text = "",
+  pub readonly stage: Stage = :digging,
+  pub readonly typed: Text = "",
   // A position in `suggestions()`, if the player has moved into them.
-  chosen: Size? = none,
-  notice: Text = "",
+  pub readonly chosen: Size? = none,
+  pub notice: Text = "",
   // The collection as it was last read or saved, and the finds that have yet to reach it.
-  finds: Frozen<List<Find>>,
-  unsaved: List<Find> = [],
+  pub readonly finds: Frozen<List<Find>>,
+  pub readonly unsaved: List<Find> = [],
   // Why the last save failed. It's cleared to have the save tried again.
-  save_error: Text? = none,
-  is_browsing: Bool = false,
+  pub save_error: Text? = none,
+  pub is_browsing: Bool = false,
 }
+  // A finished sentence is a palindrome, and is the one that was dug.
+  claim if @stage is :through(sentence) {
+    reads_both_ways(sentence) and @round.tunnel.breakthrough() == sentence
+  }
+  // If it won the round, it's waiting to be saved, or else nothing is and it's in the collection.
+  claim if @stage is :through(_) and Find.of(@round.tunnel, @round.required) is some(find) {
+    if @unsaved.is_empty() { @finds.value.has(find) } else { @unsaved.has(find) }
+  }
+  // A find waits until it's in the collection, and only a winning breakthrough adds one.
+  claim every method {
+    every find in old @unsaved { @unsaved.has(find) or @finds.value.has(find) }
+  }
+  claim every method {
+    every find in @unsaved {
+      (old @unsaved).has(find)
+        or (@stage is :through(_) and Find.of(@round.tunnel, @round.required) == find)
+    }
+  }
 
 // The first round's word is drawn from the list, unless it's given.
 pub fn App.new(
@@ -104,17 +126,23 @@ pub fn App.submit(edit self) {
 }
 
 fn App.dig(edit self, words: Phrase) {
+  @keep_digging()
   if @round.dig(words) { return @set_line("") }
   @notice = "“{words.text}” doesn't fit the rock."
 }
 
 // The words go back on the line, to be changed or punctuated.
 pub fn App.take_back(edit self) {
+  @keep_digging()
   if @round.take_back() is some(text) { @set_line(text) }
 }
 
 pub fn App.break_through(edit self) {
-  claim if (old self).round.tunnel.breakthrough() is some(sentence) { @stage == :through(sentence) }
+  claim match (old self).round.tunnel.breakthrough() {
+    some(sentence) => @stage == :through(sentence) and @round == old @round
+    none => identical(self, App { ..old self, notice: @notice })
+  }
+
   claim match Find.of((old self).round.tunnel, (old self).round.required) {
     some(find) => @unsaved == old @unsaved + [find]
     none => @unsaved == old @unsaved
@@ -141,6 +169,30 @@ pub fn App.break_through(edit self) {
 
 pub fn App.is_save_due(self) -> Bool { not @unsaved.is_empty() and @save_error is none }
 
+// Takes the collection as a save has left it.
+pub fn App.record_save(edit self, take finds: List<Find>) {
+  proved require not @unsaved.is_empty() and every find in @unsaved { finds.has(find) }
+
+  (@finds, @unsaved, @save_error) = (Frozen.of(finds), [], none)
+}
+
+pub fn App.save_status(self) -> SaveStatus {
+  claim if @stage is :through(sentence) {
+    (result is :lacks_word) == not phrase.has_word(sentence, @round.required.letters)
+  }
+
+  claim if @stage is :through(sentence) and result is :collected {
+    any find in @finds.value {
+      find.sentence == sentence and find.word == @round.required.text
+    }
+  }
+
+  if not @round.has_required_word() { return :lacks_word }
+  if @save_error is some(reason) { return :failed(reason) }
+  if @unsaved.is_empty() { :collected } else { :saving }
+}
+
+// Whatever changes the tunnel calls this first, since a finished sentence has to match its tunnel.
 pub fn App.keep_digging(edit self) { @stage = :digging }
 
 // Puts the next word of the shortest win on the line.

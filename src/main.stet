@@ -39,12 +39,13 @@ CantStart is Shown {
 const time_to_stop = 5s
 
 fn save_finds(edit app: App, folder: Path) {
+  if app.unsaved.is_empty() { return }
   finds = collection.add(folder, app.unsaved) catch e {
     app.save_error = "{e}"
     return
   }
 
-  (app.finds, app.unsaved, app.save_error) = (Frozen.of(finds), [], none)
+  app.record_save(finds)
 }
 
 // Takes over the terminal, runs the view until it ends, and then puts the terminal back.

@@ -264,14 +264,15 @@ fn finished(edit app: App, sentence: Str, picture_height: ui.Length) {
 }
 
 fn save_report(edit app: App) {
-  if not app.round.has_required_word() {
-    ui.text("It lacks “{app.round.required.text}”, so it isn't saved.", align: :center)
-  } else if app.save_error is some(reason) {
-    ui.text("Not saved: {reason}. Enter tries again.", style: alarm, align: :center)
-    if ui.is_pressed(:enter) { app.save_error = none }
-  } else {
-    status = if app.unsaved.is_empty() { "It's in your collection." } else { "Saving…" }
-    ui.text(status, style: accent, align: :center)
+  match app.save_status() {
+    :lacks_word =>
+      ui.text("It lacks “{app.round.required.text}”, so it isn't saved.", align: :center)
+    :saving => ui.text("Saving…", style: accent, align: :center)
+    :collected => ui.text("It's in your collection.", style: accent, align: :center)
+    :failed(reason) => {
+      ui.text("Not saved: {reason}. Enter tries again.", style: alarm, align: :center)
+      if ui.is_pressed(:enter) { app.save_error = none }
+    }
   }
 }
 
