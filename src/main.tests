@@ -1,5 +1,6 @@
 // These tests run the real main on a simulated machine.
 import json
+import unix { SignalKind }
 import extra/tui
 import server/scenarios {
   HostProcess, becomes_true, main_host, read_file, run_command, start_command, write_file,
@@ -120,11 +121,69 @@ test "a find that can't be saved is printed at the end" with scenarios {
   })
 }
 
-test "a damaged collection stops the game from starting, and is left alone" with scenarios {
+test "a find that's still unsaved is saved when a signal stops the game" with scenarios {
+  signal = each(SignalKind.term, :hup)
   with_game(() => {
+    game = start(evil_round)
+    main_host().edit_disk(disk => disk.free_bytes = 0)
+    press(game, "live\revil\r\r", "Not saved")
+    main_host().edit_disk(disk => disk.free_bytes = 1 << 20)
+    game.signal(signal)
+    expect game.wait_for_exit(10s) == 128 + signal.number and saved_sentences() == ["live evil"]
+  })
+}
+
+test "the next win also saves a find whose save failed" with scenarios {
+  with_game(() => {
+    game = start(evil_round)
+    main_host().edit_disk(disk => disk.free_bytes = 0)
+    press(game, "live\revil\r\r", "Not saved")
+    main_host().edit_disk(disk => disk.free_bytes = 1 << 20)
+    press(game, "\x1b", "No leftover rock")
+    press(game, "a\r\r", "It's in your collection.")
+    expect saved_sentences() == ["live evil", "live a evil"]
+  })
+}
+
+test "a breakthrough without the required word saves nothing" with scenarios {
+  with_game(() => {
+    game = start(evil_round)
+    press(game, "lived\rdevil\r\r", "It lacks “evil”")
+    game.type_text(quit)
+    expect game.wait_for_exit(1s) == 0 and read_file("data/collection.json") is none
+  })
+}
+
+test "a collection that's damaged during a game is left alone" with scenarios {
+  with_game(() => {
+    game = start(evil_round)
     write_file("data/collection.json", "oops")
-    expect_refusal("--words words", 2, "can't read collection.json")
+    press(game, "live\revil\r\r", "Not saved")
+    game.type_text(quit)
+    expect game.wait_for_exit(1s) == 1 and screen(game).contains("live evil")
     expect read_file("data/collection.json") == "oops"
+  })
+}
+
+test "without --data, the collection is in the user's data folder" with scenarios {
+  (variables, folder) = each(
+    ("HOME=/me XDG_DATA_HOME=/shelf", "/shelf/tunnels"),
+    ("HOME=/me", "/me/.local/share/tunnels"),
+  )
+  scenarios.run(main, autostart: false, settings: variables.words().list(), () => {
+    game = start_command("--word noon", has_terminal: true)
+    press(game, "", "Required word")
+    press(game, "noon\r\r", "It's in your collection.")
+    expect read_file("{folder}/collection.json") is not none
+  })
+}
+
+test "a damaged collection stops the game from starting, and is left alone" with scenarios {
+  damaged = each("oops", `{"finds":[{"sentence":"noon","word":"zebra"}]}`)
+  with_game(() => {
+    write_file("data/collection.json", damaged)
+    expect_refusal("--words words", 2, "can't read collection.json")
+    expect read_file("data/collection.json") == damaged
   })
 }
 
