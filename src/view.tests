@@ -1,8 +1,11 @@
 // A Session runs the view with no terminal.
+import ./referee { Referee }
 import ./word_list
 
 const down = "\x1b[B"
 const up = "\x1b[A"
+const page_down = "\x1b[6~"
+const page_up = "\x1b[5~"
 const backspace = "\x7f"
 const escape = "\x1b"
 const hint = "\x07"
@@ -10,18 +13,22 @@ const break_through = "\x14"
 const browse = "\x0f"
 const new_round = "\x0e"
 
+const listed = "never odd or even seven eve step on no pets zebra"
+
 type Game { app: App, session: ui.Session }
 
 fn Game.new(required: Str, size: (Int, Int) = (80, 24)) -> Game {
-  words = word_list.parse("never odd or even seven eve step on no pets zebra").words
+  words = word_list.parse(listed).words
   Game { app: App.new(words, Phrase.parse(required), 1, []), session: ui.Session.new(size) }
 }
 
-// Returns the text on the screen after these keys are typed.
-fn Game.press(edit self, keys: Str) -> Text {
+fn Game.frame_after(edit self, keys: Str) -> Frame {
   @session.send_keys(keys)
-  @session.render((edit provider) => with ui.View = edit provider { show(edit @app) }).text()
+  @session.render((edit provider) => with ui.View = edit provider { show(edit @app) })
 }
+
+// Returns the text on the screen after these keys are typed.
+fn Game.press(edit self, keys: Str) -> Text { @frame_after(keys).text() }
 
 fn screen_after(keys: Str) -> Text {
   var game = Game.new("odd")
@@ -118,7 +125,7 @@ table Keys  | text: Str {
   tab       | "\t"
   next      | down
   previous  | up
-  next_page | "\x1b[6~"
+  next_page | page_down
   erase     | backspace
   clear     | escape
   ask       | hint
@@ -144,4 +151,187 @@ test "whatever is pressed, on a screen of any size, the rules hold" (
       expect letters == letters.reversed()
     }
   }
+}
+
+// The suggestions take two columns here, and the whole list doesn't fit on one page.
+const paged_size = (60, 16)
+
+data Cell { word: Text, has_star: Bool }
+
+fn Cell.read(text: Str) -> Cell? {
+  word = try text.words().first_where(part => part != "★" and part != "×")
+  Cell { word, has_star: text.starts_with("★") }
+}
+
+fn panel_rows(frame: Frame) -> List<List<Run>> {
+  frame.runs().filter(row => row.first() is some(run) and run.text.starts_with("│"))
+}
+
+// The suggestions on a screen of `paged_size`.
+fn cells_in(frame: Frame) -> List<Cell> {
+  panel_rows(frame).flat_map(runs => {
+    row = runs.map(run => run.text).join("").char_list()
+    row[2..row.size - 2].chunks(28).filter_map(cell => Cell.read(spell(cell)))
+  })
+}
+
+fn highlighted_word(frame: Frame) -> Text? {
+  lit = panel_rows(frame).flat_map(runs => runs.filter(run => run.style.reverse))
+  expect lit.size <= 1
+  Cell.read((try lit.first()).text)?.word
+}
+
+fn expect_suggestions(frame: Frame, judge: Referee) {
+  fitting = judge.suggestions()
+  expect frame.text().contains("Fitting words: {fitting.size} ")
+  expect (highlighted_word(frame) is not none) == (judge.choice > 0)
+  if fitting.is_empty() { return }
+
+  cells = cells_in(frame)
+  expect not cells.is_empty()
+  if fitting.size <= 2 * panel_rows(frame).size {
+    expect cells.map(cell => cell.word).sorted() == fitting.sorted()
+  }
+
+  for cell in cells {
+    expect fitting.has(cell.word)
+    expect cell.has_star
+      == (judge.board.after(cell.word) is some(next) and next.can_break_through())
+  }
+}
+
+fn expect_agreement(app: App, frame: Frame, judge: Referee) {
+  (screen, board) = (frame.text(), judge.board)
+  has_word = board.has(judge.required)
+  expect app.round.tunnel.start == board.left.join(" ")
+  expect app.round.tunnel.end == board.right.join(" ")
+  expect app.typed == judge.line and app.unsaved.map(find => find.sentence) == judge.wins
+  expect screen.contains("Required word: {judge.required} ") and screen.contains("✓") == has_word
+  expect screen.contains("The tunnels meet!") == (judge.screen is :finished)
+  expect screen.contains("Give up this tunnel?") == (judge.screen is :giving_up)
+  match judge.screen {
+    :giving_up => {}
+    :finished => {
+      expect app.stage == :through(board.sentence())
+      if board.sentence().size <= 56 {
+        expect screen.lines().count(line => line.trim() == board.sentence()) == 2
+        expect screen.contains("Saving…") == has_word
+          and screen.contains("It lacks") == not has_word
+      }
+    }
+    :digging => {
+      expect screen.contains("★ Breakthrough!") == (board.can_break_through() and has_word)
+      expect screen.contains("☆ Breakthrough") == (board.can_break_through() and not has_word)
+      expect screen.contains(if board.is_left_turn { "Left crew ►" } else { "Right crew ◄" })
+      expect screen.contains(
+        if board.rock().is_empty() {
+          "No leftover rock"
+        } else {
+          "Leftover rock: {"{board.rock()} ".first_bytes(40)}"
+        }
+      )
+      expect_suggestions(frame, judge)
+    }
+  }
+}
+
+// A real game and the referee's, which get the same keys.
+type Match { game: Game, judge: Referee, frame: Frame }
+
+fn Match.new(required: Str) -> Match {
+  var game = Game.new(required, paged_size)
+  frame = game.frame_after("")
+  Match { game, judge: Referee { list: listed.words().map(word => "{word}"), required }, frame }
+}
+
+fn Match.press(edit self, key: Str) {
+  highlighted = highlighted_word(@frame)
+  @frame = @game.frame_after(key)
+
+  // The referee can't know which word is drawn or hinted, so it takes those from the game.
+  round = @game.app.round
+  edit judge = @judge
+  match judge.screen {
+    :finished if key == new_round => judge.new_round(round.required.text)
+    :finished => if key == escape { judge.screen = :digging }
+    :giving_up if key == "y" => judge.new_round(round.required.text)
+    :giving_up => if key == "n" or key == escape { judge.screen = :digging }
+    :digging if key == new_round => if judge.history.is_empty() {
+      judge.new_round(round.required.text)
+    } else {
+      judge.screen = :giving_up
+    }
+    :digging if key == hint => if @frame.text().contains("Try this") {
+      judge.board.is_left_turn = round.crew is :left
+      judge.set_line(@game.app.typed)
+      expect judge.suggestions().has(judge.line)
+    }
+    :digging if key == "\r" => judge.enter(highlighted)
+    :digging if key == "\t" => judge.switch_crew()
+    :digging if key == down => judge.move_choice(1)
+    :digging if key == up => judge.move_choice(-1)
+    :digging if key == page_down => judge.move_choice(10)
+    :digging if key == page_up => judge.move_choice(-10)
+    :digging if key == backspace => judge.backspace()
+    :digging if key == escape => judge.set_line("")
+    :digging if key == break_through => judge.break_through()
+    :digging => judge.set_line(judge.line + key)
+  }
+
+  expect_agreement(@game.app, @frame, @judge)
+}
+
+// Single keys seldom get far into a round, so some of these are several.
+table Action    | keys: List<Text> {
+  type_e        | ["e"]
+  type_n        | ["n"]
+  type_y        | ["y"]
+  type_space    | [" "]
+  type_comma    | [","]
+  dig_required  | ["E", "v", "e", "!", "\r"]
+  dig_longer    | ["e", "v", "e", "n", "\r"]
+  dig_two       | ["o", "n", " ", "n", "o", "\r"]
+  dig_first     | [down, "\r"]
+  dig_second    | [down, down, "\r"]
+  dig_far       | [page_down, "\r"]
+  dig_hint      | [hint, "\r"]
+  press_enter   | ["\r"]
+  press_tab     | ["\t"]
+  press_down    | [down]
+  press_up      | [up]
+  press_pg_down | [page_down]
+  press_pg_up   | [page_up]
+  press_erase   | [backspace]
+  press_escape  | [escape]
+  press_finish  | [break_through]
+  press_restart | [new_round]
+}
+
+test "whatever is pressed, the screen shows what a plain game would" (actions: List<Action>) {
+  var played = Match.new("eve")
+  for action in actions {
+    for key in action.keys { played.press(key) }
+  }
+}
+
+test "Down reaches each fitting word once, and Enter digs the one that's highlighted" {
+  (keys, fitting) = each(
+    ("", listed),
+    ("\t", listed),
+    ("e", "even eve"),
+    ("n\r", "even seven on"),
+    ("\ts\r", "seven step"),
+  )
+  var dug = List<Text>()
+  for presses in 1..=fitting.words().count() {
+    var played = Match.new("odd")
+    for key in keys.chars { played.press("{key}") }
+    for _ in 0..presses { played.press(down) }
+    word = highlighted_word(played.frame) else panic("nothing is highlighted")
+    played.press("\r")
+    expect played.judge.history.last() is some((_, last)) and last == word
+    dug.push(word)
+  }
+
+  expect dug.sorted().join(" ") == fitting.words().list().sorted().join(" ")
 }

@@ -1,0 +1,111 @@
+// A slow, plain game to judge the real one by. It's written from SPEC.md and NOTES.md, for ASCII
+// text, and must call none of the game's code, or one slip would change both.
+
+pub fn plain(text: Str) -> Text {
+  var letters = ""
+  for c in text.lower_ascii().chars {
+    if c is 'a'..='z' { letters.push_char(c) }
+  }
+
+  letters
+}
+
+fn backward(letters: Str) -> Text {
+  letters.bytes.reversed().into_text() else panic("the letters are ASCII")
+}
+
+// The words that each crew has dug, in reading order, and whose turn it is.
+pub data Board { left: List<Text> = [], right: List<Text> = [], is_left_turn: Bool = true }
+
+fn Board.from_left(self) -> Text { plain(@left.join("")) }
+
+fn Board.from_right(self) -> Text { backward(plain(@right.join(""))) }
+
+pub fn Board.sentence(self) -> Text { (@left + @right).join(" ") }
+
+// The unmatched letters, in the order that the sentence has them.
+pub fn Board.rock(self) -> Text {
+  whole = plain(@sentence())
+  matched = min(@from_left().size, @from_right().size)
+  whole[matched..whole.size - matched]
+}
+
+pub fn Board.can_break_through(self) -> Bool {
+  not @sentence().is_empty() and @rock() == backward(@rock())
+}
+
+pub fn Board.has(self, word: Str) -> Bool { (@left + @right).any(dug => plain(dug) == plain(word)) }
+
+pub fn Board.after(self, line: Str) -> Board? {
+  words: List<Text> = line.words().map(word => "{word}")
+  var next = copy self
+  if @is_left_turn { next.left = @left + words } else { next.right = words + @right }
+  (left, right) = (next.from_left(), next.from_right())
+  if plain(line).is_empty() or not (left.starts_with(right) or right.starts_with(left)) {
+    return none
+  }
+
+  next.is_left_turn = left.size <= right.size
+  next
+}
+
+fn Board.is_ahead(self) -> Bool {
+  (left, right) = (@from_left().size, @from_right().size)
+  if @is_left_turn { left > right } else { right > left }
+}
+
+pub type Screen = digging | giving_up | finished
+
+pub data Referee {
+  list: List<Text>,
+  required: Text,
+  board: Board = Board {},
+  // The board before each dig, and what was dug.
+  history: List<(Board, Text)> = [],
+  line: Text = "",
+  // How far down the suggestions the player has moved. 0 is the line itself.
+  choice: Int = 0,
+  screen: Screen = :digging,
+  wins: List<Text> = [],
+}
+
+pub fn Referee.suggestions(self) -> List<Text> {
+  if @board.is_ahead() { return [] }
+  @list.filter(word => @board.after(word) is not none and plain(word).starts_with(plain(@line)))
+}
+
+pub fn Referee.set_line(edit self, take line: Text) { (@line, @choice) = (line, 0) }
+
+pub fn Referee.move_choice(edit self, rows: Int) {
+  @choice = (@choice + rows).clamp(0, @suggestions().size)
+}
+
+pub fn Referee.switch_crew(edit self) {
+  (@board.is_left_turn, @choice) = (not @board.is_left_turn, 0)
+}
+
+pub fn Referee.enter(edit self, highlighted: Text?) {
+  words = (highlighted else @line).words().list().join(" ")
+  if words.is_empty() { return @break_through() }
+  next = @board.after(words) else return
+  @history.push((replace(edit @board, next), words))
+  @set_line("")
+}
+
+pub fn Referee.backspace(edit self) {
+  if not @line.is_empty() { return @set_line(@line[..@line.size - 1]) }
+  (before, words) = @history.pop() else return
+  @board = before
+  @set_line(words)
+}
+
+pub fn Referee.break_through(edit self) {
+  if not @board.can_break_through() { return }
+  if @board.has(@required) { @wins.push(@board.sentence()) }
+  @screen = :finished
+  @set_line("")
+}
+
+pub fn Referee.new_round(edit self, take required: Text) {
+  self = Referee { list: @list, required, wins: @wins }
+}
