@@ -80,6 +80,20 @@ test "a win is in the collection of the next game, even after a kill" with scena
   })
 }
 
+test "the collection page lists every find, with the newest first" with scenarios {
+  with_game(() => {
+    write_file("data/collection.json", `{"finds":[{"sentence":"Noon!","word":"noon"}]}`)
+    game = start(evil_round)
+    press(game, "live\revil\r\r", "Collected: 2")
+    press(game, "\x0f", "Your collection")
+    rows = screen(game)
+      .lines()
+      .filter(line => line.contains("letters"))
+      .map(line => "{line.replace("│", "").trim()}")
+    expect rows == ["live evil   evil · 8 letters", "Noon!   noon · 4 letters"]
+  })
+}
+
 test "a win is saved if the player quits in the same instant" with scenarios {
   key = each(quit, "\x03")
   with_game(() => {
