@@ -1,5 +1,6 @@
 // The state of the interface, and what the player can do to it. There are no ports here.
 import random { Rng }
+import unicode
 import ./collection { Find }
 import ./phrase { Phrase, Unreadable }
 import ./round { Round }
@@ -81,10 +82,11 @@ pub fn App.give_up(edit self) {
 // The positions of the round's offers that begin with what's been typed.
 pub fn App.suggestions(self) -> List<Size> {
   claim result == range_list(0, @round.offers.value.size).filter(at => {
-    @round.offers.value[at].word.letters.starts_with(phrase.letters_in(@typed))
+    @round.offers.value[at].word.letters.starts_with(phrase.letters_in(unicode.nfc(@typed)))
   })
 
-  prefix = phrase.letters_in(@typed)
+  // A listed word has its accents composed with their letters, and a keyboard may not.
+  prefix = phrase.letters_in(unicode.nfc(@typed))
   var found = List<Size>()
   for at, offer in @round.offers.value {
     if offer.word.letters.starts_with(prefix) { found.push(at) }

@@ -48,6 +48,12 @@ test "typing narrows the suggestions, and the arrows choose one" {
   expect screen_after("ne{down}{up}\r").contains("Leftover rock: ne ")
 }
 
+test "an accent narrows the suggestions, however the keyboard encodes it" {
+  var game = Game.new("été")
+  screen = game.press(each("é", "e\u{301}"))
+  expect screen.contains("Fitting words: 1 ") and screen.contains("★ été")
+}
+
 test "a line that can't be dug stays, with the reason" {
   expect screen_after("step\rcats\r").contains("“cats” doesn't fit the rock.")
   expect screen_after("step\rcats\r").contains("Right crew ◄ cats")
