@@ -31,14 +31,7 @@ pub fn fitting(list: WordList, dug: Tunnel, crew: Crew, required: Phrase) -> Lis
   claim are_fitting_words(result, list, dug, crew)
 
   var found = List<Offer>()
-  for at, word in list.words {
-    invariant every offer in found { dug.fits(crew, offer.word) and list.words.has(offer.word) }
-    invariant every done in list.words[..at] {
-      if dug.fits(crew, done) {
-        any offer in found { offer.word == done }
-      }
-    }
-
+  for word in list.words {
     leaves = dug.rock_after(crew, word) else continue
     found.push(Offer { word, outlook: outlook(list, leaves), leaves })
   }

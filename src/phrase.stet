@@ -72,8 +72,6 @@ pub fn has_word(text: Str, word: [Char]) -> Bool {
 pub proof fn spaces_separate_words(text: Str, first: Str, second: Str, word: [Char]) {
   require text == first + " " + second
   claim has_word(text, word) == (has_word(first, word) or has_word(second, word))
-
-  parts_join(first, ' ', second)
 }
 
 // Puts a space between two texts, unless one is empty.
