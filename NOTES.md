@@ -4,6 +4,7 @@
 - **Does an untouched tunnel offer a breakthrough?** Its unmatched letters are empty, and so a palindrome, but there's no sentence. We offer one only once a word has been dug.
 - **What is a breakthrough without the required word?** The spec offers one whenever the letters allow it, so we do. The sentence is finished and shown, but not saved, and the player can go back and dig on.
 - **Must a typed word be in the list?** We take the list as a source of suggestions and not as a judge, so names and rare words can be typed. So can nonsense.
+- **Is a mark that stands apart from its letter a letter, or punctuation?** Hindi vowel signs and Thai tone marks are such marks, and the spec doesn't say how they mirror. We refuse them, as we do digits.
 
 ## Rules that must always hold
 1. A sentence that I finish has exactly the same letters forward and backward, ignoring spaces and punctuation.
@@ -23,4 +24,5 @@
 - The same sentence for the same required word is collected once.
 - A round that's in progress isn't saved. Ctrl-N asks before dropping it, and quitting doesn't.
 - If a save fails, the game says so and goes on. It tries again on request, at the next win and on exit, and if that fails too, it prints the sentences and exits with 1.
-- A collection file that's damaged is never overwritten. The game says what's wrong and exits with 2, as it does for a bad option or word list.
+- A collection file that's damaged is never overwritten. At the start, the game says what's wrong and exits with 2, as it does for a bad option or word list. Later on, the save fails.
+- A file counts as damaged if any find in it isn't a palindrome, has no letters, lacks its required word or has a character that can't be dug.
