@@ -33,7 +33,7 @@ For a first win with that last command, type `Reward a`, Enter, `drawer.`, Enter
 - **Sentences.** A finished sentence is the one that was dug, has the same letters forward and backward, and has nothing else but spaces and punctuation. That stays true for as long as the game is on its finished screen.
 - **Digging.** The leftover rock is exactly the unmatched letters. A dig is accepted if and only if the two ends still mirror each other with it. Its words then join that crew's end, the other end stays as it was, and the turn goes to the crew that's behind. Taking it back restores the tunnel and the turn, and is possible until the tunnel is untouched.
 - **Suggestions.** A round holds exactly the listed words that fit, for the tunnel as it is and the crew whose turn it is, or none if that crew is ahead. Typing narrows them to exactly those that begin with the typed letters.
-- **The word list.** Once its text is split into entries, every entry that can be dug reaches the game, or one with the same letters does whose spelling takes no more bytes.
+- **The word list.** Reading it keeps every entry that can be dug. A game's list has each word that the game was started with, or one with the same letters whose spelling takes no more bytes.
 - **Breakthroughs.** Once anything is dug, one is available exactly when the rock is a palindrome. Trying when there's none changes nothing but the notice.
 - **The required word.** It's found exactly when it stands by itself between spaces. Breaking through puts the sentence up for saving exactly when it's found, which is also when the round reports it for the ✓. Nothing else puts a sentence up for saving.
 - **The collection.** Every find is a palindrome that has letters and its required word. A find waits to be saved until a save has returned it, and only then is its status "in your collection". The contents that are worked out for a save have the file's old finds in order, the new ones and no others, and they read back. Nothing but a save changes a file.
@@ -47,5 +47,5 @@ The proofs stop at the game's state and at those contents. They take Unicode's t
 ## What's only tested
 
 - The screen and the keys. Random keys are played against a plain second game, which checks after each one that a breakthrough is offered exactly when it should be, that the rock, the ✓, the suggestions and their ★ are right, and that Enter digs the highlighted word. That's in ASCII and at one screen size.
-- Reading a word list's file and splitting it into entries, the order and marks of the suggestions, the hints, and that a drawn word can be won with.
+- Opening a word list, splitting it into entries and handing its words to the game. Also the order and marks of the suggestions, the hints, and that a drawn word can be won with.
 - That a save is started, and that its contents reach the disk. Tests try crashes, power cuts, a full disk, signals, a damaged file and two games at once.

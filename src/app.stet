@@ -55,6 +55,7 @@ pub fn App.new(
   take finds: List<Find>,
 ) -> App {
   require not words.is_empty()
+  claim result.finds.value == old finds and result.unsaved.is_empty()
   claim every word in old words { covers(result.round.list.words, word) }
   claim if first_word is some(word) {
     result.round.required == word and covers(result.round.list.words, word)
