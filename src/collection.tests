@@ -17,6 +17,11 @@ test "a find needs both a breakthrough and the required word" {
   expect find_for("Step on pets!", "pets") is none
 }
 
+test "a Turkish capital İ is an i, in the sentence and in the required word" {
+  expect find_for("İki", "iki")?.sentence == "İki"
+  expect find_for("iki", "İki")?.sentence == "iki"
+}
+
 test "finds are kept in order, and each only once" {
   expect load("data").is_empty()
   _ = add("data", [won("noon"), won("Été!")])
