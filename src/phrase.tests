@@ -5,6 +5,19 @@ test "capitals, spaces and punctuation don't count" {
   expect letters("«Été» — à+") == "étéà"
 }
 
+// Unicode has no letters with capitals above this.
+const last_cased = 0x1ffff
+
+test "in every alphabet, a letter is the same as its capital and its small form" {
+  for code in 0..=last_cased {
+    c = Char.of(u32(code)) else continue
+    expect letters_in("{unicode.lower_char(c)}") == letters_in("{c}")
+
+    // The capital of Turkish ı is I, which is taken: see NOTES.md.
+    expect (letters_in("{unicode.upper_char(c)}") == letters_in("{c}")) == (c != 'ı')
+  }
+}
+
 test "a phrase keeps its spelling, with its spaces tidied" {
   expect Phrase.parse("  A man,\t a  plan ").text == "A man, a plan"
 }
