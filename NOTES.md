@@ -5,6 +5,7 @@
 - **What is a breakthrough without the required word?** The spec offers one whenever the letters allow it, so we do. The sentence is finished and shown, but not saved, and the player can go back and dig on.
 - **Must a typed word be in the list?** We take the list as a source of suggestions and not as a judge, so names and rare words can be typed. So can nonsense.
 - **Is a mark that stands apart from its letter a letter, or punctuation?** Hindi vowel signs and Thai tone marks are such marks, and the spec doesn't say how they mirror. We refuse them, as we do digits.
+- **Is a capital I an i, or a Turkish ı?** The game doesn't know the language, so it's always an i, as İ is. "ışı" is a palindrome and "Işı" isn't. Taking i and ı for one letter would accept Turkish sentences that aren't palindromes.
 
 ## Rules that must always hold
 1. A sentence that I finish has exactly the same letters forward and backward, ignoring spaces and punctuation.

@@ -3,7 +3,7 @@ import unicode
 
 // The letters of a text, without its capitals, spaces and punctuation.
 pub spec fn letters_of(text: [Char]) -> [Char] {
-  text.filter(c => unicode.is_letter(c)).map(c => unicode.fold_char(c))
+  text.filter(c => unicode.is_letter(c)).map(c => unicode.fold_char(unicode.lower_char(c)))
 }
 
 // Whether all that `letters_of` leaves out of this text is spaces and punctuation.
@@ -16,7 +16,10 @@ pub spec fn is_plain_writing(text: Str) -> Bool {
 pub fn letters_in(text: Str) -> List<Char> {
   claim result == letters_of(text.char_list())
 
-  text.char_list().filter(c => unicode.is_letter(c)).map(c => unicode.fold_char(c))
+  // Folding alone would leave Turkish İ as it is, and lowering alone would keep Greek ς from σ.
+  text.char_list()
+    .filter(c => unicode.is_letter(c))
+    .map(c => unicode.fold_char(unicode.lower_char(c)))
 }
 
 pub fn spell(letters: [Char]) -> Text {

@@ -5,16 +5,28 @@ test "capitals, spaces and punctuation don't count" {
   expect letters("«Été» — à+") == "étéà"
 }
 
-// Unicode has no letters with capitals above this.
-const last_cased = 0x1ffff
+fn all_letters() -> List<Char> {
+  var found = List<Char>()
+  for code in 0..=0x10ffff {
+    if Char.of(u32(code)) is some(c) and unicode.is_letter(c) { found.push(c) }
+  }
+
+  found
+}
 
 test "in every alphabet, a letter is the same as its capital and its small form" {
-  for code in 0..=last_cased {
-    c = Char.of(u32(code)) else continue
+  for c in all_letters() {
     expect letters_in("{unicode.lower_char(c)}") == letters_in("{c}")
 
     // The capital of Turkish ı is I, which is taken: see NOTES.md.
     expect (letters_in("{unicode.upper_char(c)}") == letters_in("{c}")) == (c != 'ı')
+  }
+}
+
+// A collection file may come from a version that only folded its letters.
+test "letters that fold alike are the same, so a saved palindrome is still one" {
+  for c in all_letters() {
+    expect letters_in("{unicode.fold_char(c)}") == letters_in("{c}")
   }
 }
 
