@@ -135,6 +135,27 @@ test "a find that can't be saved is printed at the end" with scenarios {
   })
 }
 
+test "breaking through again doesn't make a second unsaved find" with scenarios {
+  with_game(() => {
+    game = start(evil_round)
+    main_host().edit_disk(disk => disk.free_bytes = 0)
+    press(game, "live\revil\r\r", "Not saved")
+    press(game, "\x1b", "No leftover rock")
+    press(game, "\r", "Not saved")
+    expect screen(game).contains("Unsaved: 1")
+    game.type_text(quit)
+    expect game.wait_for_exit(1s) == 1 and screen(game).count("live evil") == 1
+  })
+}
+
+test "a sentence is collected once, however its required word was spelled" with scenarios {
+  with_game(() => {
+    press(start(evil_round), "live\revil\r\r", "It's in your collection.")
+    press(start("--words words --word Evil"), "live\revil\r\r", "It's in your collection.")
+    expect saved_sentences() == ["live evil"]
+  })
+}
+
 test "a find that's still unsaved is saved when a signal stops the game" with scenarios {
   signal = each(SignalKind.term, :hup)
   with_game(() => {
