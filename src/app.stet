@@ -1,7 +1,7 @@
 // The state of the interface, and what the player can do to it. There are no ports here.
 import random { Rng }
 import unicode
-import ./collection { Find }
+import ./collection { Find, has_no_repeats }
 import ./phrase { Phrase, Unreadable }
 import ./round { Round }
 import ./route
@@ -36,6 +36,8 @@ pub type App {
   claim if @stage is :through(_) and Find.of(@round.tunnel, @round.required) is some(find) {
     if @unsaved.is_empty() { @finds.value.has(find) } else { @unsaved.has(find) }
   }
+  // No win waits twice.
+  claim has_no_repeats(@unsaved, 0)
   // A find waits until it's in the collection, and only a winning breakthrough adds one.
   claim every method {
     every find in old @unsaved { @unsaved.has(find) or @finds.value.has(find) }

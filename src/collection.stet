@@ -27,6 +27,18 @@ pub fn Find.of(dug: Tunnel, required: Phrase) -> Find? {
   Find { sentence, word: required.text }
 }
 
+// Whether these have this sentence for this required word, however the word is spelled.
+pub spec fn has_win(finds: [Find], find: Find) -> Bool {
+  any kept in finds {
+    kept.sentence == find.sentence and letters(kept.word) == letters(find.word)
+  }
+}
+
+// Whether each find from this position on is a win that no earlier one has.
+pub spec fn has_no_repeats(finds: [Find], first: Size) -> Bool {
+  every at in first..finds.size { not has_win(finds[..at], finds[at]) }
+}
+
 // The oldest comes first.
 data Saved { finds: List<Find> }
 
@@ -62,6 +74,7 @@ fn extended(contents: [u8]?, new_finds: [Find]) -> (List<Find>, List<u8>) {
     every find in result.0 { new_finds.has(find) or finds_in(contents).has(find) }
   }
 
+  claim if succeeds { has_no_repeats(result.0, finds_in(contents).size) }
   claim if finds_in(contents) returns _ { succeeds }
 
   var saved = Saved { finds: finds_in(contents) }

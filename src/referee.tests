@@ -66,7 +66,8 @@ pub data Referee {
   // How far down the suggestions the player has moved. 0 is the line itself.
   choice: Int = 0,
   screen: Screen = :digging,
-  wins: List<Text> = [],
+  // Each sentence that has won, with the letters of its required word.
+  wins: List<(Text, Text)> = [],
 }
 
 pub fn Referee.suggestions(self) -> List<Text> {
@@ -101,7 +102,7 @@ pub fn Referee.backspace(edit self) {
 
 pub fn Referee.break_through(edit self) {
   if not @board.can_break_through() { return }
-  if @board.has(@required) { @wins.push(@board.sentence()) }
+  if @board.has(@required) { @wins.push_unique((@board.sentence(), plain(@required))) }
   @screen = :finished
   @set_line("")
 }

@@ -211,7 +211,8 @@ fn expect_agreement(app: App, frame: Frame, judge: Referee) {
   has_word = board.has(judge.required)
   expect app.round.tunnel.start == board.left.join(" ")
   expect app.round.tunnel.end == board.right.join(" ")
-  expect app.typed == judge.line and app.unsaved.map(find => find.sentence) == judge.wins
+  expect app.typed == judge.line
+  expect app.unsaved.map(find => (find.sentence, referee.plain(find.word))) == judge.wins
   expect screen.contains("Required word: {judge.required} ") and screen.contains("✓") == has_word
   expect screen.contains("The tunnels meet!") == (judge.screen is :finished)
   expect screen.contains("Give up this tunnel?") == (judge.screen is :giving_up)
