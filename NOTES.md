@@ -22,7 +22,7 @@
 - Suggestions have the required word first and dead ends last, and otherwise longer words come first.
 - A required word is drawn so that the list can win with it, and if possible so that it has four letters or more and takes three words or more. If the list can't win with any, the player has to bring words of their own. A word from `--word` joins the list, and may not be winnable.
 - A list's entries that can't be dug, such as "3rd", are skipped, and the game says how many. Of entries with the same letters, the shortest spelling is kept.
-- The same sentence for the same required word is collected once.
+- The same sentence for the same required word is collected once, however the required word was spelled. A sentence that's written with other capitals, spaces or punctuation is another sentence.
 - A round that's in progress isn't saved. Ctrl-N asks before dropping it, and quitting doesn't.
 - If a save fails, the game says so and goes on. It tries again on request, at the next win and on exit, and if that fails too, it prints the sentences and exits with 1.
 - A collection file that's damaged is never overwritten. At the start, the game says what's wrong and exits with 2, as it does for a bad option or word list. Later on, the save fails.

@@ -1,11 +1,11 @@
 // The state of the interface, and what the player can do to it. There are no ports here.
 import random { Rng }
 import unicode
-import ./collection { Find, has_no_repeats }
+import ./collection { Find, has_no_repeats, has_win }
 import ./phrase { Phrase, Unreadable }
 import ./round { Round }
 import ./route
-import ./tunnel { reads_both_ways }
+import ./tunnel { letters, reads_both_ways }
 import ./word_list { WordList, covers }
 
 pub type Stage = digging | giving_up | through(sentence: Text)
@@ -34,13 +34,13 @@ pub type App {
   }
   // If it won the round, it's waiting to be saved, or else nothing is and it's in the collection.
   claim if @stage is :through(_) and Find.of(@round.tunnel, @round.required) is some(find) {
-    if @unsaved.is_empty() { @finds.value.has(find) } else { @unsaved.has(find) }
+    if @unsaved.is_empty() { has_win(@finds.value, find) } else { has_win(@unsaved, find) }
   }
   // No win waits twice.
   claim has_no_repeats(@unsaved, 0)
   // A find waits until it's in the collection, and only a winning breakthrough adds one.
   claim every method {
-    every find in old @unsaved { @unsaved.has(find) or @finds.value.has(find) }
+    every find in old @unsaved { @unsaved.has(find) or has_win(@finds.value, find) }
   }
   claim every method {
     every find in @unsaved {
@@ -149,8 +149,8 @@ pub fn App.break_through(edit self) {
   }
 
   claim match Find.of((old self).round.tunnel, (old self).round.required) {
-    some(find) => @unsaved == old @unsaved + [find]
-    none => @unsaved == old @unsaved
+    some(find) if not has_win(old @unsaved, find) => @unsaved == old @unsaved + [find]
+    else => @unsaved == old @unsaved
   }
 
   sentence = @round.tunnel.breakthrough() else {
@@ -164,7 +164,7 @@ pub fn App.break_through(edit self) {
   }
 
   if Find.of(@round.tunnel, @round.required) is some(find) {
-    @unsaved.push(find)
+    collection.push_if_new(edit @unsaved, find)
     @save_error = none
   }
 
@@ -176,7 +176,7 @@ pub fn App.is_save_due(self) -> Bool { not @unsaved.is_empty() and @save_error i
 
 // Takes the collection as a save has left it.
 pub fn App.record_save(edit self, take finds: List<Find>) {
-  proved require not @unsaved.is_empty() and every find in @unsaved { finds.has(find) }
+  proved require not @unsaved.is_empty() and every find in @unsaved { has_win(finds, find) }
 
   (@finds, @unsaved, @save_error) = (Frozen.of(finds), [], none)
 }
@@ -188,7 +188,7 @@ pub fn App.save_status(self) -> SaveStatus {
 
   claim if @stage is :through(sentence) and result is :collected {
     any find in @finds.value {
-      find.sentence == sentence and find.word == @round.required.text
+      find.sentence == sentence and letters(find.word) == @round.required.letters
     }
   }
 

@@ -39,6 +39,15 @@ pub spec fn has_no_repeats(finds: [Find], first: Size) -> Bool {
   every at in first..finds.size { not has_win(finds[..at], finds[at]) }
 }
 
+pub fn push_if_new(edit finds: List<Find>, find: Find) {
+  claim finds == if has_win(old finds, find) { old finds } else { old finds + [find] }
+
+  word = letters_in(find.word)
+  if not finds.any(kept => kept.sentence == find.sentence and letters_in(kept.word) == word) {
+    finds.push(find)
+  }
+}
+
 // The oldest comes first.
 data Saved { finds: List<Find> }
 
@@ -49,12 +58,11 @@ const longest_wait = 3s
 
 fn Saved.add(edit self, new_finds: [Find]) {
   claim @finds.starts_with(old @finds)
-  claim every find in new_finds { @finds.has(find) }
-  claim every find in @finds[(old @finds).size..] {
-    new_finds.has(find) and @finds.count_of(find) == 1
-  }
+  claim every find in new_finds { has_win(@finds, find) }
+  claim every find in @finds[(old @finds).size..] { new_finds.has(find) }
+  claim has_no_repeats(@finds, (old @finds).size)
 
-  for find in new_finds { @finds.push_unique(find) }
+  for find in new_finds { push_if_new(edit @finds, find) }
 }
 
 fn finds_in(contents: [u8]?) -> List<Find> {
@@ -67,7 +75,7 @@ fn extended(contents: [u8]?, new_finds: [Find]) -> (List<Find>, List<u8>) {
   claim if succeeds { json.means_as_saved(result.1, Saved { finds: result.0 }) }
   claim if succeeds { result.0.starts_with(finds_in(contents)) }
   claim if succeeds {
-    every find in new_finds { result.0.has(find) }
+    every find in new_finds { has_win(result.0, find) }
   }
 
   claim if succeeds {
@@ -93,7 +101,7 @@ pub fn load(folder: Path) -> List<Find> {
 pub fn add(folder: Path, new_finds: [Find]) -> List<Find> {
   claim if succeeds { io.update returned _ }
   claim if succeeds {
-    every find in new_finds { result.has(find) }
+    every find in new_finds { has_win(result, find) }
   }
 
   claim never uses files except [io.make_folders, io.update]

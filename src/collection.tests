@@ -29,6 +29,11 @@ test "finds are kept in order, and each only once" {
   expect load("data") == [won("noon"), won("Été!"), won("level")]
 }
 
+test "a sentence is kept again for another required word, and for no other reason" {
+  finds = ["live", "evil", "Evil!"].filter_map(word => find_for("Live evil", word))
+  expect add("data", finds).map(find => find.word) == ["live", "evil"]
+}
+
 fn file_with(sentence: Str, word: Str) -> Text {
   `{"finds":[{"sentence":"` + sentence + `","word":"` + word + `"}]}`
 }
@@ -37,6 +42,15 @@ test "a saved word may be written differently from how its sentence has it" {
   io.make_folders("data")
   io.save("data/collection.json", file_with("Step on no “pets”!", "Pet's"))
   expect load("data").map(find => find.word) == ["Pet's"]
+}
+
+test "a file that already has a win twice keeps both" {
+  io.make_folders("data")
+  io.save(
+    "data/collection.json",
+    `{"finds":[{"sentence":"noon","word":"noon"},{"sentence":"noon","word":"Noon"}]}`,
+  )
+  expect add("data", [won("noon"), won("eye")]).map(find => find.word) == ["noon", "Noon", "eye"]
 }
 
 test "a file that isn't a collection of palindromes is left alone" {
