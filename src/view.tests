@@ -42,6 +42,11 @@ test "the screen shows the leftover rock, and only the words that fit it" {
   expect screen.contains("★ pets") and not screen.contains("zebra")
 }
 
+test "of a long rock, the right crew is told the letters that its next word has to end with" {
+  screen = screen_after("A man, a plan, a cat, a ham, a yak, a yam, a hat\r")
+  expect screen.contains("The right crew needs …nalpanama\n")
+}
+
 test "typing narrows the suggestions, and the arrows choose one" {
   expect screen_after("e").contains("Fitting words: 2 ")
   expect screen_after("ne{down}{down}\r").contains("Leftover rock: never")
