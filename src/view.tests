@@ -247,6 +247,23 @@ fn expect_agreement(app: App, frame: Frame, judge: Referee) {
   }
 }
 
+test "a crew is told the letters that it has to match next, as many as there's room for" {
+  (size, columns, is_left_behind) = (each(1..=52), each(44, 60, 80, 121), each(false, true))
+
+  // No two letters that are near each other are alike.
+  dug = "abcdefghijklmnopqrstuvwxyz".repeat(2)[..size]
+  owed = spell(dug.char_list().reversed())
+  var game = Game.new("odd", (columns, 24))
+  screen = game.press("{if is_left_behind { "\t" } else { "" }}{dug}\r")
+  report =
+    screen.lines().first_where(line => line.contains("Leftover rock")) else panic("it isn't shown")
+  (before, needs) = report.cut_text(" crew needs ")
+  room = columns - before.char_count() - " crew needs ".size - "… ".char_count()
+  shown = referee.plain(needs else "")
+  count = min(size, max(room, 0))
+  expect shown == if is_left_behind { owed.first_bytes(count) } else { owed.last_bytes(count) }
+}
+
 // A real game and the referee's, which get the same keys.
 type Match { game: Game, judge: Referee, frame: Frame }
 
