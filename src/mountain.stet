@@ -47,7 +47,7 @@ fn draw_rock(edit frame: Frame) {
   for row in skyline_rows..frame.rows { draw_stone(edit frame, row) }
 }
 
-fn width_of(runs: [Run]) -> Int { runs.sum(run => unicode.display_width(run.text)) }
+pub fn width_of(runs: [Run]) -> Int { runs.sum(run => unicode.display_width(run.text)) }
 
 // The columns that each crew's words can take, beside its drill and their margins.
 fn room_for_words(columns: Int) -> Int { max((columns - thinnest_wall) / 2 - 4, 1) }

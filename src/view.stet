@@ -7,6 +7,7 @@ import ./mountain { success_style, unmatched_style }
 import ./offers { Offer }
 import ./phrase { Phrase, spell }
 import ./round { Round }
+import ./tunnel { Tunnel }
 
 const muted = Style { dim: true }
 const accent = Style { color: :cyan, bold: true }
@@ -70,7 +71,7 @@ fn digging(edit app: App, columns: Size, picture_height: ui.Length) {
       )
     }
 
-    rock_report(app.round)
+    rock_report(app.round, columns - 2)
     input_line(edit app)
     ui.label(if app.notice.is_empty() { preview(app) } else { app.notice }, style: Style {
       color: :magenta,
@@ -126,25 +127,30 @@ fn give_up_dialog(edit app: App) {
   })
 }
 
-fn rock_report(round: Round) {
-  leftover = round.tunnel.rock
-  owed = mountain.owed_letters(round.tunnel)
-  runs: List<Run> = if leftover.letters.is_empty() {
-    [Run { text: "No leftover rock. Either crew can dig any word." }]
-  } else {
-    [
-      Run { text: "Leftover rock: " },
-      Run { text: spell(leftover.ahead.inward(leftover.letters)), style: unmatched_style },
-      Run { text: "   The {leftover.behind()} crew needs " },
-      Run {
-        text: if leftover.behind() is :left { "{owed}…" } else { "…{owed}" },
-        style: unmatched_style,
-      },
-    ]
+fn rock_line(dug: Tunnel, columns: Int) -> List<Run> {
+  leftover = dug.rock
+  if leftover.letters.is_empty() {
+    return [Run { text: "No leftover rock. Either crew can dig any word." }]
   }
 
-  ui.styled_text(runs, wraps: false)
+  lead_in: List<Run> = [
+    Run { text: "Leftover rock: " },
+    Run { text: spell(leftover.ahead.inward(leftover.letters)), style: unmatched_style },
+    Run { text: "   The {leftover.behind()} crew needs " },
+  ]
 
+  // The screen's edge cuts off a line's end, which is what the right crew has to match first.
+  owed = mountain.owed_letters(dug)
+  needed = match leftover.behind() {
+    :left => "{owed}…"
+    :right => unicode.truncate_start("…{owed}", max(columns - mountain.width_of(lead_in), 1))
+  }
+
+  lead_in + [Run { text: needed, style: unmatched_style }]
+}
+
+fn rock_report(round: Round, columns: Int) {
+  ui.styled_text(rock_line(round.tunnel, columns), wraps: false)
   if round.tunnel.breakthrough() is none {
     ui.label("")
   } else if round.has_required_word() {
