@@ -47,6 +47,10 @@ test "of a long rock, the right crew is told the letters that its next word has 
   expect screen.contains("The right crew needs …nalpanama\n")
 }
 
+test "a suggestion shows the rock that it leaves, even if that spells the word" {
+  expect screen_after("noon\r").contains(" on → on ")
+}
+
 test "typing narrows the suggestions, and the arrows choose one" {
   expect screen_after("e").contains("Fitting words: 2 ")
   expect screen_after("ne{down}{down}\r").contains("Leftover rock: never")
