@@ -171,11 +171,12 @@ test "whatever is pressed, on a screen of any size, the rules hold" (
 // The suggestions take two columns here, and the whole list doesn't fit on one page.
 const paged_size = (60, 16)
 
-data Cell { word: Text, has_star: Bool }
+data Cell { word: Text, has_star: Bool, leaves: Text }
 
 fn Cell.read(text: Str) -> Cell? {
   word = try text.words().first_where(part => part != "★" and part != "×")
-  Cell { word, has_star: text.starts_with("★") }
+  (_, leaves) = text.cut_text("→")
+  Cell { word, has_star: text.starts_with("★"), leaves: (leaves else "").trim() }
 }
 
 fn panel_rows(frame: Frame) -> List<List<Run>> {
@@ -210,8 +211,13 @@ fn expect_suggestions(frame: Frame, judge: Referee) {
 
   for cell in cells {
     expect fitting.has(cell.word)
-    expect cell.has_star
-      == (judge.board.after(cell.word) is some(next) and next.can_break_through())
+    next = judge.board.after(cell.word) else panic("a suggestion fits")
+    expect cell.has_star == next.can_break_through()
+
+    // With no rock to match, a word leaves just itself, which goes without saying.
+    leaves = if judge.board.rock().is_empty() { "" } else { next.rock() }
+    expect cell.leaves == leaves
+      or cell.leaves.strip_suffix("…") is some(cut) and leaves.starts_with(cut)
   }
 }
 
@@ -345,6 +351,14 @@ test "whatever is pressed, the screen shows what a plain game would" (actions: L
   for action in actions {
     for key in action.keys { played.press(key) }
   }
+}
+
+test "after any two words, or a word and its mirror, the screen is as a plain game's" {
+  words = listed.words().list()
+  first = each(words)
+  second = each(words + [spell(first.char_list().reversed())[..]])
+  var played = Match.new("odd")
+  for key in "{each("", "\t")}{first} {second}\r".chars { played.press("{key}") }
 }
 
 test "Down reaches each fitting word once, and Enter digs the one that's highlighted" {
