@@ -222,7 +222,7 @@ fn draw_suggestions(edit frame: Frame, app: App, shown: [Size]) {
     frame.put(
       cell / frame.rows * width,
       cell % frame.rows,
-      unicode.fit(offer_text(offer), max(width - 1, 0)),
+      unicode.fit(offer_text(offer, app.round.tunnel), max(width - 1, 0)),
       style,
     )
   }
@@ -237,7 +237,7 @@ fn offer_style(offer: Offer, required: Phrase) -> Style {
   }
 }
 
-fn offer_text(offer: Offer) -> Text {
+fn offer_text(offer: Offer, dug: Tunnel) -> Text {
   mark = match offer.outlook {
     :breakthrough => "★"
     :open => " "
@@ -247,7 +247,7 @@ fn offer_text(offer: Offer) -> Text {
   leftover = spell(offer.leaves.ahead.inward(offer.leaves.letters))
 
   // With no rock to match, a word would only leave itself.
-  is_worth_showing = not leftover.is_empty() and leftover != spell(offer.word.letters)
+  is_worth_showing = not leftover.is_empty() and not dug.rock.letters.is_empty()
   "{mark} {offer.word.text}{if is_worth_showing { " → {leftover}" } else { "" }}"
 }
 
