@@ -7,6 +7,7 @@ const up = "\x1b[A"
 const page_down = "\x1b[6~"
 const page_up = "\x1b[5~"
 const backspace = "\x7f"
+const other_backspace = "\x08"
 const escape = "\x1b"
 const hint = "\x07"
 const break_through = "\x14"
@@ -74,6 +75,10 @@ test "Tab changes crews, and Backspace takes a dig back onto the line" {
   expect screen_after("\tpets\r").contains("The left crew needs step…")
   expect screen_after("step\r\t").contains("This crew is ahead")
   expect screen_after("step\r{backspace}").contains("Left crew ► step")
+}
+
+test "Backspace takes a dig back on a terminal that sends it as Ctrl-H" {
+  expect screen_after("step\r{other_backspace}").contains("Left crew ► step")
 }
 
 test "a breakthrough is offered when the rock is a palindrome, and not otherwise" {
