@@ -316,7 +316,7 @@ fn Match.press(edit self, key: Str) {
     :digging if key == up => judge.move_choice(-1)
     :digging if key == page_down => judge.move_choice(10)
     :digging if key == page_up => judge.move_choice(-10)
-    :digging if key == backspace => judge.backspace()
+    :digging if key == backspace or key == other_backspace => judge.backspace()
     :digging if key == escape => judge.set_line("")
     :digging if key == break_through => judge.break_through()
     :digging => judge.set_line(judge.line + key)
@@ -346,6 +346,7 @@ table Action    | keys: List<Text> {
   press_pg_down | [page_down]
   press_pg_up   | [page_up]
   press_erase   | [backspace]
+  press_ctrl_h  | [other_backspace]
   press_escape  | [escape]
   press_finish  | [break_through]
   press_restart | [new_round]
@@ -364,6 +365,14 @@ test "after any two words, or a word and its mirror, the screen is as a plain ga
   second = each(words + [spell(first.char_list().reversed())[..]])
   var played = Match.new("odd")
   for key in "{each("", "\t")}{first} {second}\r".chars { played.press("{key}") }
+}
+
+test "either Backspace erases the line and the digs, all the way to an untouched tunnel" {
+  var played = Match.new("odd")
+  for key in "never\reven\ro".chars { played.press("{key}") }
+  erase = each(backspace, other_backspace)
+  for _ in 0..12 { played.press(erase) }
+  expect played.game.app.round.tunnel.is_untouched() and played.game.app.typed == ""
 }
 
 test "Down reaches each fitting word once, and Enter digs the one that's highlighted" {
