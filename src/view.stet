@@ -104,7 +104,8 @@ fn digging_keys(edit app: App) {
       :key(:page_down, :plain) => app.move_choice(page)
       :key(:page_up, :plain) => app.move_choice(-page)
       :key(:escape, :plain) => app.set_line("")
-      :key(:backspace, :plain) if app.typed.is_empty() => app.take_back()
+      // Some terminals send Backspace as Ctrl-H.
+      :key(:backspace, :plain) | :key(:char('h'), :ctrl) if app.typed.is_empty() => app.take_back()
       :key(:char('g'), :ctrl) => app.hint()
       :key(:char('t'), :ctrl) => app.break_through()
       :key(:char('n'), :ctrl) => app.give_up()
