@@ -66,6 +66,16 @@ fn Saved.add(edit self, new_finds: [Find]) {
 }
 
 fn finds_in(contents: [u8]?) -> List<Find> {
+  // Only a missing file counts as empty. A damaged one fails, or the next save would replace it.
+  claim match contents {
+    none => succeeds and result.is_empty()
+    some(bytes) => if json.decode_saved<Saved>(bytes) returns saved {
+      succeeds and result == saved.finds
+    } else {
+      fails
+    }
+  }
+
   json.decode_saved<Saved>(contents else return []).finds
 }
 
@@ -83,7 +93,7 @@ fn extended(contents: [u8]?, new_finds: [Find]) -> (List<Find>, List<u8>) {
   }
 
   claim if succeeds { has_no_repeats(result.0, finds_in(contents).size) }
-  claim if finds_in(contents) returns _ { succeeds }
+  claim succeeds == (finds_in(contents) returns _)
 
   var saved = Saved { finds: finds_in(contents) }
   saved.add(new_finds)
