@@ -4,8 +4,11 @@
 - **Does an untouched tunnel offer a breakthrough?** Its unmatched letters are empty, and so a palindrome, but there's no sentence. We offer one only once a word has been dug.
 - **What is a breakthrough without the required word?** The spec offers one whenever the letters allow it, so we do. The sentence is finished and shown, but not saved, and the player can go back and dig on.
 - **Must a typed word be in the list?** We take the list as a source of suggestions and not as a judge, so names and rare words can be typed. So can nonsense.
-- **Is a mark that stands apart from its letter a letter, or punctuation?** Hindi vowel signs and Thai tone marks are such marks, and the spec doesn't say how they mirror. We refuse them, as we do digits.
+- **Is a mark that stands apart from its letter a letter, or punctuation?** Hindi vowel signs and Thai tone marks are such marks, and the spec doesn't say how they mirror. We refuse them, as we do digits. That rules out most Hindi and Thai words, and emoji that carry an invisible mark, such as ❤️.
 - **Is a capital I an i, or a Turkish ı?** The game doesn't know the language, so it's always an i, as İ is. "ışı" is a palindrome and "Işı" isn't. Taking i and ı for one letter would accept Turkish sentences that aren't palindromes.
+- **Is a Hebrew final letter the same as its ordinary form?** Hebrew palindromes take it so, but the spec says "exactly the same letters", so we don't, and מים isn't one. Greek ς and σ are the same, since they share a capital.
+- **Does punctuation separate words?** We say that only spaces do. So "Live—evil!" lacks "evil" and isn't saved, as the screen warns, while "we'll" counts as "well". Splitting at dashes and commas would also find "evil" in "evil-minded".
+- **Should Ctrl-N ask before it drops a finished sentence that lacks the required word?** We take that round as over and don't ask, though Esc could still go back to it.
 
 ## Rules that must always hold
 1. A sentence that I finish has exactly the same letters forward and backward, ignoring spaces and punctuation.
@@ -20,7 +23,7 @@
 - After a dig, the turn goes to the crew that has rock to match, or to the left crew if there's none.
 - The crew that's ahead may dig further ahead, but gets no suggestions, since it has nothing to match.
 - Suggestions have the required word first and dead ends last, and otherwise longer words come first.
-- A required word is drawn so that the list can win with it, and if possible so that it has four letters or more and takes three words or more. If the list can't win with any, the player has to bring words of their own. A word from `--word` joins the list, and may not be winnable.
+- A required word is drawn from those that can start or end a palindrome of listed words, so never from those that only fit in the middle. If possible, it has four letters or more and takes three words or more. If the list can't win with any, the player has to bring words of their own. A word from `--word` joins the list, and may not be winnable.
 - A list's entries that can't be dug, such as "3rd", are skipped, and the game says how many. Of entries with the same letters, the shortest spelling is kept.
 - The same sentence for the same required word is collected once, however the required word was spelled. A sentence that's written with other capitals, spaces or punctuation is another sentence.
 - A round that's in progress isn't saved. Ctrl-N asks before dropping it, and quitting doesn't.

@@ -24,7 +24,7 @@ For a first win with that last command, type `Reward a`, Enter, `drawer.`, Enter
 | Ctrl-G | Hint the next word of the shortest win |
 | Ctrl-N, Ctrl-O, Ctrl-Q | New round, collection, quit |
 
-- `--words FILE` takes the place of the 1,800 built-in words. It's UTF-8 text, with spaces or line breaks between the words. Any alphabet works, but not a word with a mark that Unicode can't join to its letter, such as a Hindi vowel sign. A list of 400,000 takes about three seconds at the start of each round.
+- `--words FILE` takes the place of the 1,800 built-in words. It's UTF-8 text, with spaces or line breaks between the words. Other alphabets work, with limits. A word is skipped if it has a mark that Unicode can't join to its letter, such as a Hindi vowel sign. A Hebrew final letter doesn't match its ordinary form, and I doesn't match Turkish ı. A list of 400,000 takes about three seconds at the start of each round, and again whenever the right crew gets the turn with no rock to match. A hint can take five.
 - `--word WORD` sets the first round's required word, and `--seed N` repeats a game's draws.
 - `--data DIR` is the folder for collection.json. By default that's `$XDG_DATA_HOME/tunnels`, or else `~/.local/share/tunnels`.
 
@@ -36,7 +36,7 @@ For a first win with that last command, type `Reward a`, Enter, `drawer.`, Enter
 - **The word list.** Reading it keeps every entry that can be dug. A game's list has each word that the game was started with, or one with the same letters whose spelling takes no more bytes.
 - **Breakthroughs.** Once anything is dug, one is available exactly when the rock is a palindrome. Trying when there's none changes nothing but the notice.
 - **The required word.** It's found exactly when it stands by itself between spaces. Breaking through puts the sentence up for saving exactly when it's found, which is also when the round reports it for the ✓. Nothing else puts a sentence up for saving.
-- **The collection.** Every find is a palindrome that has letters and its required word. A find waits to be saved until a save has returned it, and only then is its status "in your collection". The contents that are worked out for a save have the file's old finds in order, the new ones and no others, and they read back. Nothing but a save changes a file.
+- **The collection.** Every find is a palindrome that has letters and its required word. A win waits to be saved, just once, until a save has returned it, and only then is its status "in your collection". The contents that are worked out for a save have the file's old finds in order, each new win once and nothing else, and they read back. None are worked out if the file is damaged. Nothing but a save changes a file.
 
 The proofs stop at the game's state and at those contents. They take Unicode's tables and the libraries as given, and say nothing about a call that panics or never ends.
 
@@ -46,6 +46,7 @@ The proofs stop at the game's state and at those contents. They take Unicode's t
 
 ## What's only tested
 
-- The screen and the keys. Random keys are played against a plain second game, which checks after each one that a breakthrough is offered exactly when it should be, that the rock, the ✓, the suggestions and their ★ are right, and that Enter digs the highlighted word. That's in ASCII and at one screen size.
+- The screen and the keys. Random keys are played against a plain second game, which checks after each one that a breakthrough is offered exactly when it should be, that the rock, the ✓, the suggestions, their ★ and the rock that they leave are right, and that Enter digs the highlighted word. That's in ASCII and at one screen size.
+- That a capital is the same letter as its small form. The proofs take that from Unicode's tables, and a test tries every letter.
 - Opening a word list, splitting it into entries and handing its words to the game. Also the order and marks of the suggestions, the hints, and that a drawn word can be won with.
 - That a save is started, and that its contents reach the disk. Tests try crashes, power cuts, a full disk, signals, a damaged file and two games at once.
