@@ -7,6 +7,8 @@ import server/scenarios {
 }
 
 const quit = "\x11"
+const hint = "\x07"
+const break_through = "\x14"
 
 fn with_game(scene: fn()) {
   scenarios.run(
@@ -77,6 +79,61 @@ test "a win is in the collection of the next game, even after a kill" with scena
     second = start(evil_round)
     expect screen(second).contains("Collected: 1")
     press(second, "\x0f", "Live evil!   evil · 8 letters")
+  })
+}
+
+test "a required word that follows a dash gets its ✓, and wins" with scenarios {
+  sentence = "A man, a plan, a canal{each("—", "-")}Panama!"
+  with_game(() => {
+    game = start("--word Panama")
+    press(game, "{sentence}\r", "Panama ✓")
+    press(game, hint, "You're there.")
+    press(game, break_through, "It's in your collection.")
+    expect saved_sentences() == [sentence]
+    expect screen(start("--word Panama")).contains("Collected: 1")
+  })
+}
+
+test "a word that punctuation sets apart is saved" with scenarios {
+  (sentence, word) = each(
+    ("Reward,a,drawer", "drawer"),
+    ("Live...evil", "live"),
+    ("Oy,oy—yo-yo!", "yo-yo"),
+    ("Dog's god", "god"),
+  )
+  with_game(() => {
+    game = start("--words words --word {word}")
+    press(game, "{sentence}\r{break_through}", "It's in your collection.")
+    expect saved_sentences() == [sentence]
+  })
+}
+
+test "a word that isn't set apart, or has a space in it, isn't saved" with scenarios {
+  (sentence, word) = each(
+    ("Dog's god", "dog"),
+    ("Dog’s god", "dog"),
+    ("Reward,a,drawer", "raw"),
+    ("Oy, oy, yo yo", "yo-yo"),
+  )
+  with_game(() => {
+    game = start("--words words --word {word}")
+    press(game, "{sentence}\r{break_through}", "It lacks “{word}”")
+    game.type_text(quit)
+    expect game.wait_for_exit(1s) == 0 and read_file("data/collection.json") is none
+  })
+}
+
+test "a collection whose words have punctuation inside them opens, and grows" with scenarios {
+  with_game(() => {
+    write_file(
+      "data/collection.json",
+      `{"finds":[{"sentence":"Reward a dra,wer","word":"drawer"},`
+        + `{"sentence":"We'll, Lew","word":"well"}]}`,
+    )
+    game = start("--words words --word drawer")
+    expect screen(game).contains("Collected: 2")
+    press(game, "Reward,a,drawer\r{break_through}", "Collected: 3")
+    expect saved_sentences() == ["Reward a dra,wer", "We'll, Lew", "Reward,a,drawer"]
   })
 }
 

@@ -18,6 +18,11 @@ test "a route may have the word in its middle" {
   expect solution(list_of("never odd or even zebra"), Phrase.parse("odd")) == "never odd or even"
 }
 
+test "a route may have the word as part of a listed one, if it's set apart there" {
+  expect solution(list_of("live-evil"), Phrase.parse("evil")) == "live-evil"
+  expect solution(list_of("live'evil"), Phrase.parse("evil")) is none
+}
+
 test "there's no route through a word that nothing mirrors" {
   list = list_of("never odd or even zebra")
   expect solution(list, Phrase.parse("zebra")) is none
