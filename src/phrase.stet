@@ -63,9 +63,32 @@ pub fn Phrase.parse(typed: Str) -> Phrase {
   Phrase { text, letters }
 }
 
+// Whether a word can begin or end after this many letters of a text that has no spaces.
+spec fn is_word_edge(text: [Char], count: Int) -> Bool {
+  count == 0 or count == letters_of(text).size or any at in 0..text.size {
+    letters_of(text[..at]).size == count
+      and unicode.is_punctuation_or_symbol(text[at])
+      and text[at] is not '\'' | '’'
+  }
+}
+
+// Whether a text that has no spaces has the word's letters in a row, set apart on both sides.
+spec fn has_set_apart(text: [Char], word: [Char]) -> Bool {
+  letters = letters_of(text)
+  any first in 0..=letters.size - word.size {
+    letters[first..first + word.size] == word
+      and is_word_edge(text, first)
+      and is_word_edge(text, first + word.size)
+  }
+}
+
 // Whether the text has this word standing by itself, and not just inside a longer one.
 pub fn has_word(text: Str, word: [Char]) -> Bool {
-  claim if not text.has(' ') { result == (letters_of(text.char_list()) == word) }
+  claim if word.size > 0 and not text.has(' ') { result == has_set_apart(text.char_list(), word) }
+
+  // A word that's alone between spaces counts, whatever punctuation is inside it. Saved finds
+  // rely on that.
+  claim if text.split(' ').any(part => letters_in(part) == word) { result }
 
   text.split(' ').any(part => letters_in(part) == word)
 }

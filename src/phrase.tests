@@ -1,3 +1,5 @@
+import ./referee
+
 fn letters(text: Str) -> Text { spell(Phrase.parse(text).letters) }
 
 test "capitals, spaces and punctuation don't count" {
@@ -54,24 +56,41 @@ test "a word has to stand by itself" {
   expect not has_word(each("", "start", "st ar", "rats"), star)
 }
 
-table Mark | text: Str | counts_as: Str {
-  a        | "a"       | "a"
-  big_a    | "A"       | "a"
-  accented | "É"       | "é"
-  comma    | ","       | ""
-  dash     | "—"       | ""
-  space    | " "       | " "
+// The referee only reads ASCII, so it gets a stand-in for each of these.
+table Mark   | text: Str | in_ascii: Str {
+  a          | "a"       | "a"
+  big_a      | "A"       | "a"
+  accented   | "É"       | "e"
+  comma      | ","       | ","
+  dash       | "—"       | "-"
+  symbol     | "€"       | "$"
+  apostrophe | "'"       | "'"
+  curly      | "’"       | "'"
+  space      | " "       | " "
 }
 
-test "a word is found where a reader would see it between spaces" (marks: List<Mark>) {
+fn expect_words_as_the_referee_finds(marks: [Mark]) {
   text = marks.map(mark => mark.text).join("")
-  plain = " " + marks.map(mark => mark.counts_as).join("") + " "
+  in_ascii = marks.map(mark => mark.in_ascii).join("")
   for word in ["a", "é", "aa", "aé", "éa"] {
-    expect has_word(text, word.char_list()) == plain.contains(" {word} ")
+    expect has_word(text, word.char_list()) == referee.has_word(in_ascii, word.replace("é", "e"))
   }
 }
 
-test "punctuation doesn't separate words" {
-  expect has_word(each("don't", "“Don't!”", "I do-n-t"), letters_in("dont"))
-  expect not has_word(each("rats,star", "star-rats", "star's"), letters_in("star"))
+test "a word is found where it's set apart on both sides" (marks: List<Mark>) {
+  expect_words_as_the_referee_finds(marks)
+}
+
+test "in every short text, a word is found where it's set apart on both sides" {
+  var texts: List<List<Mark>> = [[]]
+  for _ in 0..5 {
+    texts = texts.flat_map(marks => Mark.all.map(mark => marks + [mark]))
+    for marks in texts { expect_words_as_the_referee_finds(marks) }
+  }
+}
+
+test "punctuation separates words, apart from apostrophes, and may also be inside one" {
+  expect has_word(each("don't", "“Don't!”", "I do-n-t", "I-do-n-t-go"), letters_in("dont"))
+  expect has_word(each("rats,star", "star-rats", "'star'", "rats'-'star"), letters_in("star"))
+  expect not has_word(each("star's", "star’s", "l'star", "st-art"), letters_in("star"))
 }

@@ -34,7 +34,31 @@ pub fn Board.can_break_through(self) -> Bool {
   not @sentence().is_empty() and @rock() == backward(@rock())
 }
 
-pub fn Board.has(self, word: Str) -> Bool { (@left + @right).any(dug => plain(dug) == plain(word)) }
+// `beyond` is what lies on one side of a word, starting from the word.
+fn is_set_apart(beyond: [u8]) -> Bool {
+  next_letter = beyond.find_where(c => c.is_letter()) else return true
+  beyond[..next_letter].any(c => c != '\'')
+}
+
+pub fn has_word(sentence: Str, word: Str) -> Bool {
+  for first in 0..sentence.size {
+    for last in first..sentence.size {
+      stretch = sentence[first..=last]
+      if sentence[first].is_letter()
+          and sentence[last].is_letter()
+          and plain(stretch) == plain(word)
+          and not stretch.has(' ')
+          and is_set_apart(sentence.bytes[..first].reversed())
+          and is_set_apart(sentence.bytes[last + 1..]) {
+        return true
+      }
+    }
+  }
+
+  false
+}
+
+pub fn Board.has(self, word: Str) -> Bool { has_word(@sentence(), word) }
 
 pub fn Board.after(self, line: Str) -> Board? {
   words: List<Text> = line.words().map(word => "{word}")

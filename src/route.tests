@@ -1,3 +1,4 @@
+import ./referee
 import ./tunnel { Tunnel }
 
 fn list_of(text: Str) -> WordList { WordList.new(word_list.parse(text).words) }
@@ -72,4 +73,12 @@ test "a route is as short as the best that trying every sentence finds" (words: 
     expect can_win == (found == size)
     if can_win { return }
   }
+}
+
+test "a route counts the required word in a listed one just when the referee does" {
+  marks = ["", "-", "'"]
+  entry = "a{each(marks)}b{each(marks)}b{each(marks)}a"
+  word = each("a", "b", "ab", "bb", "abb", "abba")
+  expect solution(list_of(entry), Phrase.parse(word))
+    == if referee.has_word(entry, word) { entry } else { none }
 }

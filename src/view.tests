@@ -332,7 +332,9 @@ table Action    | keys: List<Text> {
   type_y        | ["y"]
   type_space    | [" "]
   type_comma    | [","]
+  type_quote    | ["'"]
   dig_required  | ["E", "v", "e", "!", "\r"]
+  dig_joined    | ["e", "v", "e", "-", "n", "\r"]
   dig_longer    | ["e", "v", "e", "n", "\r"]
   dig_two       | ["o", "n", " ", "n", "o", "\r"]
   dig_first     | [down, "\r"]
