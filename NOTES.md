@@ -7,22 +7,23 @@
 - **Is a mark that stands apart from its letter a letter, or punctuation?** Hindi vowel signs and Thai tone marks are such marks, and the spec doesn't say how they mirror. We refuse them, as we do digits. That rules out most Hindi and Thai words, and emoji that carry an invisible mark, such as ❤️.
 - **Is a capital I an i, or a Turkish ı?** The game doesn't know the language, so it's always an i, as İ is. "ışı" is a palindrome and "Işı" isn't. Taking i and ı for one letter would accept Turkish sentences that aren't palindromes.
 - **Is a Hebrew final letter the same as its ordinary form?** Hebrew palindromes take it so, but the spec says "exactly the same letters", so we don't, and מים isn't one. Greek ς and σ are the same, since they share a capital.
-- **Does punctuation separate words?** We say that only spaces do. So "Live—evil!" lacks "evil" and isn't saved, as the screen warns, while "we'll" counts as "well". Splitting at dashes and commas would also find "evil" in "evil-minded".
 - **Should Ctrl-N ask before it drops a finished sentence that lacks the required word?** We take that round as over and don't ask, though Esc could still go back to it.
 
 ## Rules that must always hold
 1. A sentence that I finish has exactly the same letters forward and backward, ignoring spaces and punctuation.
 2. Every word that's suggested to me fits the unmatched letters, and no word that fits is refused.
 3. I'm offered a breakthrough whenever the unmatched letters form a palindrome, and at no other time.
-4. When I break through with the round's required word, my palindrome goes into the collection, and nothing else does.
+4. When I break through with the round's required word, however it's set apart from its neighbors, my palindrome goes into the collection, and nothing else does.
 5. A palindrome in my collection is never lost, even by a crash or by another game that's running.
+6. A collection that an earlier version opened still opens, with all of its finds.
 
 ## Other rules
 - Capitals don't matter, but accents do: é is a different letter from e. Symbols count as punctuation. Digits are refused.
-- The required word counts only where it stands by itself between spaces, with any capitals or punctuation. It doesn't count inside a longer word.
+- The required word counts where its letters come in a row with no space among them, and it's set apart on both sides. A side is set apart if no letter lies beyond it, or if a space, a punctuation mark or a symbol stands between it and the next letter. Apostrophes (' and ’) don't set it apart. So "canal—Panama" has Panama and "We'll" has well, but "Dog's" doesn't have dog.
+- The ✓, the hints, saving and reading the collection all go by that rule. So a hint for evil may be a listed "evil-minded".
 - After a dig, the turn goes to the crew that has rock to match, or to the left crew if there's none.
 - The crew that's ahead may dig further ahead, but gets no suggestions, since it has nothing to match.
-- Suggestions have the required word first and dead ends last, and otherwise longer words come first.
+- Suggestions have the required word itself first and dead ends last, and otherwise longer words come first.
 - A required word is drawn from those that can start or end a palindrome of listed words, so never from those that only fit in the middle. If possible, it has four letters or more and takes three words or more. If the list can't win with any, the player has to bring words of their own. A word from `--word` joins the list, and may not be winnable.
 - A list's entries that can't be dug, such as "3rd", are skipped, and the game says how many. Of entries with the same letters, the shortest spelling is kept.
 - The same sentence for the same required word is collected once, however the required word was spelled. A sentence that's written with other capitals, spaces or punctuation is another sentence.

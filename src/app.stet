@@ -183,7 +183,7 @@ pub fn App.record_save(edit self, take finds: List<Find>) {
 
 pub fn App.save_status(self) -> SaveStatus {
   claim if @stage is :through(sentence) {
-    (result is :lacks_word) == not phrase.has_word(sentence, @round.required.letters)
+    (result is :lacks_word) == not phrase.holds_word(sentence, @round.required.letters)
   }
 
   claim if @stage is :through(sentence) and result is :collected {

@@ -63,17 +63,24 @@ pub fn Phrase.parse(typed: Str) -> Phrase {
   Phrase { text, letters }
 }
 
-// Whether a word can begin or end after this many letters of a text that has no spaces.
-spec fn is_word_edge(text: [Char], count: Int) -> Bool {
-  count == 0 or count == letters_of(text).size or any at in 0..text.size {
+// Whether a symbol, or punctuation other than an apostrophe, comes after this many letters.
+spec fn has_divider(text: [Char], count: Int) -> Bool {
+  opaque
+
+  any at in 0..text.size {
     letters_of(text[..at]).size == count
       and unicode.is_punctuation_or_symbol(text[at])
       and text[at] is not '\'' | '’'
   }
 }
 
+// Whether a word can begin or end after this many letters of a text that has no spaces.
+spec fn is_word_edge(text: [Char], count: Int) -> Bool {
+  count == 0 or count == letters_of(text).size or has_divider(text, count)
+}
+
 // Whether a text that has no spaces has the word's letters in a row, set apart on both sides.
-spec fn has_set_apart(text: [Char], word: [Char]) -> Bool {
+spec fn part_holds_word(text: [Char], word: [Char]) -> Bool {
   letters = letters_of(text)
   any first in 0..=letters.size - word.size {
     letters[first..first + word.size] == word
@@ -82,22 +89,79 @@ spec fn has_set_apart(text: [Char], word: [Char]) -> Bool {
   }
 }
 
-// Whether the text has this word standing by itself, and not just inside a longer one.
+// Whether the text has this word set apart on both sides, and not just inside a longer one.
+pub spec fn holds_word(text: Str, word: [Char]) -> Bool {
+  text.split(' ').any(part => part_holds_word(part.char_list(), word))
+}
+
 pub fn has_word(text: Str, word: [Char]) -> Bool {
-  claim if word.size > 0 and not text.has(' ') { result == has_set_apart(text.char_list(), word) }
+  claim result == holds_word(text, word)
 
   // A word that's alone between spaces counts, whatever punctuation is inside it. Saved finds
   // rely on that.
   claim if text.split(' ').any(part => letters_in(part) == word) { result }
 
-  text.split(' ').any(part => letters_in(part) == word)
+  // The prover can follow `part_has_word` through a List's `any`, but not an iterator's.
+  text.split(' ').list().any(part => part_has_word(part, word))
 }
 
-// A word is on one side of a space or the other, and never across it. With the claim above, this
-// settles `has_word` for every text.
+fn part_has_word(part: Str, word: [Char]) -> Bool {
+  claim result == part_holds_word(part.char_list(), word)
+  claim if letters_in(part) == word { result }
+
+  letters = letters_in(part)
+  can_begin = word_beginnings(part.char_list())
+  any first in 0..=letters.size - word.size {
+    letters[first..first + word.size] == word
+      and (first == letters.size or can_begin[first])
+      and (first + word.size == letters.size or can_begin[first + word.size])
+  }
+}
+
+// Says of each letter whether it's set apart from the one before it.
+fn word_beginnings(text: [Char]) -> List<Bool> {
+  claim result.size == letters_of(text).size
+  claim every count, can_begin in result { can_begin == is_word_edge(text, count) }
+
+  var found = List<Bool>(), is_apart = true
+  for at, c in text {
+    invariant found.size == letters_of(text[..at]).size
+    invariant is_apart == (found.size == 0 or has_divider(text[..at], found.size))
+    invariant every count, can_begin in found {
+      can_begin == (count == 0 or has_divider(text[..at], count))
+    }
+
+    proof one_more_char(text[..at], c, text[..at + 1])
+    if unicode.is_punctuation_or_symbol(c) and c is not '\'' | '’' { is_apart = true }
+    if unicode.is_letter(c) {
+      found.push(is_apart)
+      is_apart = false
+    }
+  }
+
+  found
+}
+
+// A character adds a divider only after the last letter so far, and only if it is one.
+proof fn one_more_char(text: [Char], c: Char, longer: [Char]) {
+  require longer == text + [c]
+  claim every count: Int {
+    if count > letters_of(text).size { not has_divider(text, count) }
+  }
+
+  claim every count: Int {
+    has_divider(longer, count)
+      == (has_divider(text, count)
+        or (count == letters_of(text).size
+          and unicode.is_punctuation_or_symbol(c)
+          and c is not '\'' | '’'))
+  }
+}
+
+// A word is on one side of a space or the other, and never across it.
 pub proof fn spaces_separate_words(text: Str, first: Str, second: Str, word: [Char]) {
   require text == first + " " + second
-  claim has_word(text, word) == (has_word(first, word) or has_word(second, word))
+  claim holds_word(text, word) == (holds_word(first, word) or holds_word(second, word))
 }
 
 // Puts a space between two texts, unless one is empty.
@@ -108,8 +172,8 @@ pub fn joined(first: Str, second: Str) -> Text {
     == if first.is_empty() or second.is_empty() { first + second } else { first + " " + second }
   claim if is_plain_writing(first) and is_plain_writing(second) { is_plain_writing(result) }
   claim every word: Phrase {
-    has_word(result, word.letters)
-      == (has_word(first, word.letters) or has_word(second, word.letters))
+    holds_word(result, word.letters)
+      == (holds_word(first, word.letters) or holds_word(second, word.letters))
   }
 
   if first.is_empty() { return second }

@@ -1,7 +1,7 @@
 // One round: its required word, the tunnel so far, and whose turn it is.
 import ./collection { Find }
 import ./offers { Offer, are_fitting_words }
-import ./phrase { Phrase, has_word }
+import ./phrase { Phrase, has_word, holds_word }
 import ./rock { Crew }
 import ./route { Move }
 import ./tunnel { Tunnel }
@@ -81,7 +81,7 @@ pub fn Round.dig(edit self, words: Phrase) -> Bool {
   claim if result { (old @tunnel).after(old @crew, words) == @tunnel }
   claim if result {
     @has_required_word()
-      == ((old self).has_required_word() or has_word(words.text, @required.letters))
+      == ((old self).has_required_word() or holds_word(words.text, @required.letters))
   }
 
   claim if result { (@crew is :right) == (@tunnel.lead(:left) > 0) }
@@ -117,7 +117,7 @@ pub fn Round.take_back(edit self) -> Text? {
 
 pub fn Round.has_required_word(self) -> Bool {
   claim result
-    == (has_word(@tunnel.start, @required.letters) or has_word(@tunnel.end, @required.letters))
+    == (holds_word(@tunnel.start, @required.letters) or holds_word(@tunnel.end, @required.letters))
 
   // The screen shows this, so it has to agree with what a breakthrough would save.
   claim (Find.of(@tunnel, @required) is not none) == (result and @tunnel.breakthrough() is not none)

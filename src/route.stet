@@ -1,6 +1,6 @@
 // Searching the word list for a way to a breakthrough.
 import random { Rng }
-import ./phrase { Phrase, is_palindrome }
+import ./phrase { Phrase, has_word, is_palindrome }
 import ./rock { Crew, Rock }
 import ./word_list { WordList }
 
@@ -25,6 +25,12 @@ fn moves_to_last(visits: [Visit]) -> List<Move> {
   moves.reversed()
 }
 
+// The letters alone rule out nearly every entry of a large list, and are quicker to look through.
+fn supplies(entry: Phrase, wanted: Phrase) -> Bool {
+  (any at in 0..entry.letters.size { entry.letters[at..].starts_with(wanted.letters) })
+    and has_word(entry.text, wanted.letters)
+}
+
 // The fewest listed words that lead from this rock to a breakthrough, and include `needed` if it's
 // given. It's none if there's no way.
 //
@@ -42,7 +48,7 @@ pub fn shortest(list: WordList, from: Rock, needed: Phrase?) -> List<Move>? {
       word = list.words[position]
       next = Place {
         rock: here.rock.after(crew, word.letters) else panic("a matching word fits"),
-        needs_word: here.needs_word and needed is some(wanted) and wanted.letters != word.letters,
+        needs_word: here.needs_word and needed is some(wanted) and not supplies(word, wanted),
       }
 
       if seen.has(next) { continue }
