@@ -116,6 +116,25 @@ test "a new round asks before it throws away a tunnel" {
   expect not screen_after(new_round).contains("Give up")
 }
 
+test "a new round asks before it throws away a finished sentence that lacks the word" {
+  var game = Game.new("drawer")
+  dug = game.press("Step on no pets\r")
+  through = game.press(break_through)
+  expect game.press(new_round).contains("Give up this tunnel?")
+  expect game.press(each("n", escape)) == through
+  expect game.press(escape) == dug
+
+  screen = game.press("{break_through}{new_round}y")
+  expect game.app.round.tunnel.is_untouched() and screen.contains("No leftover rock")
+  expect game.app.unsaved.is_empty() and screen.contains("Collected: 0")
+}
+
+test "after a win, a new round begins at once" {
+  var game = Game.new("drawer")
+  screen = game.press("Reward a drawer.\r{break_through}{new_round}")
+  expect screen.contains("No leftover rock") and not screen.contains("Give up")
+}
+
 test "Ctrl-Q quits from every screen" {
   var game = Game.new("odd")
   _ = game.press(each("", "step\r{new_round}", "eve\r\r", browse) + "\x11")
