@@ -71,6 +71,10 @@ pub fn App.new(
 }
 
 pub fn App.next_round(edit self) {
+  // What's been dug is only dropped once it has won, or the player has been asked.
+  proved require @round.tunnel.is_untouched()
+    or @stage is :giving_up
+    or (@stage is :through(_) and @round.has_required_word())
   claim @round.list == old @round.list and @round.tunnel.is_untouched()
 
   @round = Round.new(@round.list, route.draw_word(@round.list.value, edit @rng))

@@ -78,7 +78,7 @@ fn Board.is_ahead(self) -> Bool {
   if @is_left_turn { left > right } else { right > left }
 }
 
-pub type Screen = digging | giving_up | finished
+pub type Screen = digging | finished
 
 pub data Referee {
   list: List<Text>,
@@ -90,6 +90,8 @@ pub data Referee {
   // How far down the suggestions the player has moved. 0 is the line itself.
   choice: Int = 0,
   screen: Screen = :digging,
+  // Whether the question of giving up is open, over that screen.
+  is_asking: Bool = false,
   // Each sentence that has won, with the letters of its required word.
   wins: List<(Text, Text)> = [],
 }
@@ -129,6 +131,11 @@ pub fn Referee.break_through(edit self) {
   if @board.has(@required) { @wins.push_unique((@board.sentence(), plain(@required))) }
   @screen = :finished
   @set_line("")
+}
+
+// Whether a new round would lose something that was dug and didn't win.
+pub fn Referee.has_work_to_lose(self) -> Bool {
+  not @history.is_empty() and not (@screen is :finished and @board.has(@required))
 }
 
 pub fn Referee.new_round(edit self, take required: Text) {

@@ -92,7 +92,7 @@ test "a breakthrough is offered when the rock is a palindrome, and not otherwise
 
 test "after a breakthrough, the player can dig on or start again" {
   expect screen_after("never\reven\r\r{escape}").contains("Leftover rock: r")
-  expect screen_after("never\reven\r\r{new_round}").contains("No leftover rock")
+  expect screen_after("never\reven\r\r{new_round}y").contains("No leftover rock")
 }
 
 test "only a breakthrough with the required word is put up for saving" {
@@ -137,7 +137,7 @@ test "after a win, a new round begins at once" {
 
 test "Ctrl-Q quits from every screen" {
   var game = Game.new("odd")
-  _ = game.press(each("", "step\r{new_round}", "eve\r\r", browse) + "\x11")
+  _ = game.press(each("", "step\r{new_round}", "eve\r\r", "eve\r\r{new_round}", browse) + "\x11")
   expect game.session.has_quit()
 }
 
@@ -253,10 +253,11 @@ fn expect_agreement(app: App, frame: Frame, judge: Referee) {
   expect app.typed == judge.line
   expect app.unsaved.map(find => (find.sentence, referee.plain(find.word))) == judge.wins
   expect screen.contains("Required word: {judge.required} ") and screen.contains("✓") == has_word
+  expect screen.contains("Give up this tunnel?") == judge.is_asking
   expect screen.contains("The tunnels meet!") == (judge.screen is :finished)
-  expect screen.contains("Give up this tunnel?") == (judge.screen is :giving_up)
+  if judge.is_asking { return }
+
   match judge.screen {
-    :giving_up => {}
     :finished => {
       expect app.stage == :through(board.sentence())
       if board.sentence().size <= 56 {
@@ -315,15 +316,14 @@ fn Match.press(edit self, key: Str) {
   round = @game.app.round
   edit judge = @judge
   match judge.screen {
-    :finished if key == new_round => judge.new_round(round.required.text)
-    :finished => if key == escape { judge.screen = :digging }
-    :giving_up if key == "y" => judge.new_round(round.required.text)
-    :giving_up => if key == "n" or key == escape { judge.screen = :digging }
-    :digging if key == new_round => if judge.history.is_empty() {
-      judge.new_round(round.required.text)
+    _ if judge.is_asking and key == "y" => judge.new_round(round.required.text)
+    _ if judge.is_asking => if key == "n" or key == escape { judge.is_asking = false }
+    _ if key == new_round => if judge.has_work_to_lose() {
+      judge.is_asking = true
     } else {
-      judge.screen = :giving_up
+      judge.new_round(round.required.text)
     }
+    :finished => if key == escape { judge.screen = :digging }
     :digging if key == hint => if @frame.text().contains("Try this") {
       judge.board.is_left_turn = round.crew is :left
       judge.set_line(@game.app.typed)
@@ -386,6 +386,24 @@ test "after any two words, or a word and its mirror, the screen is as a plain ga
   second = each(words + [spell(first.char_list().reversed())[..]])
   var played = Match.new("odd")
   for key in "{each("", "\t")}{first} {second}\r".chars { played.press("{key}") }
+}
+
+test "wherever a round has got to, Ctrl-N and the keys after it do as in a plain game" {
+  var played = Match.new("eve")
+  for key in each(
+    "",
+    "never\r",
+    "noon\r",
+    "noon\r\r",
+    "eve\r",
+    "eve\r\r",
+    "eve\r\r{escape}",
+  ).chars {
+    played.press("{key}")
+  }
+
+  played.press(new_round)
+  for _ in 0..2 { played.press(each("y", "n", escape, "\r", new_round)) }
 }
 
 test "either Backspace erases the line and the digs, all the way to an untouched tunnel" {
