@@ -7,7 +7,6 @@
 - **Is a mark that stands apart from its letter a letter, or punctuation?** Hindi vowel signs and Thai tone marks are such marks, and the spec doesn't say how they mirror. We refuse them, as we do digits. That rules out most Hindi and Thai words, and emoji that carry an invisible mark, such as ❤️.
 - **Is a capital I an i, or a Turkish ı?** The game doesn't know the language, so it's always an i, as İ is. "ışı" is a palindrome and "Işı" isn't. Taking i and ı for one letter would accept Turkish sentences that aren't palindromes.
 - **Is a Hebrew final letter the same as its ordinary form?** Hebrew palindromes take it so, but the spec says "exactly the same letters", so we don't, and מים isn't one. Greek ς and σ are the same, since they share a capital.
-- **Should Ctrl-N ask before it drops a finished sentence that lacks the required word?** We take that round as over and don't ask, though Esc could still go back to it.
 
 ## Rules that must always hold
 1. A sentence that I finish has exactly the same letters forward and backward, ignoring spaces and punctuation.
@@ -27,7 +26,7 @@
 - A required word is drawn from those that can start or end a palindrome of listed words, so never from those that only fit in the middle. If possible, it has four letters or more and takes three words or more. If the list can't win with any, the player has to bring words of their own. A word from `--word` joins the list, and may not be winnable.
 - A list's entries that can't be dug, such as "3rd", are skipped, and the game says how many. Of entries with the same letters, the shortest spelling is kept.
 - The same sentence for the same required word is collected once, however the required word was spelled. A sentence that's written with other capitals, spaces or punctuation is another sentence.
-- A round that's in progress isn't saved. Ctrl-N asks before dropping it, and quitting doesn't.
+- A round that's in progress isn't saved. Ctrl-N asks before dropping it, even if it's a finished sentence that lacks the required word, and n goes back to the same screen. Ctrl-N doesn't ask on a winning sentence's finished screen, and quitting never does.
 - If a save fails, the game says so and goes on. It tries again on request, at the next win and on exit, and if that fails too, it prints the sentences and exits with 1.
 - A collection file that's damaged is never overwritten. At the start, the game says what's wrong and exits with 2, as it does for a bad option or word list. Later on, the save fails.
 - A file counts as damaged if any find in it isn't a palindrome, has no letters, lacks its required word or has a character that can't be dug.

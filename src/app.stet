@@ -8,7 +8,7 @@ import ./route
 import ./tunnel { letters, reads_both_ways }
 import ./word_list { WordList, covers }
 
-pub type Stage = digging | giving_up | through(sentence: Text)
+pub type Stage = digging | through(sentence: Text)
 
 // What has become of the sentence that the crews broke through with.
 pub type SaveStatus = lacks_word | saving | failed(reason: Text) | collected
@@ -17,6 +17,8 @@ pub type App {
   pub readonly round: Round,
   rng: Rng,
   pub readonly stage: Stage = :digging,
+  // Whether the player is being asked about dropping the tunnel. The stage stays as it was.
+  pub readonly is_giving_up: Bool = false,
   pub readonly typed: Text = "",
   // A position in `suggestions()`, if the player has moved into them.
   pub readonly chosen: Size? = none,
@@ -70,10 +72,10 @@ pub fn App.new(
   App { round: Round.new(list, required), rng, finds: Frozen.of(finds) }
 }
 
-pub fn App.next_round(edit self) {
+fn App.next_round(edit self) {
   // What's been dug is only dropped once it has won, or the player has been asked.
   proved require @round.tunnel.is_untouched()
-    or @stage is :giving_up
+    or @is_giving_up
     or (@stage is :through(_) and @round.has_required_word())
   claim @round.list == old @round.list and @round.tunnel.is_untouched()
 
@@ -82,8 +84,18 @@ pub fn App.next_round(edit self) {
   @set_line("")
 }
 
-pub fn App.give_up(edit self) {
-  if @round.tunnel.is_untouched() { @next_round() } else { @stage = :giving_up }
+// Starts a new round, or asks first if that would drop a tunnel that hasn't won.
+pub fn App.request_new_round(edit self) {
+  has_won = @stage is :through(_) and @round.has_required_word()
+  if has_won or @round.tunnel.is_untouched() { @next_round() } else { @is_giving_up = true }
+}
+
+pub fn App.answer_giving_up(edit self, is_sure: Bool) {
+  require @is_giving_up
+  claim is_sure or identical(self, App { ..old self, is_giving_up: false })
+
+  if is_sure { @next_round() }
+  @is_giving_up = false
 }
 
 // The positions of the round's offers that begin with what's been typed.

@@ -22,7 +22,7 @@ pub fn show(edit app: App) {
 
     picture_height = ui.Length.fixed(mountain.tunnel_rows + if rows >= 22 { 4 } else { 0 })
     match copy app.stage {
-      :digging | :giving_up => digging(edit app, columns, picture_height)
+      :digging => digging(edit app, columns, picture_height)
       :through(sentence) => finished(edit app, sentence, picture_height)
     }
   })
@@ -58,7 +58,7 @@ fn key_line(keys: [(Str, Str)]) {
 }
 
 fn digging(edit app: App, columns: Size, picture_height: ui.Length) {
-  if app.stage is :giving_up { give_up_dialog(edit app) } else { digging_keys(edit app) }
+  if app.is_giving_up { give_up_dialog(edit app, "keep digging") } else { digging_keys(edit app) }
   ui.canvas(height: picture_height, (edit frame) => {
     mountain.draw_digging(edit frame, app.round.tunnel, app.round.crew)
   })
@@ -108,7 +108,7 @@ fn digging_keys(edit app: App) {
       :key(:backspace, :plain) | :key(:char('h'), :ctrl) if app.typed.is_empty() => app.take_back()
       :key(:char('g'), :ctrl) => app.hint()
       :key(:char('t'), :ctrl) => app.break_through()
-      :key(:char('n'), :ctrl) => app.give_up()
+      :key(:char('n'), :ctrl) => app.request_new_round()
       else => return false
     }
 
@@ -116,11 +116,11 @@ fn digging_keys(edit app: App) {
   })
 }
 
-fn give_up_dialog(edit app: App) {
+fn give_up_dialog(edit app: App, help_for_no: Str) {
   ui.dialog("give up", "Give up this tunnel?", () => {
-    if ui.is_pressed(:char('y'), help: "new round") { app.next_round() }
-    if ui.is_pressed(:char('n'), help: "keep digging") or ui.is_pressed(:escape) {
-      app.keep_digging()
+    if ui.is_pressed(:char('y'), help: "new round") { app.answer_giving_up(true) }
+    if ui.is_pressed(:char('n'), help: help_for_no) or ui.is_pressed(:escape) {
+      app.answer_giving_up(false)
     }
 
     if ui.is_pressed(:char('q'), mods: :ctrl) { ui.quit() }
@@ -253,6 +253,7 @@ fn offer_text(offer: Offer, dug: Tunnel) -> Text {
 }
 
 fn finished(edit app: App, sentence: Str, picture_height: ui.Length) {
+  if app.is_giving_up { give_up_dialog(edit app, "go back") }
   ui.canvas(height: picture_height, (edit frame) => mountain.draw_open(edit frame, sentence))
   ui.column(height: :fill, gap: 1, padding: (2, 1), () => {
     ui.label("The tunnels meet!", style: success_style, align: :center)
@@ -266,7 +267,7 @@ fn finished(edit app: App, sentence: Str, picture_height: ui.Length) {
   })
 
   key_line([("^N", "new round"), ("Esc", "keep digging"), ("^O", "collection"), ("^Q", "quit")])
-  if ui.is_pressed(:char('n'), mods: :ctrl) { app.next_round() }
+  if ui.is_pressed(:char('n'), mods: :ctrl) { app.request_new_round() }
   if ui.is_pressed(:escape) { app.keep_digging() }
 }
 
