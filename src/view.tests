@@ -147,6 +147,21 @@ test "a small screen still has the rock, the line and a suggestion" {
   expect screen.contains("pets ◄") and screen.contains("Right crew ◄") and screen.contains("★ pets")
 }
 
+// The rows between the picture and the report on the rock.
+fn overview_in(screen: Str) -> List<Text> {
+  lines = screen.lines()
+  floor = lines.find_last_where(line => line.contains("▓")) else panic("there's no picture")
+  report = lines.find_where(line => line.contains("eftover rock")) else panic("there's no report")
+  lines[floor + 1..report].map(line => "{line.trim()}")
+}
+
+test "the overview of a long sentence has its first words and its last" {
+  var game = Game.new("drawer")
+  screen = game.press("Live\revil!\r" + "Step on no\ron no pets\r".repeat(12))
+  overview = overview_in(screen).join(" ")
+  expect overview.starts_with("Live Step on no") and overview.ends_with("on no pets evil!")
+}
+
 test "following the hints wins the round" {
   expect screen_after(hint).contains("You can win in 4 words.")
   expect screen_after("{hint}\r".repeat(4) + "\r").contains("even odd on eve")
