@@ -162,6 +162,58 @@ test "the overview of a long sentence has its first words and its last" {
   expect overview.starts_with("Live Step on no") and overview.ends_with("on no pets evil!")
 }
 
+// The rows that a paragraph takes, up to three.
+fn paragraph_rows(text: Str, columns: Int) -> List<Text> {
+  var session = ui.Session.new((columns, 3))
+  frame = session.render((edit provider) => with ui.View = edit provider { ui.text(text) })
+  frame.text().lines().map(line => "{line.trim()}").filter(line => not line.is_empty())
+}
+
+fn expect_overview(game: Game, screen: Str, columns: Int) {
+  dug = game.app.round.tunnel
+  rows = overview_in(screen)
+  if mountain.shows_all_of(dug, columns) {
+    expect rows.is_empty()
+    return
+  }
+
+  in_full = paragraph_rows("{dug.start} … {dug.end}", columns - 2)
+  if in_full.size <= 2 {
+    expect rows == in_full
+    return
+  }
+
+  sentence = "{dug.start} {dug.end}".trim()
+  expect rows.size == 2
+  first = rows[0].strip_suffix("…") else panic("“{rows[0]}” has no mark")
+  last = rows[1].trim_prefix("…")
+  expect sentence.starts_with(first) and sentence.ends_with(last)
+
+  // Something is left out, and the rest shares the room. Wide letters can leave a column over.
+  expect first.size + last.size < sentence.size
+  share = min(columns - 2, unicode.display_width(sentence) / 2)
+  expect rows.all(row => unicode.display_width(row) >= share - 1)
+}
+
+test "at any length, the overview shows the whole sentence, or else both of its ends" {
+  (columns, rows) = each((44, 14), (80, 24), (121, 30))
+  (word, mirror) = each(
+    ("Step on no", "on no pets"),
+    ("a-b,c", "Cba!"),
+    ("上海自来水", "水来自海上"),
+    ("abcdefghijklmnopqrstuvwxyz".repeat(2)[..], "zyxwvutsrqponmlkjihgfedcba".repeat(2)[..]),
+  )
+
+  // Both crews dig, or only the left one, or only the right one.
+  keys = each("{word}\r{mirror}\r", "{word}\r\t", "\t{word}\r")
+  var game = Game.new("odd", (columns, rows))
+  while unicode.display_width(game.app.round.tunnel.start + game.app.round.tunnel.end)
+      < 3 * columns {
+    screen = game.press(keys)
+    expect_overview(game, screen, columns)
+  }
+}
+
 test "following the hints wins the round" {
   expect screen_after(hint).contains("You can win in 4 words.")
   expect screen_after("{hint}\r".repeat(4) + "\r").contains("even odd on eve")
