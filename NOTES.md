@@ -22,6 +22,7 @@
 - The ✓, the hints, saving and reading the collection all go by that rule. So a hint for evil may be a listed "evil-minded".
 - After a dig, the turn goes to the crew that has rock to match, or to the left crew if there's none.
 - The crew that's ahead may dig further ahead, but gets no suggestions, since it has nothing to match.
+- When the picture can't show the whole sentence, an overview under it does, in up to two lines, or one on a low screen. A sentence that needs more is shown by its start and its end, in equal shares, with … where they're cut, which may be inside a word.
 - Suggestions have the required word itself first and dead ends last, and otherwise longer words come first.
 - A required word is drawn from those that can start or end a palindrome of listed words, so never from those that only fit in the middle. If possible, it has four letters or more and takes three words or more. If the list can't win with any, the player has to bring words of their own. A word from `--word` joins the list, and may not be winnable.
 - A list's entries that can't be dug, such as "3rd", are skipped, and the game says how many. Of entries with the same letters, the shortest spelling is kept.

@@ -65,10 +65,7 @@ fn digging(edit app: App, columns: Size, picture_height: ui.Length) {
 
   ui.column(padding: (1, 0), () => {
     if not mountain.shows_all_of(app.round.tunnel, columns) {
-      ui.column(
-        height: :at_most(2),
-        () => ui.text("{app.round.tunnel.start} … {app.round.tunnel.end}"),
-      )
+      overview(app.round.tunnel, max(columns - 2, 0))
     }
 
     rock_report(app.round, columns - 2)
@@ -126,6 +123,30 @@ fn give_up_dialog(edit app: App, help_for_no: Str) {
     if ui.is_pressed(:char('q'), mods: :ctrl) { ui.quit() }
     ui.key_help()
   })
+}
+
+// The sentence so far, or else both of its ends. It gets two rows, or fewer on a low screen.
+fn overview(dug: Tunnel, columns: Size) {
+  in_full = tui.wrap([Run { text: "{dug.start} … {dug.end}" }], columns)
+  ui.canvas(height: :at_most(min(in_full.size, 2)), (edit frame) => {
+    if in_full.size > frame.rows {
+      return draw_ends(edit frame, phrase.joined(dug.start, dug.end))
+    }
+
+    for row, runs in in_full { frame.put_row(0, row, runs) }
+  })
+}
+
+fn draw_ends(edit frame: Frame, sentence: Str) {
+  // Wrapping wastes room, so the sentence may be shorter than the frame. The ends mustn't overlap.
+  share = min(frame.columns * frame.rows, unicode.display_width(sentence)) / 2
+  first = unicode.truncate(sentence, share)
+  if frame.rows == 1 {
+    frame.put(0, 0, first + unicode.truncate_start(sentence, share, ellipsis: ""), Style {})
+  } else {
+    frame.put(0, 0, first, Style {})
+    frame.put(0, 1, unicode.truncate_start(sentence, share), Style {})
+  }
 }
 
 fn rock_line(dug: Tunnel, columns: Int) -> List<Run> {

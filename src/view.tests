@@ -177,22 +177,23 @@ fn expect_overview(game: Game, screen: Str, columns: Int) {
     return
   }
 
+  // A low screen may have just one row to spare.
   in_full = paragraph_rows("{dug.start} … {dug.end}", columns - 2)
-  if in_full.size <= 2 {
+  expect rows.size == min(in_full.size, 2) or (screen.lines().size <= 14 and rows.size == 1)
+  if in_full.size == rows.size {
     expect rows == in_full
     return
   }
 
   sentence = "{dug.start} {dug.end}".trim()
-  expect rows.size == 2
-  first = rows[0].strip_suffix("…") else panic("“{rows[0]}” has no mark")
-  last = rows[1].trim_prefix("…")
+  (first, after_mark) = rows.join("").cut_text("…")
+  last = (after_mark else panic("there's no mark")).trim_prefix("…")
   expect sentence.starts_with(first) and sentence.ends_with(last)
 
-  // Something is left out, and the rest shares the room. Wide letters can leave a column over.
+  // Something is left out, and the rest shares the room. A mark or a wide letter can cost a column.
   expect first.size + last.size < sentence.size
-  share = min(columns - 2, unicode.display_width(sentence) / 2)
-  expect rows.all(row => unicode.display_width(row) >= share - 1)
+  share = min((columns - 2) * rows.size, unicode.display_width(sentence)) / 2
+  expect [first, last].all(end => unicode.display_width(end) >= share - 2)
 }
 
 test "at any length, the overview shows the whole sentence, or else both of its ends" {
