@@ -253,6 +253,7 @@ test "a collection that's damaged during a game is left alone" with scenarios {
     press(game, "live\revil\r\r", "Not saved")
     game.type_text(quit)
     expect game.wait_for_exit(1s) == 1 and screen(game).contains("live evil")
+    expect screen(game).contains("collection.json")
     expect read_file("data/collection.json") == "oops"
   })
 }
@@ -276,6 +277,41 @@ test "a damaged collection stops the game from starting, and is left alone" with
     write_file("data/collection.json", damaged)
     expect_refusal("--words words", 2, "can't read collection.json")
     expect read_file("data/collection.json") == damaged
+  })
+}
+
+const second_find_slipped = `{"finds":[{"sentence":"Reward a drawer.","word":"drawer"},`
+  + `{"sentence":"Step on no pet","word":"step"}]}`
+
+const what_slipped =
+  "collection.json in data: find 2, “Step on no pet”, doesn't read the same both ways"
+
+test "a damaged collection's message says which find to mend, and why" with scenarios {
+  (damaged, message) = each(
+    (second_find_slipped[..], what_slipped),
+    (
+      `{"finds":[{"sentence":"Reward a drawer.","word":"pets"}]}`,
+      "collection.json in data: find 1, “Reward a drawer.”, lacks “pets”",
+    ),
+  )
+  with_game(() => {
+    write_file("data/collection.json", damaged)
+    expect_refusal("--words words", 2, message)
+    expect read_file("data/collection.json") == damaged
+  })
+}
+
+test "a save that meets a damaged find names the file, and at exit says what to mend"
+    with scenarios {
+  with_game(() => {
+    game = start("--words words --word drawer")
+    write_file("data/collection.json", second_find_slipped)
+    press(game, "Reward a drawer!\r{break_through}", "Not saved")
+    expect screen(game).contains("collection.json")
+    game.type_text(quit)
+    expect game.wait_for_exit(1s) == 1 and screen(game).contains("Reward a drawer!")
+    expect game.terminal_output().contains(what_slipped)
+    expect read_file("data/collection.json") == second_find_slipped
   })
 }
 
