@@ -1,6 +1,7 @@
 import sim
 import system { FakeDisk }
 import tasks
+import unicode
 
 with Fs, Disk, FileInfo, FileControl = FakeDisk.new()
 
@@ -72,6 +73,70 @@ test "a file that isn't a collection of palindromes is left alone" {
   expect load("data") fails json.Error { .. }
   expect add("data", [won("noon")]) fails json.Error { .. }
   expect io.read_text("data/collection.json") == damaged
+}
+
+// What the player is told of this file. Loading and saving have to say the same, and not change it.
+fn complaint_about(contents: Str) -> Text? {
+  io.make_folders("data")
+  io.save("data/collection.json", contents)
+  _ = load("data") catch e {
+    var on_saving = ""
+    _ = add("data", [won("noon")]) catch again { on_saving = "{again}" }
+    expect on_saving == "{e}" and io.read_text("data/collection.json") == contents
+    return on_saving
+  }
+
+  none
+}
+
+const misshapen = `should have one "sentence" and one "word", both in quotes, and nothing else`
+
+// A find as a file might have it, and what's then said after its number.
+table Entry  | written: Str                              | complaint: Str? {
+  sound      | `{"sentence":"Live—evil!","word":"evil"}` | none
+  lopsided   | `{"sentence":"moon","word":"moon"}`       | ", “moon”, doesn't read the same both ways"
+  empty      | `{"sentence":"","word":""}`               | ", “”, has no letters"
+  marks      | `{"sentence":"?!","word":"a"}`            | ", “?!”, has no letters"
+  wordless   | `{"sentence":"Dog's god","word":"dog"}`   | ", “Dog's god”, lacks “dog”"
+  digit      | `{"sentence":"noon 2","word":"noon"}`     | ", “noon 2”, has a character that can't be dug: “2”"
+  control    | `{"sentence":"a\u001b\na","word":"a"}`    | ", “a��a”, has a character that can't be dug: U+001B"
+  accent     | `{"sentence":"e\u0301","word":"e"}`       | ", “e\u{301}”, has a character that can't be dug: U+0301"
+  word_marks | `{"sentence":"noon","word":"?"}`          | ", “noon”, is for the word “?”, which has no letters"
+  word_digit | `{"sentence":"a","word":"a2"}`            | ", “a”, is for the word “a2”, which has a character that can't be dug: “2”"
+  no_word    | `{"sentence":"noon"}`                     | ", “noon”, {misshapen}"
+  extra      | `{"sentence":"a","word":"a","note":""}`   | ", “a”, {misshapen}"
+  twice      | `{"sentence":"a","word":"a","word":"a"}`  | ", “a”, {misshapen}"
+  number     | `7`                                       | " {misshapen}"
+}
+
+test "of any finds in a file, the first bad one is told by number, sentence and fault" {
+  entries = List.filled(each(0, 1, 11), Entry.sound) + [each(Entry.all), each(Entry.all)]
+  expected = entries
+    .find_where(entry => entry.complaint is not none)
+    .map(at => "find {at + 1}{entries[at].complaint else ""}")
+  expect complaint_about(`{"finds":[` + entries.map(entry => entry.written).join(",") + "]}")
+    == expected
+}
+
+fn expect_safe_complaint(sentence: Str, word: Str) {
+  file = `{"finds":[{"sentence":` + json.quote(sentence) + `,"word":` + json.quote(word) + "}]}"
+  complaint = complaint_about(file) else return
+  expect complaint.starts_with("find 1, “") and complaint.char_count() < 300
+  expect complaint.char_list().all(c => unicode.is_printable(c) and not c.is_unsafe_to_print())
+}
+
+test "whatever a bad find holds, what's said of it is short and safe to print" (
+  sentence: Text,
+  word: Text,
+) {
+  expect_safe_complaint(sentence, word)
+}
+
+test "a huge find, or one with terminal codes, is told briefly and safely" {
+  text = each("ab", "\x1b[2J", "\u{9b}", "\u{202e}", "\u{2028}", "\r\n", "\u{301}")
+    .repeat(each(1, 10_000))
+  (sentence, word) = each((text[..], "a"), ("a", text[..]))
+  expect_safe_complaint(sentence, word)
 }
 
 test "games that save at the same time keep each other's finds" {
