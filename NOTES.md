@@ -15,6 +15,7 @@
 4. When I break through with the round's required word, however it's set apart from its neighbors, my palindrome goes into the collection, and nothing else does.
 5. A palindrome in my collection is never lost, even by a crash or by another game that's running.
 6. A collection that an earlier version opened still opens, with all of its finds.
+7. A damaged collection is never overwritten.
 
 ## Other rules
 - Capitals don't matter, but accents do: é is a different letter from e. Symbols count as punctuation. Digits are refused.
@@ -29,5 +30,6 @@
 - The same sentence for the same required word is collected once, however the required word was spelled. A sentence that's written with other capitals, spaces or punctuation is another sentence.
 - A round that's in progress isn't saved. Ctrl-N asks before dropping it, even if it's a finished sentence that lacks the required word, and n goes back to the same screen. Ctrl-N doesn't ask on a winning sentence's finished screen, and quitting never does.
 - If a save fails, the game says so and goes on. It tries again on request, at the next win and on exit, and if that fails too, it prints the sentences and exits with 1.
-- A collection file that's damaged is never overwritten. At the start, the game says what's wrong and exits with 2, as it does for a bad option or word list. Later on, the save fails.
+- With a damaged collection, the game says what's wrong at the start and exits with 2, as it does for a bad option or word list. Later on, the save fails, and the screen and the message at exit say the same.
 - A file counts as damaged if any find in it isn't a palindrome, has no letters, lacks its required word or has a character that can't be dug.
+- The message names the file, and gives the first bad find's number from 1, its sentence and one thing that's wrong with it or with its word. A sentence or a word is cut at 80 characters, and what can't be printed is shown as �. For damage that's in no one find, such as a missing comma, it gives the JSON reader's reason.

@@ -38,6 +38,7 @@ For a first win with that last command, type `Reward a`, Enter, `drawer.`, Enter
 - **The required word.** It's found exactly when its letters come in a row with no space among them, and on each side there's either no other letter, or a space, a symbol or punctuation other than an apostrophe before the next one. So a word that's alone between spaces always counts. Breaking through puts the sentence up for saving exactly when it's found, which is also when the round reports it for the ✓. Nothing else puts a sentence up for saving.
 - **New rounds.** A new round only takes the place of a tunnel that's untouched, has just won, or that the player was asked about. Answering no changes nothing else.
 - **The collection.** Every find is a palindrome that has letters and its required word. A win waits to be saved, just once, until a save has returned it, and only then is its status "in your collection". The contents that are worked out for a save have the file's old finds in order, each new win once and nothing else, and they read back. None are worked out if the file is damaged. Nothing but a save changes a file.
+- **A bad find's fault.** Given a find's sentence and word, a fault is named exactly when they break one of those rules, and it's one that they really have. Picking out the first bad find in the file, and the wording, are only tested.
 
 The proofs stop at the game's state and at those contents. They take Unicode's tables and the libraries as given, and say nothing about a call that panics or never ends.
 

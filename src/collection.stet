@@ -1,6 +1,7 @@
 // The player's finished palindromes, and the file that keeps them.
 import io
 import json { Json }
+import ./damage { Damage }
 import ./phrase { Phrase, has_word, is_plain_writing, letters_in }
 import ./tunnel { Tunnel, letters, reads_both_ways }
 
@@ -76,7 +77,9 @@ fn finds_in(contents: [u8]?) -> List<Find> {
     }
   }
 
-  json.decode_saved<Saved>(contents else return []).finds
+  bytes = contents else return []
+  saved = json.decode_saved<Saved>(bytes) catch e { fail Damage.of(bytes, e) }
+  saved.finds
 }
 
 // The whole collection once these finds are added, and the file's new contents.

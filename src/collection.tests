@@ -70,8 +70,8 @@ test "a file that isn't a collection of palindromes is left alone" {
   )
   io.make_folders("data")
   io.save("data/collection.json", damaged)
-  expect load("data") fails json.Error { .. }
-  expect add("data", [won("noon")]) fails json.Error { .. }
+  expect load("data") fails Damage(_)
+  expect add("data", [won("noon")]) fails Damage(_)
   expect io.read_text("data/collection.json") == damaged
 }
 

@@ -10,6 +10,7 @@ import terminal
 import extra/term_ui as ui
 import ./app { App }
 import ./collection
+import ./damage { Damage }
 import ./phrase { Phrase }
 import ./view
 import ./word_list
@@ -38,10 +39,18 @@ CantStart is Shown {
 // How long the program has to finish after a signal such as SIGTERM.
 const time_to_stop = 5s
 
+fn cant_read(folder: Path, reason: LogLine) -> LogLine {
+  "can't read collection.json in {folder.display()}: {reason}"
+}
+
 fn save_finds(edit app: App, folder: Path) {
   if app.unsaved.is_empty() { return }
   finds = collection.add(folder, app.unsaved) catch e {
-    app.save_error = "{e}"
+    app.save_error = match e {
+      Damage(damage) => cant_read(folder, "{damage}").unquoted()
+      io.Error(error) => "{error}"
+    }
+
     return
   }
 
@@ -101,9 +110,7 @@ fn data_folder(given: cli.File?) -> Path {
 }
 
 fn new_game(options: Options, folder: Path) -> App {
-  finds = collection.load(folder) catch e {
-    fail CantStart { message: "can't read collection.json in {folder.display()}: {e}" }
-  }
+  finds = collection.load(folder) catch e { fail CantStart { message: cant_read(folder, "{e}") } }
 
   parsed = load_words(options.words)
   var app =

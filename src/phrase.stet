@@ -46,6 +46,17 @@ fn is_allowed(c: Char) -> Bool {
   c == ' ' or unicode.is_letter(c) or unicode.is_punctuation_or_symbol(c)
 }
 
+// The letters of a text that can be dug just as it's written. It fails for any other.
+pub fn diggable_letters(text: Str) -> List<Char> {
+  for c in text.chars {
+    if not is_allowed(c) { fail Unreadable.bad_character(c) }
+  }
+
+  letters = letters_in(text)
+  if letters.is_empty() { fail Unreadable.no_letters }
+  letters
+}
+
 pub fn Phrase.parse(typed: Str) -> Phrase {
   // Whatever can be a phrase is accepted, and only its spacing and encoding change.
   spec tidied = unicode.words(unicode.nfc(typed)).join(" ")
@@ -54,12 +65,7 @@ pub fn Phrase.parse(typed: Str) -> Phrase {
 
   // Composing joins an accent to its letter, however the keyboard or the file encoded them.
   text = unicode.words(unicode.nfc(typed)).join(" ")
-  for c in text.chars {
-    if not is_allowed(c) { fail Unreadable.bad_character(c) }
-  }
-
-  letters = letters_in(text)
-  if letters.is_empty() { fail Unreadable.no_letters }
+  letters = diggable_letters(text)
   Phrase { text, letters }
 }
 
