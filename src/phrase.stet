@@ -116,6 +116,8 @@ fn part_has_word(part: Str, word: [Char]) -> Bool {
   claim if letters_in(part) == word { result }
 
   letters = letters_in(part)
+  if letters.size <= word.size { return letters == word }
+
   can_begin = word_beginnings(part.char_list())
   any first in 0..=letters.size - word.size {
     letters[first..first + word.size] == word
