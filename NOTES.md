@@ -1,24 +1,25 @@
 # Notes
 
 ## Open questions about the spec
-- **Does an untouched tunnel offer a breakthrough?** Its unmatched letters are empty, and so a palindrome, but there's no sentence. We offer one only once a word has been dug.
-- **What is a breakthrough without the required word?** The spec offers one whenever the letters allow it, so we do. The sentence is finished and shown, but not saved, and the player can go back and dig on.
-- **Must a typed word be in the list?** We take the list as a source of suggestions and not as a judge, so names and rare words can be typed. So can nonsense.
-- **Is a mark that stands apart from its letter a letter, or punctuation?** Hindi vowel signs and Thai tone marks are such marks, and the spec doesn't say how they mirror. We refuse them, as we do digits. That rules out most Hindi and Thai words, and emoji that carry an invisible mark, such as ❤️.
-- **Is a capital I an i, or a Turkish ı?** The game doesn't know the language, so it's always an i, as İ is. "ışı" is a palindrome and "Işı" isn't. Taking i and ı for one letter would accept Turkish sentences that aren't palindromes.
-- **Is a Hebrew final letter the same as its ordinary form?** Hebrew palindromes take it so, but the spec says "exactly the same letters", so we don't, and מים isn't one. Greek ς and σ are the same, since they share a capital.
+None.
 
 ## Rules that must always hold
 1. A sentence that I finish has exactly the same letters forward and backward, ignoring spaces and punctuation.
 2. Every word that's suggested to me fits the unmatched letters, and no word that fits is refused.
-3. I'm offered a breakthrough whenever the unmatched letters form a palindrome, and at no other time.
+3. Once I've dug something, I'm offered a breakthrough whenever the unmatched letters form a palindrome, and at no other time.
 4. When I break through with the round's required word, however it's set apart from its neighbors, my palindrome goes into the collection, and nothing else does.
 5. A palindrome in my collection is never lost, even by a crash or by another game that's running.
-6. A collection that an earlier version opened still opens, with all of its finds.
+6. A collection that opens today still opens in every later version, with all of its finds.
 7. A damaged collection is never overwritten.
 
 ## Other rules
 - Capitals don't matter, but accents do: é is a different letter from e. Symbols count as punctuation. Digits are refused.
+- A mark that stands apart from its letter is refused too, such as a Hindi vowel sign or a Thai tone mark. That rules out most Hindi and Thai words, and emoji that carry an invisible mark, such as ❤️.
+- A capital I is always an i, as İ is, and never a Turkish ı. So "ışı" is a palindrome and "Işı" isn't.
+- A Hebrew final letter is a letter of its own, so מים isn't a palindrome. Greek ς and σ are the same, since they share a capital.
+- A typed word needn't be in the list, so names, rare words and nonsense can all be dug.
+- An untouched tunnel has no breakthrough.
+- A sentence without the required word can break through. It's shown but isn't saved, and the player can go back and dig on.
 - The required word counts where its letters come in a row with no space among them, and it's set apart on both sides. A side is set apart if no letter lies beyond it, or if a space, a punctuation mark or a symbol stands between it and the next letter. Apostrophes (' and ’) don't set it apart. So "canal—Panama" has Panama and "We'll" has well, but "Dog's" doesn't have dog.
 - The ✓, the hints, saving and reading the collection all go by that rule. So a hint for evil may be a listed "evil-minded".
 - After a dig, the turn goes to the crew that has rock to match, or to the left crew if there's none.

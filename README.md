@@ -26,7 +26,7 @@ For a first win with that last command, type `Reward a`, Enter, `drawer.`, Enter
 
 - `--words FILE` takes the place of the 1,800 built-in words. It's UTF-8 text, with spaces or line breaks between the words. Other alphabets work, with limits. A word is skipped if it has a mark that Unicode can't join to its letter, such as a Hindi vowel sign. A Hebrew final letter doesn't match its ordinary form, and I doesn't match Turkish ı. A list of 400,000 takes about three seconds at the start of each round, and again whenever the right crew gets the turn with no rock to match. A hint can take five.
 - `--word WORD` sets the first round's required word, and `--seed N` repeats a game's draws.
-- `--data DIR` is the folder for collection.json. By default that's `$XDG_DATA_HOME/tunnels`, or else `~/.local/share/tunnels`.
+- `--data DIR` is the folder for collection.json. By default that's `$XDG_DATA_HOME/tunnels`, or else `~/.local/share/tunnels`. collection.json can't be a link out of its folder. To keep it somewhere else, point `--data` at the real folder.
 
 ## What's proved
 
@@ -36,7 +36,7 @@ For a first win with that last command, type `Reward a`, Enter, `drawer.`, Enter
 - **The word list.** Reading it keeps every entry that can be dug. A game's list has each word that the game was started with, or one with the same letters whose spelling takes no more bytes.
 - **Breakthroughs.** Once anything is dug, one is available exactly when the rock is a palindrome. Trying when there's none changes nothing but the notice.
 - **The required word.** It's found exactly when its letters come in a row with no space among them, and on each side there's either no other letter, or a space, a symbol or punctuation other than an apostrophe before the next one. So a word that's alone between spaces always counts. Breaking through puts the sentence up for saving exactly when it's found, which is also when the round reports it for the ✓. Nothing else puts a sentence up for saving.
-- **New rounds.** A new round only takes the place of a tunnel that's untouched, has just won, or that the player was asked about. Answering no changes nothing else.
+- **New rounds.** A new round is only started if the tunnel is untouched, it has just won, or the question of giving it up is open. Answering no closes the question and changes nothing else.
 - **The collection.** Every find is a palindrome that has letters and its required word. A win waits to be saved, just once, until a save has returned it, and only then is its status "in your collection". The contents that are worked out for a save have the file's old finds in order, each new win once and nothing else, and they read back. None are worked out if the file is damaged. Nothing but a save changes a file.
 - **A bad find's fault.** Given a find's sentence and word, a fault is named exactly when they break one of those rules, and it's one that they really have. Picking out the first bad find in the file, and the wording, are only tested.
 
