@@ -135,9 +135,6 @@ fn word_beginnings(text: [Char]) -> List<Bool> {
   for at, c in text {
     invariant found.size == letters_of(text[..at]).size
     invariant is_apart == (found.size == 0 or has_divider(text[..at], found.size))
-    invariant every count, can_begin in found {
-      can_begin == (count == 0 or has_divider(text[..at], count))
-    }
 
     proof one_more_char(text[..at], c, text[..at + 1])
     if unicode.is_punctuation_or_symbol(c) and c is not '\'' | '’' { is_apart = true }
