@@ -49,7 +49,7 @@ The proofs stop at the game's state and at those contents. They take Unicode's t
 ## What's only tested
 
 - The screen and the keys. Random keys are played against a plain second game, which checks after each one that a breakthrough is offered exactly when it should be, that the rock, the ✓, the suggestions, their ★ and the rock that they leave are right, and that Enter digs the highlighted word. That's in ASCII and at one screen size.
-- The overview under the picture, for sentences of every length up to three lines.
+- The overview under the picture, as sentences grow to three lines, at three screen sizes.
 - That a capital is the same letter as its small form. The proofs take that from Unicode's tables, and a test tries every letter.
 - Opening a word list, splitting it into entries and handing its words to the game. Also the order and marks of the suggestions, the hints, and that a drawn word can be won with.
 - That a save is started, and that its contents reach the disk. Tests try crashes, power cuts, a full disk, signals, a damaged file and two games at once.
