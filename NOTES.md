@@ -1,7 +1,7 @@
 # Notes
 
 ## Open questions about the spec
-None.
+- After a failed save, two wins for one word can reach the file together. Should the later one have to beat the earlier one to be a "New record"? For now it only has to beat what the file held, as the ticket says, so it can be called a record though the other scores more.
 
 ## Rules that must always hold
 1. A sentence that I finish has exactly the same letters forward and backward, ignoring spaces and punctuation.
@@ -11,6 +11,8 @@ None.
 5. A palindrome in my collection is never lost, even by a crash or by another game that's running.
 6. A collection that opens today still opens in every later version, with all of its finds.
 7. A damaged collection is never overwritten.
+8. With the same list and required word, a sentence always has the same score, however it was dug. What I'm offered is what I get, and what the collection shows, now and after a restart.
+9. Sorting the collection or starting a round from it never changes what's saved.
 
 ## Other rules
 - Capitals don't matter, but accents do: é is a different letter from e. Symbols count as punctuation. Digits are refused.
@@ -26,10 +28,16 @@ None.
 - The crew that's ahead may dig further ahead, but gets no suggestions, since it has nothing to match.
 - When the picture can't show the whole sentence, an overview under it does, in up to two lines, or one on a low screen. A sentence that needs more is shown by its start and its end, in equal shares, with … where they're cut, which may be inside a word.
 - Suggestions have the required word itself first and dead ends last, and otherwise longer words come first.
-- A required word is drawn from those that can start or end a palindrome of listed words, so never from those that only fit in the middle. If possible, it has four letters or more and takes three words or more. If the list can't win with any, the player has to bring words of their own. A word from `--word` joins the list, and may not be winnable.
+- A required word is drawn from those that can start or end a palindrome of listed words, so never from those that only fit in the middle. If possible, it has four letters or more and takes three words or more. If the list can't win with any, the player has to bring words of their own. A word from `--word`, or from a find that's played again, joins the list for the rest of the game, and may not be winnable. It doesn't count as listed in the score of another word's sentence.
 - A list's entries that can't be dug, such as "3rd", are skipped, and the game says how many. Of entries with the same letters, the shortest spelling is kept.
 - The same sentence for the same required word is collected once, however the required word was spelled. A sentence that's written with other capitals, spaces or punctuation is another sentence.
-- A round that's in progress isn't saved. Ctrl-N asks before dropping it, even if it's a finished sentence that lacks the required word, and n goes back to the same screen. Ctrl-N doesn't ask on a winning sentence's finished screen, and quitting never does.
+- A round that's in progress isn't saved. Ctrl-N asks before dropping it, even if it's a finished sentence that lacks the required word, and n goes back to the same screen. Ctrl-N doesn't ask on a winning sentence's finished screen, and quitting never does. Enter on a find asks whenever Ctrl-N would, and n goes back to the collection.
+- A breakthrough's offer tells its score, even if it lacks the required word.
+- The finished screen lists each different word in the order that it first comes, as the list spells it, or else as the sentence does. If they don't all fit, it says how many more there are. The sentence itself gets the room first.
+- A word's record is the highest score among its saved finds, as this game last read or saved the file. It's shown beside the required word, and a record of 0 is shown too.
+- "New record" needs a score above 0, and above every find for that word that the file held just before the save. So a tie isn't one, and nor is breaking through again with a sentence that's already saved.
+- Each time that the collection is opened, it's newest first with the top find highlighted. Best first has the newer find first in a tie, and Tab highlights the top find.
+- A find is played again with its word as the file spells it, less any spaces.
 - If a save fails, the game says so and goes on. It tries again on request, at the next win and on exit, and if that fails too, it prints the sentences and exits with 1.
 - With a damaged collection, the game says what's wrong at the start and exits with 2, as it does for a bad option or word list. Later on, the save fails, and the screen and the message at exit say the same.
 - A file counts as damaged if any find in it isn't a palindrome, has no letters, lacks its required word or has a character that can't be dug.
