@@ -141,3 +141,54 @@ pub fn Referee.has_work_to_lose(self) -> Bool {
 pub fn Referee.new_round(edit self, take required: Text) {
   self = Referee { list: @list, required, wins: @wins }
 }
+
+// A sentence's words for scoring, as plain letters. `listed` has plain letters too.
+fn scoring_words(sentence: Str, listed: [Text]) -> List<Text> {
+  var divided = ""
+  for part in sentence.split(' ') {
+    for c in part.bytes {
+      divided.push(if listed.has(plain(part)) or c.is_letter() or c == '\'' { c } else { ' ' })
+    }
+
+    divided.push(' ')
+  }
+
+  divided.words().map(word => plain(word)).filter(word => not word.is_empty())
+}
+
+// Each different word of a sentence, with its points and whether it's listed.
+pub fn score_card(sentence: Str, list: [Text], required: Str) -> List<(Text, Int, Bool)> {
+  listed = list.map(word => plain(word)) + [plain(required)]
+  words = scoring_words(sentence, listed)
+
+  // For each letter of the sentence, the position of the word that it's in.
+  var owners = List<Int>()
+  for at, word in words { owners.append(List.filled(word.size, at)) }
+
+  var card = List<(Text, Int, Bool)>()
+  for at, word in words {
+    var mirror = List<Int>()
+    for place, owner in owners {
+      if owner == at { mirror.push(owners[owners.size - 1 - place]) }
+    }
+
+    points = if not (mirror + [at]).all(owner => listed.has(words[owner])) {
+      0
+    } else if mirror.all(owner => owner == mirror[0]) and words[mirror[0]].size == word.size {
+      1
+    } else {
+      word.size
+    }
+
+    match card.find_where(entry => entry.0 == word) {
+      some(earlier) => card[earlier].1 = max(card[earlier].1, points)
+      none => card.push((word, points, listed.has(word)))
+    }
+  }
+
+  card
+}
+
+pub fn score(sentence: Str, list: [Text], required: Str) -> Int {
+  score_card(sentence, list, required).sum(entry => entry.1)
+}
