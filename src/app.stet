@@ -5,6 +5,7 @@ import ./collection { Find, has_no_repeats, has_win }
 import ./phrase { Phrase, Unreadable }
 import ./round { Round }
 import ./route
+import ./score { Lexicon }
 import ./tunnel { letters, reads_both_ways }
 import ./word_list { WordList, covers }
 
@@ -15,6 +16,7 @@ pub type SaveStatus = lacks_word | saving | failed(reason: Text) | collected
 
 pub type App {
   pub readonly round: Round,
+  pub readonly lexicon: Frozen<Lexicon>,
   rng: Rng,
   pub readonly stage: Stage = :digging,
   // Whether the player is being asked about dropping the tunnel. The stage stays as it was.
@@ -65,11 +67,12 @@ pub fn App.new(
     result.round.required == word and covers(result.round.list.words, word)
   }
 
+  lexicon = Frozen.of(Lexicon.new(words))
   if first_word is some(word) { words.push(word) }
   list = Frozen.of(WordList.new(words))
   var rng = random.new(seed)
   required = first_word else route.draw_word(list.value, edit rng)
-  App { round: Round.new(list, required), rng, finds: Frozen.of(finds) }
+  App { round: Round.new(list, required), lexicon, rng, finds: Frozen.of(finds) }
 }
 
 fn App.next_round(edit self) {
@@ -186,6 +189,11 @@ pub fn App.break_through(edit self) {
 
   @stage = :through(sentence)
   @set_line("")
+}
+
+// What a sentence scores in this round, whether or not it has the required word.
+pub fn App.score_of(self, sentence: Str) -> Int {
+  score.total(@lexicon.value, sentence, @round.required.letters)
 }
 
 pub fn App.is_save_due(self) -> Bool { not @unsaved.is_empty() and @save_error is none }

@@ -94,6 +94,52 @@ test "a required word that follows a dash gets its ✓, and wins" with scenarios
   })
 }
 
+test "a win is offered with its score, and finished with its medal and its words" with scenarios {
+  with_game(() => {
+    game = start("--word Panama")
+    press(game, "A man, a plan, a canal—Panama!\r", "It scores 19.")
+    press(game, break_through, "It's in your collection.")
+    expect screen(game).contains("Score: 19 bronze")
+    expect screen(game).contains(" a 1   man 3   plan 4   canal 5   Panama 6\n")
+  })
+}
+
+test "a sentence that lacks the word has a score too, and isn't saved" with scenarios {
+  (sentence, points, medal, words) = each(
+    ("Step on no pets", 4, "", "step 1   on 1   no 1   pets 1\n"),
+    ("Step on no pets, step on no pets", 4, "", "step 1   on 1   no 1   pets 1\n"),
+    ("Top, top spot, pot", 8, "", "top 3   spot 4   pot 1\n"),
+    ("notes set on", 10, " bronze", "notes 5   set 3   on 2\n"),
+    ("Madam, I'm Adam", 11, " bronze", "madam 5   I'm 2   Adam 4\n"),
+    (
+      "Eva, can I see bees in a cave?",
+      14,
+      " bronze",
+      "Eva 3   can 3   I 1   see 0   bees 0 (not listed)   in 2   a 1   cave 4\n",
+    ),
+    ("Never odd or even. Murder for a jar of red rum? Never odd or even.", 35, " gold", "rum 3\n"),
+  )
+  with_game(() => {
+    game = start("--word drawer")
+    press(game, "{sentence}\r", "scores {points}, but won't be saved without “drawer”.")
+    press(game, break_through, "It lacks “drawer”")
+    expect screen(game).contains("Score: {points}{medal}\n") and screen(game).contains(words)
+    game.type_text(quit)
+    expect game.wait_for_exit(1s) == 0 and read_file("data/collection.json") is none
+  })
+}
+
+test "scores go by a loaded list" with scenarios {
+  (sentence, points, words) =
+    each(("Oy, oy, yo-yo", 6, " oy 2   yo-yo 4\n"), ("Oy,oy—yo-yo", 2, " oy 1   yo 1\n"))
+  with_game(() => {
+    write_file("toys", "oy yo yo-yo")
+    game = start("--words toys --word oy")
+    press(game, "{sentence}\r{break_through}", "Score: {points}")
+    expect screen(game).contains(words)
+  })
+}
+
 test "a word that punctuation sets apart is saved" with scenarios {
   (sentence, word) = each(
     ("Reward,a,drawer", "drawer"),

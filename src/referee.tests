@@ -192,3 +192,5 @@ pub fn score_card(sentence: Str, list: [Text], required: Str) -> List<(Text, Int
 pub fn score(sentence: Str, list: [Text], required: Str) -> Int {
   score_card(sentence, list, required).sum(entry => entry.1)
 }
+
+pub fn Referee.score(self) -> Int { score(@board.sentence(), @list, @required) }

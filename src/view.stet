@@ -6,7 +6,8 @@ import ./app { App }
 import ./mountain { success_style, unmatched_style }
 import ./offers { Offer }
 import ./phrase { Phrase, spell }
-import ./round { Round }
+import ./score
+import ./score_card { score_runs }
 import ./tunnel { Tunnel }
 
 const muted = Style { dim: true }
@@ -68,7 +69,7 @@ fn digging(edit app: App, columns: Size, picture_height: ui.Length) {
       overview(app.round.tunnel, max(columns - 2, 0))
     }
 
-    rock_report(app.round, columns - 2)
+    rock_report(app, columns - 2)
     input_line(edit app)
     ui.label(if app.notice.is_empty() { preview(app) } else { app.notice }, style: Style {
       color: :magenta,
@@ -171,15 +172,16 @@ fn rock_line(dug: Tunnel, columns: Int) -> List<Run> {
   lead_in + [Run { text: needed, style: unmatched_style }]
 }
 
-fn rock_report(round: Round, columns: Int) {
+fn rock_report(app: App, columns: Int) {
+  round = app.round
   ui.styled_text(rock_line(round.tunnel, columns), wraps: false)
-  if round.tunnel.breakthrough() is none {
-    ui.label("")
-  } else if round.has_required_word() {
-    ui.label("★ Breakthrough! Press Ctrl-T to finish.", style: success_style)
+  sentence = round.tunnel.breakthrough() else return ui.label("")
+  points = app.score_of(sentence)
+  if round.has_required_word() {
+    ui.label("★ Breakthrough! It scores {points}. Press Ctrl-T to finish.", style: success_style)
   } else {
     ui.label(
-      "☆ Breakthrough on Ctrl-T, but it won't be saved without “{round.required.text}”.",
+      "☆ Breakthrough on Ctrl-T scores {points}, but won't be saved without “{round.required.text}”.",
       style: Style { color: :green },
     )
   }
@@ -276,20 +278,36 @@ fn offer_text(offer: Offer, dug: Tunnel) -> Text {
 fn finished(edit app: App, sentence: Str, picture_height: ui.Length) {
   if app.is_giving_up { give_up_dialog(edit app, "go back") }
   ui.canvas(height: picture_height, (edit frame) => mountain.draw_open(edit frame, sentence))
-  ui.column(height: :fill, gap: 1, padding: (2, 1), () => {
+  ui.column(height: :fill, padding: (2, 0), () => {
+    ui.label("")
     ui.label("The tunnels meet!", style: success_style, align: :center)
+    ui.label("")
     ui.text(sentence, style: Style { bold: true }, align: :center)
+    ui.label("")
     ui.label(
       "{phrase.letters_in(sentence).size.with_noun("letter", "letters")}, the same from either end",
       style: muted,
       align: :center,
     )
     save_report(edit app)
+    ui.label("")
+    score_report(app, sentence)
   })
 
   key_line([("^N", "new round"), ("Esc", "keep digging"), ("^O", "collection"), ("^Q", "quit")])
   if ui.is_pressed(:char('n'), mods: :ctrl) { app.request_new_round() }
   if ui.is_pressed(:escape) { app.keep_digging() }
+}
+
+fn score_report(app: App, sentence: Str) {
+  runs = [Run { text: "Score: " }] + score_runs(app.score_of(sentence))
+  ui.styled_text(runs, wraps: false, align: :center)
+  ui.canvas((edit frame) => {
+    earnings = score.earnings(app.lexicon.value, sentence, app.round.required.letters)
+    for row, words in score_card.word_rows(app.lexicon.value, earnings, frame.columns, frame.rows) {
+      frame.put_row((frame.columns - mountain.width_of(words)) / 2, row, words)
+    }
+  })
 }
 
 fn save_report(edit app: App) {

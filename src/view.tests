@@ -215,6 +215,38 @@ test "at any length, the overview shows the whole sentence, or else both of its 
   }
 }
 
+// Three letters for each number, and different ones up to 17,575.
+fn nonsense(number: Int) -> Text {
+  spell([676, 26, 1].map(place => Char(u8(97 + number / place % 26))))
+}
+
+test "a finished sentence of any length has its score, and the words that fit, and counts the rest" {
+  count = each(1, 4, 5, 6, 9, 10, 11, 20, 30, 40, 50, 60, 70, 500)
+  half = List.filled_by(count, at => "é{nonsense(at)}").join(" ")
+  words = "{half} odd ddo {spell(half.char_list().reversed())}".words().map(word => "{word}")
+  var game = Game.new("odd")
+  screen = game.press("{words.join(" ")}\r\r")
+  expect score_in(screen) == 0 and screen.contains("Saving…") and screen.contains("^Q quit")
+
+  score_row = screen.lines().find_where(line => line.contains("Score")) else panic("it's shown")
+  rows = screen.lines()[score_row + 1..23]
+  entries =
+    rows.join("   ").split_text("   ").map(entry => "{entry.trim()}").filter(entry => entry != "")
+  expected = words.map(word => "{word} 0{if word == "odd" { "" } else { " (not listed)" }}")
+
+  // The sentence gets the room first.
+  expect rows.is_empty() == (count >= 50)
+  if entries == expected or rows.is_empty() { return }
+  shown = entries.size - 1
+  expect entries == expected[..shown] + ["and {words.size - shown} more"]
+  expect shown >= 3 * rows.size - 1
+}
+
+test "a word that's wider than the screen still shows its points" {
+  var game = Game.new("odd")
+  expect game.press("{"上".repeat(50)}\r\r").contains("上… 0 (not listed)")
+}
+
 test "following the hints wins the round" {
   expect screen_after(hint).contains("You can win in 4 words.")
   expect screen_after("{hint}\r".repeat(4) + "\r").contains("even odd on eve")
@@ -313,6 +345,15 @@ fn expect_suggestions(frame: Frame, judge: Referee) {
   }
 }
 
+fn number_after(screen: Str, lead_in: Str) -> Int? {
+  (_, rest) = screen.cut_text(lead_in)
+  unicode.split_prefix_where(try rest, c => c.is_digit()).0.to_int()
+}
+
+fn offer_in(screen: Str) -> Int? { number_after(screen, " scores ") }
+
+fn score_in(screen: Str) -> Int? { number_after(screen, "Score: ") }
+
 fn expect_agreement(app: App, frame: Frame, judge: Referee) {
   (screen, board) = (frame.text(), judge.board)
   has_word = board.has(judge.required)
@@ -332,11 +373,13 @@ fn expect_agreement(app: App, frame: Frame, judge: Referee) {
         expect screen.lines().count(line => line.trim() == board.sentence()) == 2
         expect screen.contains("Saving…") == has_word
           and screen.contains("It lacks") == not has_word
+        expect score_in(screen) == judge.score()
       }
     }
     :digging => {
       expect screen.contains("★ Breakthrough!") == (board.can_break_through() and has_word)
       expect screen.contains("☆ Breakthrough") == (board.can_break_through() and not has_word)
+      expect offer_in(screen) == if board.can_break_through() { judge.score() } else { none }
       expect screen.contains(if board.is_left_turn { "Left crew ►" } else { "Right crew ◄" })
       expect screen.contains(
         if board.rock().is_empty() {
