@@ -6,6 +6,7 @@ import ./phrase { Phrase, Unreadable }
 import ./round { Round }
 import ./route
 import ./score { Lexicon }
+import ./scoreboard { Scoreboard }
 import ./tunnel { letters, reads_both_ways }
 import ./word_list { WordList, covers }
 
@@ -16,7 +17,6 @@ pub type SaveStatus = lacks_word | saving | failed(reason: Text) | collected
 
 pub type App {
   pub readonly round: Round,
-  pub readonly lexicon: Frozen<Lexicon>,
   rng: Rng,
   pub readonly stage: Stage = :digging,
   // Whether the player is being asked about dropping the tunnel. The stage stays as it was.
@@ -26,7 +26,7 @@ pub type App {
   pub readonly chosen: Size? = none,
   pub notice: Text = "",
   // The collection as it was last read or saved, and the finds that have yet to reach it.
-  pub readonly finds: Frozen<List<Find>>,
+  pub readonly board: Frozen<Scoreboard>,
   pub readonly unsaved: List<Find> = [],
   // Why the last save failed. It's cleared to have the save tried again.
   pub save_error: Text? = none,
@@ -38,13 +38,13 @@ pub type App {
   }
   // If it won the round, it's waiting to be saved, or else nothing is and it's in the collection.
   claim if @stage is :through(_) and Find.of(@round.tunnel, @round.required) is some(find) {
-    if @unsaved.is_empty() { has_win(@finds.value, find) } else { has_win(@unsaved, find) }
+    if @unsaved.is_empty() { has_win(@board.finds, find) } else { has_win(@unsaved, find) }
   }
   // No win waits twice.
   claim has_no_repeats(@unsaved, 0)
   // A find waits until it's in the collection, and only a winning breakthrough adds one.
   claim every method {
-    every find in old @unsaved { @unsaved.has(find) or has_win(@finds.value, find) }
+    every find in old @unsaved { @unsaved.has(find) or has_win(@board.finds, find) }
   }
   claim every method {
     every find in @unsaved {
@@ -61,18 +61,18 @@ pub fn App.new(
   take finds: List<Find>,
 ) -> App {
   require not words.is_empty()
-  claim result.finds.value == old finds and result.unsaved.is_empty()
+  claim result.board.finds == old finds and result.unsaved.is_empty()
   claim every word in old words { covers(result.round.list.words, word) }
   claim if first_word is some(word) {
     result.round.required == word and covers(result.round.list.words, word)
   }
 
-  lexicon = Frozen.of(Lexicon.new(words))
+  board = Frozen.of(Scoreboard.new(Frozen.of(Lexicon.new(words)), finds))
   if first_word is some(word) { words.push(word) }
   list = Frozen.of(WordList.new(words))
   var rng = random.new(seed)
   required = first_word else route.draw_word(list.value, edit rng)
-  App { round: Round.new(list, required), lexicon, rng, finds: Frozen.of(finds) }
+  App { round: Round.new(list, required), rng, board }
 }
 
 fn App.next_round(edit self) {
@@ -193,7 +193,7 @@ pub fn App.break_through(edit self) {
 
 // What a sentence scores in this round, whether or not it has the required word.
 pub fn App.score_of(self, sentence: Str) -> Int {
-  score.total(@lexicon.value, sentence, @round.required.letters)
+  score.total(@board.lexicon.value, sentence, @round.required.letters)
 }
 
 pub fn App.is_save_due(self) -> Bool { not @unsaved.is_empty() and @save_error is none }
@@ -202,7 +202,7 @@ pub fn App.is_save_due(self) -> Bool { not @unsaved.is_empty() and @save_error i
 pub fn App.record_save(edit self, take finds: List<Find>) {
   proved require not @unsaved.is_empty() and every find in @unsaved { has_win(finds, find) }
 
-  (@finds, @unsaved, @save_error) = (Frozen.of(finds), [], none)
+  (@board, @unsaved, @save_error) = (Frozen.of(@board.with_finds(finds)), [], none)
 }
 
 pub fn App.save_status(self) -> SaveStatus {
@@ -211,7 +211,7 @@ pub fn App.save_status(self) -> SaveStatus {
   }
 
   claim if @stage is :through(sentence) and result is :collected {
-    any find in @finds.value {
+    any find in @board.finds {
       find.sentence == sentence and letters(find.word) == @round.required.letters
     }
   }

@@ -97,10 +97,28 @@ test "a required word that follows a dash gets its ✓, and wins" with scenarios
 test "a win is offered with its score, and finished with its medal and its words" with scenarios {
   with_game(() => {
     game = start("--word Panama")
+    expect not screen(game).contains("Record")
     press(game, "A man, a plan, a canal—Panama!\r", "It scores 19.")
     press(game, break_through, "It's in your collection.")
     expect screen(game).contains("Score: 19 bronze")
     expect screen(game).contains(" a 1   man 3   plan 4   canal 5   Panama 6\n")
+    expect screen(start("--word PANAMA")).contains("Record: 19 ")
+    expect not screen(start("--word canal")).contains("Record")
+  })
+}
+
+test "a win that scores 0 is collected, and is its word's record until it's beaten" with scenarios {
+  with_game(() => {
+    first = start("--word cider")
+    press(first, "cider redic\r{break_through}", "It's in your collection.")
+    expect screen(first).contains("Score: 0\n")
+    expect screen(first).contains(" cider 0   redic 0 (not listed)\n")
+
+    second = start("--word cider")
+    expect screen(second).contains("Record: 0 ")
+    press(second, "red I cider\r{break_through}", "It's in your collection.")
+    expect screen(second).contains("Score: 9\n")
+    press(second, "\x1b", "Record: 9 ")
   })
 }
 
@@ -224,6 +242,17 @@ test "a save that fails can be tried again" with scenarios {
     main_host().edit_disk(disk => disk.free_bytes = 1 << 20)
     press(game, "\r", "It's in your collection.")
     expect saved_sentences() == ["live evil"]
+  })
+}
+
+test "a sentence that isn't saved sets no record" with scenarios {
+  with_game(() => {
+    game = start("--word spot")
+    main_host().edit_disk(disk => disk.free_bytes = 0)
+    press(game, "Top spot\r\r", "Not saved")
+    expect screen(game).contains("Score: 7\n") and not screen(game).contains("ecord")
+    press(game, "\x1b", "Leftover rock")
+    expect not screen(game).contains("ecord")
   })
 }
 

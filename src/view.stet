@@ -32,6 +32,12 @@ pub fn show(edit app: App) {
   if ui.is_pressed(:char('q'), mods: :ctrl) { ui.quit() }
 }
 
+// Its width is fixed, so that a long required word can't cut off the number.
+fn tally(name: Str, number: Int, style: Style = Style {}) {
+  text = "{name}: {number}"
+  ui.label(text, style, width: :fixed(text.size))
+}
+
 fn header(app: App) {
   round = app.round
   is_dug = round.has_required_word()
@@ -42,9 +48,10 @@ fn header(app: App) {
       Run { text: if is_dug { " ✓" } else { "" }, style: success_style },
     ]
     ui.styled_text(runs, wraps: false)
+    if app.board.record(round.required.letters) is some(record) { tally("Record", record) }
     ui.label("Tunnels That Meet Midway", style: muted, align: :center, width: :fill)
-    ui.label("Collected: {app.finds.value.size}")
-    if app.save_error is not none { ui.label("Unsaved: {app.unsaved.size}", style: alarm) }
+    tally("Collected", app.board.finds.size)
+    if app.save_error is not none { tally("Unsaved", app.unsaved.size, alarm) }
   })
 }
 
@@ -303,8 +310,9 @@ fn score_report(app: App, sentence: Str) {
   runs = [Run { text: "Score: " }] + score_runs(app.score_of(sentence))
   ui.styled_text(runs, wraps: false, align: :center)
   ui.canvas((edit frame) => {
-    earnings = score.earnings(app.lexicon.value, sentence, app.round.required.letters)
-    for row, words in score_card.word_rows(app.lexicon.value, earnings, frame.columns, frame.rows) {
+    lexicon = app.board.lexicon.value
+    earnings = score.earnings(lexicon, sentence, app.round.required.letters)
+    for row, words in score_card.word_rows(lexicon, earnings, frame.columns, frame.rows) {
       frame.put_row((frame.columns - mountain.width_of(words)) / 2, row, words)
     }
   })
@@ -324,14 +332,14 @@ fn save_report(edit app: App) {
 }
 
 fn collection_page(edit app: App) {
-  finds = copy app.finds
+  board = copy app.board
   ui.panel("Your collection, newest first", height: :fill, padding: (1, 0), () => {
-    if finds.value.is_empty() {
+    if board.finds.is_empty() {
       return ui.text("Break through with a round's required word, and the sentence is kept here.")
     }
 
-    ui.scroll_list("finds", finds.value.size, row => {
-      find = finds.value[finds.value.size - 1 - row]
+    ui.scroll_list("finds", board.finds.size, row => {
+      find = board.finds[board.finds.size - 1 - row]
       size = phrase.letters_in(find.sentence).size.with_noun("letter", "letters")
       ui.styled_text([
         Run { text: find.sentence },

@@ -1,4 +1,6 @@
 // A Session runs the view with no terminal.
+import json
+import ./collection { Find }
 import ./referee { Referee }
 import ./word_list
 
@@ -545,4 +547,13 @@ test "Down reaches each fitting word once, and Enter digs the one that's highlig
   }
 
   expect dug.sorted().join(" ") == fitting.words().list().sorted().join(" ")
+}
+
+test "the record and the counts are shown beside a long required word" {
+  word = "a".repeat(each(1, 20, 45, 200))
+  finds = json.decode<List<Find>>(`[{"sentence":"` + word + `","word":"` + word + `"}]`)
+  app = App.new(word_list.parse(listed).words, Phrase.parse(word), 1, finds)
+  var game = Game { app, session: ui.Session.new((80, 24)) }
+  screen = game.press("")
+  expect screen.contains("Record: 1 ") and screen.contains("Collected: 1")
 }

@@ -1,0 +1,44 @@
+// The collection with its scores. They're worked out when it's read, and never saved.
+import ./collection { Find }
+import ./phrase { letters_in }
+import ./score { Lexicon }
+
+pub type Scoreboard {
+  pub readonly lexicon: Frozen<Lexicon>,
+  // The oldest comes first, and each has its score at the same position.
+  pub readonly finds: List<Find>,
+  pub readonly scores: List<Int>,
+  // By the letters of a required word.
+  records: Map<List<Char>, Int>,
+}
+
+fn score_of(lexicon: Lexicon, find: Find) -> Int {
+  score.total(lexicon, find.sentence, letters_in(find.word))
+}
+
+fn records_of(finds: [Find], scores: [Int]) -> Map<List<Char>, Int> {
+  var records = Map<List<Char>, Int>()
+  for at, find in finds {
+    edit record = records.get_or_insert(letters_in(find.word), scores[at])
+    record = max(record, scores[at])
+  }
+
+  records
+}
+
+pub fn Scoreboard.new(lexicon: Frozen<Lexicon>, take finds: List<Find>) -> Scoreboard {
+  Scoreboard { lexicon, finds: [], scores: [], records: Map() }.with_finds(finds)
+}
+
+// A save usually only adds to the end of the file, so most of the scores are known already.
+pub fn Scoreboard.with_finds(self, take finds: List<Find>) -> Scoreboard {
+  scores = List.filled_by(finds.size, at => {
+    is_known = at < @finds.size and @finds[at] == finds[at]
+    if is_known { @scores[at] } else { score_of(@lexicon.value, finds[at]) }
+  })
+
+  Scoreboard { lexicon: @lexicon, records: records_of(finds, scores), finds, scores }
+}
+
+// The highest score among the finds for this required word, if it has any.
+pub fn Scoreboard.record(self, word: [Char]) -> Int? { @records.get(word) }

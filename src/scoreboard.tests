@@ -1,0 +1,42 @@
+import json
+import ./referee
+import ./word_list
+
+const listed = "top spot pot step on no pets"
+
+table Win   | sentence: Str        | word: Str {
+  short     | "Top spot"           | "spot"
+  respelled | "Top spot!"          | "S-POT"
+  longer    | "Top, top spot, pot" | "spot"
+  for_top   | "Top spot"           | "top"
+  easy      | "Step on no pets"    | "pets"
+  worthless | "spot tops"          | "spot"
+  unlisted  | "spot tops"          | "tops"
+}
+
+fn finds_of(wins: [Win]) -> List<Find> {
+  wins.map(win => {
+    json.decode<Find>(`{"sentence":"` + win.sentence + `","word":"` + win.word + `"}`)
+  })
+}
+
+fn board_of(wins: [Win]) -> Scoreboard {
+  Scoreboard.new(Frozen.of(Lexicon.new(word_list.parse(listed).words)), finds_of(wins))
+}
+
+fn Win.score(self) -> Int {
+  referee.score(@sentence, listed.words().map(word => "{word}"), @word)
+}
+
+test "whatever the file held before, the scores and records are those of what it holds now" (
+  before: List<Win>,
+  after: List<Win>,
+) {
+  wins = each(after, before + after)
+  board = board_of(before).with_finds(finds_of(wins))
+  expect board.scores == wins.map(win => win.score())
+  for word in ["spot", "top", "tops", "pets", "pot"] {
+    expect board.record(word.char_list())
+      == wins.filter(win => referee.plain(win.word) == word).map(win => win.score()).max()
+  }
+}
