@@ -1,7 +1,7 @@
 // The state of the interface, and what the player can do to it. There are no ports here.
 import random { Rng }
 import unicode
-import ./collection { Find, has_no_repeats, has_win }
+import ./collection { Extended, Find, has_no_repeats, has_win }
 import ./phrase { Phrase, Unreadable }
 import ./round { Round }
 import ./route
@@ -30,6 +30,8 @@ pub type App {
   pub readonly unsaved: List<Find> = [],
   // Why the last save failed. It's cleared to have the save tried again.
   pub save_error: Text? = none,
+  // Whether the sentence on the finished screen set a record when it was saved.
+  pub readonly is_new_record: Bool = false,
   pub is_browsing: Bool = false,
 }
   // A finished sentence is a palindrome, and is the one that was dug.
@@ -187,7 +189,7 @@ pub fn App.break_through(edit self) {
     @save_error = none
   }
 
-  @stage = :through(sentence)
+  (@stage, @is_new_record) = (:through(sentence), false)
   @set_line("")
 }
 
@@ -199,10 +201,14 @@ pub fn App.score_of(self, sentence: Str) -> Int {
 pub fn App.is_save_due(self) -> Bool { not @unsaved.is_empty() and @save_error is none }
 
 // Takes the collection as a save has left it.
-pub fn App.record_save(edit self, take finds: List<Find>) {
-  proved require not @unsaved.is_empty() and every find in @unsaved { has_win(finds, find) }
+pub fn App.record_save(edit self, take saved: Extended) {
+  proved require not @unsaved.is_empty() and every find in @unsaved { has_win(saved.finds, find) }
 
+  Extended { finds, old_count } = take saved
   (@board, @unsaved, @save_error) = (Frozen.of(@board.with_finds(finds)), [], none)
+  @is_new_record = @stage is :through(sentence)
+    and @round.has_required_word()
+    and @board.is_new_record(@score_of(sentence), @round.required.letters, old_count)
 }
 
 pub fn App.save_status(self) -> SaveStatus {

@@ -82,26 +82,33 @@ fn finds_in(contents: [u8]?) -> List<Find> {
   saved.finds
 }
 
-// The whole collection once these finds are added, and the file's new contents.
-fn extended(contents: [u8]?, new_finds: [Find]) -> (List<Find>, List<u8>) {
+// The whole collection after a save. The file held the first `old_count` finds just before it.
+pub data Extended { finds: List<Find>, old_count: Size } where old_count <= finds.size
+
+// The collection once these finds are added, and the file's new contents.
+fn extended(contents: [u8]?, new_finds: [Find]) -> (Extended, List<u8>) {
   // What's written reads back as the whole collection. What was there stays, in its order.
-  claim if succeeds { json.means_as_saved(result.1, Saved { finds: result.0 }) }
-  claim if succeeds { result.0.starts_with(finds_in(contents)) }
   claim if succeeds {
-    every find in new_finds { has_win(result.0, find) }
+    json.means_as_saved(result.1, Saved { finds: result.0.finds })
+  }
+
+  claim if succeeds { result.0.finds[..result.0.old_count] == finds_in(contents) }
+  claim if succeeds {
+    every find in new_finds { has_win(result.0.finds, find) }
   }
 
   claim if succeeds {
-    every find in result.0 { new_finds.has(find) or finds_in(contents).has(find) }
+    every find in result.0.finds { new_finds.has(find) or finds_in(contents).has(find) }
   }
 
-  claim if succeeds { has_no_repeats(result.0, finds_in(contents).size) }
+  claim if succeeds { has_no_repeats(result.0.finds, finds_in(contents).size) }
   claim succeeds == (finds_in(contents) returns _)
 
   var saved = Saved { finds: finds_in(contents) }
+  old_count = saved.finds.size
   saved.add(new_finds)
   bytes = (json.pretty(json.encode(saved)) + "\n").into_bytes()
-  (saved.finds, bytes)
+  (Extended { finds: saved.finds, old_count }, bytes)
 }
 
 pub fn load(folder: Path) -> List<Find> {
@@ -111,19 +118,19 @@ pub fn load(folder: Path) -> List<Find> {
 
 // Adds to whatever the file holds by now, and returns the whole collection. A file that can't be
 // read is left as it is.
-pub fn add(folder: Path, new_finds: [Find]) -> List<Find> {
+pub fn add(folder: Path, new_finds: [Find]) -> Extended {
   claim if succeeds { io.update returned _ }
   claim if succeeds {
-    every find in new_finds { has_win(result, find) }
+    every find in new_finds { has_win(result.finds, find) }
   }
 
   claim never uses files except [io.make_folders, io.update]
 
   io.make_folders(folder)
-  var whole = List<Find>()
+  var whole = Extended { finds: [], old_count: 0 }
   io.update("{folder}/collection.json", wait: longest_wait, f: contents => {
-    (finds, bytes) = extended(contents, new_finds)
-    whole = finds
+    (collection, bytes) = extended(contents, new_finds)
+    whole = collection
     bytes
   })
 

@@ -26,13 +26,14 @@ test "a Turkish capital İ is an i, in the sentence and in the required word" {
 test "finds are kept in order, and each only once" {
   expect load("data").is_empty()
   _ = add("data", [won("noon"), won("Été!")])
-  expect add("data", [won("level"), won("noon")]) == [won("noon"), won("Été!"), won("level")]
+  expect add("data", [won("level"), won("noon")])
+    == Extended { finds: [won("noon"), won("Été!"), won("level")], old_count: 2 }
   expect load("data") == [won("noon"), won("Été!"), won("level")]
 }
 
 test "a sentence is kept again for another required word, and for no other reason" {
   finds = ["live", "evil", "Evil!"].filter_map(word => find_for("Live evil", word))
-  expect add("data", finds).map(find => find.word) == ["live", "evil"]
+  expect add("data", finds).finds.map(find => find.word) == ["live", "evil"]
 }
 
 fn file_with(sentence: Str, word: Str) -> Text {
@@ -51,7 +52,8 @@ test "a file that already has a win twice keeps both" {
     "data/collection.json",
     `{"finds":[{"sentence":"noon","word":"noon"},{"sentence":"noon","word":"Noon"}]}`,
   )
-  expect add("data", [won("noon"), won("eye")]).map(find => find.word) == ["noon", "Noon", "eye"]
+  expect add("data", [won("noon"), won("eye")]).finds.map(find => find.word)
+    == ["noon", "Noon", "eye"]
 }
 
 test "a file that isn't a collection of palindromes is left alone" {

@@ -45,7 +45,7 @@ fn cant_read(folder: Path, reason: LogLine) -> LogLine {
 
 fn save_finds(edit app: App, folder: Path) {
   if app.unsaved.is_empty() { return }
-  finds = collection.add(folder, app.unsaved) catch e {
+  saved = collection.add(folder, app.unsaved) catch e {
     app.save_error = match e {
       Damage(damage) => cant_read(folder, "{damage}").unquoted()
       io.Error(error) => "{error}"
@@ -54,7 +54,7 @@ fn save_finds(edit app: App, folder: Path) {
     return
   }
 
-  app.record_save(finds)
+  app.record_save(saved)
 }
 
 // Takes over the terminal, runs the view until it ends, and then puts the terminal back.

@@ -100,7 +100,7 @@ test "a win is offered with its score, and finished with its medal and its words
     expect not screen(game).contains("Record")
     press(game, "A man, a plan, a canal—Panama!\r", "It scores 19.")
     press(game, break_through, "It's in your collection.")
-    expect screen(game).contains("Score: 19 bronze")
+    expect screen(game).contains("Score: 19 bronze   New record!")
     expect screen(game).contains(" a 1   man 3   plan 4   canal 5   Panama 6\n")
     expect screen(start("--word PANAMA")).contains("Record: 19 ")
     expect not screen(start("--word canal")).contains("Record")
@@ -117,7 +117,7 @@ test "a win that scores 0 is collected, and is its word's record until it's beat
     second = start("--word cider")
     expect screen(second).contains("Record: 0 ")
     press(second, "red I cider\r{break_through}", "It's in your collection.")
-    expect screen(second).contains("Score: 9\n")
+    expect screen(second).contains("Score: 9   New record!\n")
     press(second, "\x1b", "Record: 9 ")
   })
 }
@@ -234,6 +234,59 @@ test "two games that win at once both keep their finds" with scenarios {
   })
 }
 
+test "a new record has to beat what another game has saved meanwhile" with scenarios {
+  (sentence, points) = each(("Top spot", 7), ("Top, top spot, pot", 8), ("Top top spot pot", 8))
+  with_game(() => {
+    (first, second) = (start("--word spot"), start("--word Spot"))
+    press(first, "Top, top spot, pot\r{break_through}", "Score: 8   New record!")
+    press(second, "{sentence}\r{break_through}", "It's in your collection.")
+    expect screen(second).contains("Score: {points}\n") and saved_sentences().last() == sentence
+    press(second, "\x1b", "Leftover rock")
+    expect screen(second).contains("Record: 8 ")
+  })
+}
+
+test "of two games that win with the same score at once, just one sets the record" with scenarios {
+  with_game(() => {
+    games = [start("--word spot"), start("--word spot")]
+    games[0].type_text("Top spot\r\r")
+    games[1].type_text("Top spot{each("", "!")}\r\r")
+    for game in games { press(game, "", "It's in your collection.") }
+    expect games.count(game => screen(game).contains("New record")) == 1
+  })
+}
+
+test "a better find for another word doesn't stand in a record's way" with scenarios {
+  with_game(() => {
+    write_file("data/collection.json", `{"finds":[{"sentence":"Top, top spot, pot","word":"top"}]}`)
+    press(start("--word spot"), "Top spot\r\r", "Score: 7   New record!")
+  })
+}
+
+test "a record is new until the player leaves its screen, and not a second time" with scenarios {
+  with_game(() => {
+    game = start("--word spot")
+    press(game, "Top spot\r\r", "New record")
+    press(game, "\x0f", "Your collection")
+    press(game, "\x1b", "New record")
+    press(game, "\x1b", "Leftover rock")
+    press(game, "\r", "It's in your collection.")
+    expect not screen(game).contains("New record")
+  })
+}
+
+test "a sentence that lacks the word is no record, after one that was or as one is saved"
+    with scenarios {
+  is_saved_first = each(true, false)
+  with_game(() => {
+    game = start("--word spot")
+    press(game, "Top spot\r\r", if is_saved_first { "New record" } else { "" })
+    press(game, "\x1b\x7f\x1bnotes set on\r\r", "It lacks")
+    press(game, "", "Collected: 1")
+    expect screen(game).contains("Score: 10 bronze\n")
+  })
+}
+
 test "a save that fails can be tried again" with scenarios {
   with_game(() => {
     game = start(evil_round)
@@ -253,6 +306,10 @@ test "a sentence that isn't saved sets no record" with scenarios {
     expect screen(game).contains("Score: 7\n") and not screen(game).contains("ecord")
     press(game, "\x1b", "Leftover rock")
     expect not screen(game).contains("ecord")
+
+    press(game, "\r", "Not saved")
+    main_host().edit_disk(disk => disk.free_bytes = 1 << 20)
+    press(game, "\r", "Score: 7   New record!")
   })
 }
 

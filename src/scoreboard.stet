@@ -42,3 +42,11 @@ pub fn Scoreboard.with_finds(self, take finds: List<Find>) -> Scoreboard {
 
 // The highest score among the finds for this required word, if it has any.
 pub fn Scoreboard.record(self, word: [Char]) -> Int? { @records.get(word) }
+
+// Whether a score is above 0, and above those that the oldest `count` finds have for this word.
+pub fn Scoreboard.is_new_record(self, points: Int, word: [Char], count: Size) -> Bool {
+  require count <= @finds.size
+
+  points > 0
+    and every at in 0..count { @scores[at] < points or letters_in(@finds[at].word) != word }
+}

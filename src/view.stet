@@ -307,7 +307,11 @@ fn finished(edit app: App, sentence: Str, picture_height: ui.Length) {
 }
 
 fn score_report(app: App, sentence: Str) {
-  runs = [Run { text: "Score: " }] + score_runs(app.score_of(sentence))
+  var runs = [Run { text: "Score: " }] + score_runs(app.score_of(sentence))
+  if app.is_new_record {
+    runs.push(Run { text: "   New record!", style: success_style })
+  }
+
   ui.styled_text(runs, wraps: false, align: :center)
   ui.canvas((edit frame) => {
     lexicon = app.board.lexicon.value
