@@ -6,7 +6,7 @@ import ./phrase { Phrase, Unreadable }
 import ./round { Round }
 import ./route
 import ./score { Lexicon }
-import ./scoreboard { Scoreboard }
+import ./scoreboard { Order, Scoreboard }
 import ./tunnel { letters, reads_both_ways }
 import ./word_list { WordList, covers }
 
@@ -14,6 +14,8 @@ pub type Stage = digging | through(sentence: Text)
 
 // What has become of the sentence that the crews broke through with.
 pub type SaveStatus = lacks_word | saving | failed(reason: Text) | collected
+
+pub data Browser { order: Order = :newest_first, highlighted: Size = 0 }
 
 pub type App {
   pub readonly round: Round,
@@ -32,7 +34,8 @@ pub type App {
   pub save_error: Text? = none,
   // Whether the sentence on the finished screen set a record when it was saved.
   pub readonly is_new_record: Bool = false,
-  pub is_browsing: Bool = false,
+  // The collection's page, if it's open.
+  pub browser: Browser? = none,
 }
   // A finished sentence is a palindrome, and is the one that was dug.
   claim if @stage is :through(sentence) {
@@ -101,6 +104,18 @@ pub fn App.answer_giving_up(edit self, is_sure: Bool) {
 
   if is_sure { @next_round() }
   @is_giving_up = false
+}
+
+pub fn App.toggle_collection(edit self) {
+  @browser = if @browser is none { Browser {} } else { none }
+}
+
+// Sorts the collection the other way, and highlights its top find.
+pub fn App.switch_order(edit self) {
+  browser = @browser else return
+  @browser = Browser {
+    order: if browser.order is :best_first { :newest_first } else { :best_first },
+  }
 }
 
 // The positions of the round's offers that begin with what's been typed.

@@ -201,17 +201,59 @@ test "a collection whose words have punctuation inside them opens, and grows" wi
   })
 }
 
+// The collection's rows, with single spaces.
+fn find_rows(game: HostProcess) -> List<Text> {
+  screen(game)
+    .lines()
+    .filter(line => line.contains("letters"))
+    .map(line => line.replace("│", "").words().list().join(" "))
+}
+
+fn find_scores(game: HostProcess) -> List<Int> {
+  find_rows(game).filter_map(row => row.cut(' ').0.to_int())
+}
+
 test "the collection page lists every find, with the newest first" with scenarios {
   with_game(() => {
     write_file("data/collection.json", `{"finds":[{"sentence":"Noon!","word":"noon"}]}`)
     game = start(evil_round)
     press(game, "live\revil\r\r", "Collected: 2")
     press(game, "\x0f", "Your collection")
-    rows = screen(game)
-      .lines()
-      .filter(line => line.contains("letters"))
-      .map(line => "{line.replace("│", "").trim()}")
-    expect rows == ["live evil   evil · 8 letters", "Noon!   noon · 4 letters"]
+    expect find_rows(game) == ["2 live evil evil · 8 letters", "1 Noon! noon · 4 letters"]
+  })
+}
+
+const four_finds = `{"finds":[{"sentence":"Top spot","word":"spot"},`
+  + `{"sentence":"Murder for a jar of red rum","word":"jar"},`
+  + `{"sentence":"we I view","word":"view"},{"sentence":"Step on no pets","word":"pets"}]}`
+
+test "old finds have scores by the list in use, and sorting them leaves the file alone"
+    with scenarios {
+  with_game(() => {
+    write_file("data/collection.json", four_finds)
+    game = start("")
+    press(game, "\x0f", "Your collection, newest first")
+    newest_first = find_rows(game)
+    expect newest_first == [
+      "4 Step on no pets pets · 12 letters",
+      "7 we I view view · 7 letters",
+      "21 silver Murder for a jar of red rum jar · 21 letters",
+      "7 Top spot spot · 7 letters",
+    ]
+    press(game, "\t", "Your collection, best first")
+    expect find_rows(game) == [2, 1, 3, 0].map(row => newest_first[row])
+
+    write_file("one", "top")
+    other = start("--words one")
+    press(other, "\x0f", "Your collection")
+    expect find_scores(other) == [0, 0, 0, 7]
+
+    for each_game in [game, other] {
+      each_game.type_text(quit)
+      expect each_game.wait_for_exit(1s) == 0
+    }
+
+    expect read_file("data/collection.json") == four_finds
   })
 }
 

@@ -3,17 +3,27 @@ import ./collection { Find }
 import ./phrase { letters_in }
 import ./score { Lexicon }
 
+pub type Order = newest_first | best_first
+
 pub type Scoreboard {
   pub readonly lexicon: Frozen<Lexicon>,
   // The oldest comes first, and each has its score at the same position.
   pub readonly finds: List<Find>,
   pub readonly scores: List<Int>,
+  // The finds' positions, with the highest score first, and the newer find first in a tie.
+  ranking: List<Size>,
   // By the letters of a required word.
   records: Map<List<Char>, Int>,
 }
 
 fn score_of(lexicon: Lexicon, find: Find) -> Int {
   score.total(lexicon, find.sentence, letters_in(find.word))
+}
+
+fn ranked(scores: [Int]) -> List<Size> {
+  var positions = List<Size>.filled_by(scores.size, at => scores.size - 1 - at)
+  positions.sort_by_int(at => -scores[at])
+  positions
 }
 
 fn records_of(finds: [Find], scores: [Int]) -> Map<List<Char>, Int> {
@@ -27,7 +37,7 @@ fn records_of(finds: [Find], scores: [Int]) -> Map<List<Char>, Int> {
 }
 
 pub fn Scoreboard.new(lexicon: Frozen<Lexicon>, take finds: List<Find>) -> Scoreboard {
-  Scoreboard { lexicon, finds: [], scores: [], records: Map() }.with_finds(finds)
+  Scoreboard { lexicon, finds: [], scores: [], ranking: [], records: Map() }.with_finds(finds)
 }
 
 // A save usually only adds to the end of the file, so most of the scores are known already.
@@ -37,7 +47,23 @@ pub fn Scoreboard.with_finds(self, take finds: List<Find>) -> Scoreboard {
     if is_known { @scores[at] } else { score_of(@lexicon.value, finds[at]) }
   })
 
-  Scoreboard { lexicon: @lexicon, records: records_of(finds, scores), finds, scores }
+  Scoreboard {
+    lexicon: @lexicon,
+    ranking: ranked(scores),
+    records: records_of(finds, scores),
+    finds,
+    scores,
+  }
+}
+
+// The position of the find that's on this row of the collection.
+pub fn Scoreboard.position(self, order: Order, row: Size) -> Size {
+  require row < @finds.size
+
+  match order {
+    :newest_first => @finds.size - 1 - row
+    :best_first => @ranking[row]
+  }
 }
 
 // The highest score among the finds for this required word, if it has any.

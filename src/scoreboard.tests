@@ -40,3 +40,13 @@ test "whatever the file held before, the scores and records are those of what it
       == wins.filter(win => referee.plain(win.word) == word).map(win => win.score()).max()
   }
 }
+
+test "each order has every find once, and best first has the newer first in a tie" (
+  wins: List<Win>,
+) {
+  board = board_of(wins)
+  newest_first = List.filled_by(wins.size, row => Int(board.position(:newest_first, row)))
+  expect newest_first == List.filled_by(wins.size, at => Int(at)).reversed()
+  expect List.filled_by(wins.size, row => Int(board.position(:best_first, row)))
+    == newest_first.sorted_by(at => (-wins[at].score(), -at))
+}

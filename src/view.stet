@@ -2,12 +2,13 @@
 import unicode
 import extra/term_ui as ui
 import extra/tui { Frame, Run, Style }
-import ./app { App }
+import ./app { App, Browser }
 import ./mountain { success_style, unmatched_style }
 import ./offers { Offer }
 import ./phrase { Phrase, spell }
 import ./score
 import ./score_card { score_runs }
+import ./scoreboard { Scoreboard }
 import ./tunnel { Tunnel }
 
 const muted = Style { dim: true }
@@ -19,7 +20,7 @@ const page = 10
 pub fn show(edit app: App) {
   ui.with_size((columns, rows) => {
     header(app)
-    if app.is_browsing { return collection_page(edit app) }
+    if copy app.browser is some(browser) { return collection_page(edit app, browser) }
 
     picture_height = ui.Length.fixed(mountain.tunnel_rows + if rows >= 22 { 4 } else { 0 })
     match copy app.stage {
@@ -28,7 +29,7 @@ pub fn show(edit app: App) {
     }
   })
 
-  if ui.is_pressed(:char('o'), mods: :ctrl) { app.is_browsing = not app.is_browsing }
+  if ui.is_pressed(:char('o'), mods: :ctrl) { app.toggle_collection() }
   if ui.is_pressed(:char('q'), mods: :ctrl) { ui.quit() }
 }
 
@@ -335,23 +336,40 @@ fn save_report(edit app: App) {
   }
 }
 
-fn collection_page(edit app: App) {
+fn collection_page(edit app: App, browser: Browser) {
   board = copy app.board
-  ui.panel("Your collection, newest first", height: :fill, padding: (1, 0), () => {
+  (order, other_order) = match browser.order {
+    :newest_first => ("newest first", "best first")
+    :best_first => ("best first", "newest first")
+  }
+
+  ui.panel("Your collection, {order}", height: :fill, padding: (1, 0), () => {
     if board.finds.is_empty() {
       return ui.text("Break through with a round's required word, and the sentence is kept here.")
     }
 
-    ui.scroll_list("finds", board.finds.size, row => {
-      find = board.finds[board.finds.size - 1 - row]
-      size = phrase.letters_in(find.sentence).size.with_noun("letter", "letters")
-      ui.styled_text([
-        Run { text: find.sentence },
-        Run { text: "   {find.word} · {size}", style: muted },
-      ])
+    highlighted = ui.list("finds", board.finds.size, browser.highlighted, row => {
+      find_row(board.value, board.position(browser.order, row))
     })
+
+    app.browser = Browser { ..browser, highlighted }
   })
 
-  key_line([("↑↓", "scroll"), ("Esc", "back"), ("^Q", "quit")])
-  if ui.is_pressed(:escape) { app.is_browsing = false }
+  key_line([("↑↓ PgUp PgDn", "move"), ("Tab", other_order), ("Esc", "back"), ("^Q", "quit")])
+  if ui.is_pressed(:tab) { app.switch_order() }
+  if ui.is_pressed(:escape) { app.toggle_collection() }
+}
+
+// The score has a column of its own, which a long sentence wraps beside.
+fn find_row(board: Scoreboard, position: Size) {
+  find = board.finds[position]
+  score_text = score_runs(board.scores[position])
+  size = phrase.letters_in(find.sentence).size.with_noun("letter", "letters")
+  ui.row(gap: 1, () => {
+    ui.styled_text(score_text, wraps: false, width: :fixed(max(mountain.width_of(score_text), 10)))
+    ui.styled_text(
+      runs: [Run { text: find.sentence }, Run { text: "   {find.word} · {size}", style: muted }],
+      width: :fill,
+    )
+  })
 }

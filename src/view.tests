@@ -25,6 +25,16 @@ fn Game.new(required: Str, size: (Int, Int) = (80, 24)) -> Game {
   Game { app: App.new(words, Phrase.parse(required), 1, []), session: ui.Session.new(size) }
 }
 
+// Each find is a sentence and its word, and the oldest comes first.
+fn Game.with_finds(required: Str, finds: [(Text, Text)]) -> Game {
+  saved = finds.map(((sentence, word)) => {
+    json.decode<Find>(`{"sentence":` + json.quote(sentence) + `,"word":` + json.quote(word) + "}")
+  })
+
+  app = App.new(word_list.parse(listed).words, Phrase.parse(required), 1, saved)
+  Game { app, session: ui.Session.new((80, 24)) }
+}
+
 fn Game.frame_after(edit self, keys: Str) -> Frame {
   @session.send_keys(keys)
   @session.render((edit provider) => with ui.View = edit provider { show(edit @app) })
@@ -551,9 +561,50 @@ test "Down reaches each fitting word once, and Enter digs the one that's highlig
 
 test "the record and the counts are shown beside a long required word" {
   word = "a".repeat(each(1, 20, 45, 200))
-  finds = json.decode<List<Find>>(`[{"sentence":"` + word + `","word":"` + word + `"}]`)
-  app = App.new(word_list.parse(listed).words, Phrase.parse(word), 1, finds)
-  var game = Game { app, session: ui.Session.new((80, 24)) }
+  var game = Game.with_finds(word, [(word, word)])
   screen = game.press("")
   expect screen.contains("Record: 1 ") and screen.contains("Collected: 1")
+}
+
+// The highlighted find after these keys, with single spaces.
+fn Game.highlight_after(edit self, keys: Str) -> Text {
+  ui.highlighted_text(@frame_after(keys)).words().list().join(" ")
+}
+
+test "the arrow and page keys move the highlight, and Tab puts it on the top find" {
+  // The oldest is the best, and the others tie.
+  var finds: List<(Text, Text)> = [("Never odd or even", "odd")]
+  for marks in 1..100 {
+    finds.push(("Eve{"!".repeat(marks % 10)}{"?".repeat(marks / 10)}", "eve"))
+  }
+
+  var game = Game.with_finds("odd", finds)
+  rows = finds.map(find => "1 {find.0} eve · 3 letters").reversed()
+  best = "14 bronze Never odd or even odd · 14 letters"
+
+  expect game.highlight_after(browse) == rows[0] and game.highlight_after(up) == rows[0]
+  expect game.highlight_after(down + down) == rows[2] and game.highlight_after(up) == rows[1]
+  expect rows.find(game.highlight_after(page_down)) is some(row) and 15 <= row <= 21
+  expect game.highlight_after(page_up) == rows[1]
+  expect game.highlight_after(page_down.repeat(9) + down) == best
+
+  expect game.highlight_after("{up}\t") == best and game.highlight_after(down) == rows[0]
+  expect game.highlight_after(page_down.repeat(9)) == rows[98]
+  expect game.highlight_after("\t") == rows[0]
+}
+
+test "each time, the collection opens newest first, at the top" {
+  var game = Game.with_finds("odd", [("Never odd or even", "odd"), ("Eve", "eve"), ("Eve!", "eve")])
+  opened = game.frame_after(browse)
+  expect opened.text().contains("newest first ─") and opened.text().contains("Tab best first")
+  expect game.press("\t{down}{down}").contains("best first ─")
+  _ = game.press(each(browse, escape))
+  expect game.frame_after(browse).runs() == opened.runs()
+}
+
+test "a find's score and medal are shown beside a sentence of any length" {
+  long = "Never odd or even. ".repeat(each(1, 4, 20, 200)).trim_end()
+  var game = Game.with_finds("odd", [("Eve", "eve"), (long, "odd"), ("Eve", "eve")])
+  expect game.highlight_after(browse + down).starts_with("14 bronze Never odd or even.")
+  expect game.highlight_after(down + up).starts_with("14 bronze Never odd or even.")
 }
