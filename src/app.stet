@@ -15,14 +15,18 @@ pub type Stage = digging | through(sentence: Text)
 // What has become of the sentence that the crews broke through with.
 pub type SaveStatus = lacks_word | saving | failed(reason: Text) | collected
 
+// Where a new round's required word comes from.
+pub type NextWord = drawn | again(Phrase)
+
 pub data Browser { order: Order = :newest_first, highlighted: Size = 0 }
 
 pub type App {
   pub readonly round: Round,
   rng: Rng,
   pub readonly stage: Stage = :digging,
-  // Whether the player is being asked about dropping the tunnel. The stage stays as it was.
-  pub readonly is_giving_up: Bool = false,
+  // What a yes would start, if the player is being asked about dropping the tunnel. The stage stays
+  // as it was.
+  pub readonly giving_up_for: NextWord? = none,
   pub readonly typed: Text = "",
   // A position in `suggestions()`, if the player has moved into them.
   pub readonly chosen: Size? = none,
@@ -80,30 +84,48 @@ pub fn App.new(
   App { round: Round.new(list, required), rng, board }
 }
 
-fn App.next_round(edit self) {
+pub fn App.is_giving_up(self) -> Bool { @giving_up_for is not none }
+
+fn App.next_round(edit self, next: NextWord) {
   // What's been dug is only dropped once it has won, or the player has been asked.
   proved require @round.tunnel.is_untouched()
-    or @is_giving_up
+    or @is_giving_up()
     or (@stage is :through(_) and @round.has_required_word())
-  claim @round.list == old @round.list and @round.tunnel.is_untouched()
+  claim @round.tunnel.is_untouched()
+  claim match next {
+    :drawn => @round.list == old @round.list
+    :again(word) => @round.required == word
+  }
 
-  @round = Round.new(@round.list, route.draw_word(@round.list.value, edit @rng))
-  @stage = :digging
+  @round = match next {
+    :drawn => Round.new(@round.list, route.draw_word(@round.list.value, edit @rng))
+    :again(word) => Round.new(word_list.joined_by(@round.list, word), word)
+  }
+
+  (@stage, @browser) = (:digging, none)
   @set_line("")
 }
 
 // Starts a new round, or asks first if that would drop a tunnel that hasn't won.
-pub fn App.request_new_round(edit self) {
+pub fn App.request_new_round(edit self, take next: NextWord) {
   has_won = @stage is :through(_) and @round.has_required_word()
-  if has_won or @round.tunnel.is_untouched() { @next_round() } else { @is_giving_up = true }
+  if has_won or @round.tunnel.is_untouched() { @next_round(next) } else { @giving_up_for = next }
 }
 
 pub fn App.answer_giving_up(edit self, is_sure: Bool) {
-  require @is_giving_up
-  claim is_sure or identical(self, App { ..old self, is_giving_up: false })
+  require @is_giving_up()
+  claim is_sure or identical(self, App { ..old self, giving_up_for: none })
 
-  if is_sure { @next_round() }
-  @is_giving_up = false
+  if is_sure and copy @giving_up_for is some(next) { @next_round(next) }
+  @giving_up_for = none
+}
+
+// Asks for a round with the highlighted find's word.
+pub fn App.play_again(edit self) {
+  browser = @browser else return
+  if @board.finds.is_empty() { return }
+  find = @board.finds[@board.position(browser.order, browser.highlighted)]
+  @request_new_round(:again(Phrase.of_saved_word(find.word)))
 }
 
 pub fn App.toggle_collection(edit self) {

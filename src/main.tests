@@ -257,6 +257,53 @@ test "old finds have scores by the list in use, and sorting them leaves the file
   })
 }
 
+test "a find's word can be played again, once the player has agreed to drop the tunnel"
+    with scenarios {
+  with_game(() => {
+    write_file("data/collection.json", four_finds)
+    game = start("--word drawer")
+    press(game, "Reward\r\x0f\t\r", "Give up this tunnel?")
+    press(game, "n", "Your collection, best first")
+    press(game, "\x1b", " Reward ► ")
+    press(game, "\x0f\t\r", "Give up this tunnel?")
+    press(game, "y", "Required word: jar  Record: 21 ")
+    expect screen(game).contains("No leftover rock") and not screen(game).contains("Reward")
+    expect read_file("data/collection.json") == four_finds
+
+    press(game, "Murder for a jar of red rum!\r{break_through}", "Collected: 5")
+    expect screen(game).contains("Score: 21 silver\n") and saved_sentences().size == 5
+    press(game, "\x0f\r", "No leftover rock")
+    expect screen(game).contains("Required word: jar ")
+  })
+}
+
+test "a word that the list lacks joins it for hints, and only counts for its own finds"
+    with scenarios {
+  with_game(() => {
+    write_file(
+      "data/collection.json",
+      `{"finds":[{"sentence":"Lonely Tylenol","word":"Tylenol"},`
+        + `{"sentence":"Lonely Tylenol","word":"lonely"}]}`,
+    )
+    game = start("--word drawer")
+    press(game, "\x0f", "Your collection")
+    expect find_scores(game) == [0, 13]
+    press(game, "\x1b[B\r", "Required word: Tylenol  Record: 13 ")
+    suggestions = screen(game).lines().first_where(line => line.starts_with("│"))
+    expect suggestions is some(row) and row.starts_with("│ × Tylenol ")
+    press(game, hint, "You can win in 2 words.")
+    press(game, "\r{hint}\r", "★ Breakthrough! It scores 13.")
+
+    for each_game in [game, start("--word Tylenol")] {
+      press(each_game, "\x0f", "Your collection")
+      expect find_scores(each_game) == [0, 13]
+    }
+
+    press(game, "\ry", "Required word: lonely  Record: 0 ")
+    press(game, "Lonely Tylenol!\r", "It scores 0.")
+  })
+}
+
 test "a win is saved if the player quits in the same instant" with scenarios {
   key = each(quit, "\x03")
   with_game(() => {

@@ -69,6 +69,16 @@ pub fn Phrase.parse(typed: Str) -> Phrase {
   Phrase { text, letters }
 }
 
+// A saved word as a required one. A file that was edited by hand may have spaces in it, which would
+// keep it from counting. It isn't parsed, since composing it could change its letters.
+pub fn Phrase.of_saved_word(written: Str) -> Phrase {
+  proved require is_plain_writing(written) and letters_of(written.char_list()).size > 0
+  claim result.letters == letters_of(written.char_list())
+
+  text = spell(written.char_list().filter(c => c != ' '))
+  Phrase { text, letters: letters_in(text) }
+}
+
 // Whether a symbol, or punctuation other than an apostrophe, comes after this many letters.
 spec fn has_divider(text: [Char], count: Int) -> Bool {
   opaque

@@ -67,7 +67,7 @@ fn key_line(keys: [(Str, Str)]) {
 }
 
 fn digging(edit app: App, columns: Size, picture_height: ui.Length) {
-  if app.is_giving_up { give_up_dialog(edit app, "keep digging") } else { digging_keys(edit app) }
+  if app.is_giving_up() { give_up_dialog(edit app, "keep digging") } else { digging_keys(edit app) }
   ui.canvas(height: picture_height, (edit frame) => {
     mountain.draw_digging(edit frame, app.round.tunnel, app.round.crew)
   })
@@ -114,7 +114,7 @@ fn digging_keys(edit app: App) {
       :key(:backspace, :plain) | :key(:char('h'), :ctrl) if app.typed.is_empty() => app.take_back()
       :key(:char('g'), :ctrl) => app.hint()
       :key(:char('t'), :ctrl) => app.break_through()
-      :key(:char('n'), :ctrl) => app.request_new_round()
+      :key(:char('n'), :ctrl) => app.request_new_round(:drawn)
       else => return false
     }
 
@@ -284,7 +284,7 @@ fn offer_text(offer: Offer, dug: Tunnel) -> Text {
 }
 
 fn finished(edit app: App, sentence: Str, picture_height: ui.Length) {
-  if app.is_giving_up { give_up_dialog(edit app, "go back") }
+  if app.is_giving_up() { give_up_dialog(edit app, "go back") }
   ui.canvas(height: picture_height, (edit frame) => mountain.draw_open(edit frame, sentence))
   ui.column(height: :fill, padding: (2, 0), () => {
     ui.label("")
@@ -303,7 +303,7 @@ fn finished(edit app: App, sentence: Str, picture_height: ui.Length) {
   })
 
   key_line([("^N", "new round"), ("Esc", "keep digging"), ("^O", "collection"), ("^Q", "quit")])
-  if ui.is_pressed(:char('n'), mods: :ctrl) { app.request_new_round() }
+  if ui.is_pressed(:char('n'), mods: :ctrl) { app.request_new_round(:drawn) }
   if ui.is_pressed(:escape) { app.keep_digging() }
 }
 
@@ -337,6 +337,7 @@ fn save_report(edit app: App) {
 }
 
 fn collection_page(edit app: App, browser: Browser) {
+  if app.is_giving_up() { give_up_dialog(edit app, "go back") }
   board = copy app.board
   (order, other_order) = match browser.order {
     :newest_first => ("newest first", "best first")
@@ -352,10 +353,17 @@ fn collection_page(edit app: App, browser: Browser) {
       find_row(board.value, board.position(browser.order, row))
     })
 
-    app.browser = Browser { ..browser, highlighted }
+    if highlighted != browser.highlighted { app.browser = Browser { ..browser, highlighted } }
   })
 
-  key_line([("↑↓ PgUp PgDn", "move"), ("Tab", other_order), ("Esc", "back"), ("^Q", "quit")])
+  key_line([
+    ("↑↓ PgUp PgDn", "move"),
+    ("Enter", "play again"),
+    ("Tab", other_order),
+    ("Esc", "back"),
+    ("^Q", "quit"),
+  ])
+  if ui.is_pressed(:enter) { app.play_again() }
   if ui.is_pressed(:tab) { app.switch_order() }
   if ui.is_pressed(:escape) { app.toggle_collection() }
 }

@@ -290,7 +290,8 @@ test "whatever is pressed, on a screen of any size, the rules hold" (
   columns: u8,
   rows: u8,
 ) {
-  var game = Game.new("odd", (Int(columns), Int(rows) % 40))
+  var game = Game.with_finds("odd", List.filled(each(0, 2), ("Noon", "noon")))
+  game.session = ui.Session.new((Int(columns), Int(rows) % 40))
   for keys in presses {
     _ = game.press(keys.text)
     round = game.app.round
@@ -607,4 +608,60 @@ test "a find's score and medal are shown beside a sentence of any length" {
   var game = Game.with_finds("odd", [("Eve", "eve"), (long, "odd"), ("Eve", "eve")])
   expect game.highlight_after(browse + down).starts_with("14 bronze Never odd or even.")
   expect game.highlight_after(down + up).starts_with("14 bronze Never odd or even.")
+}
+
+test "Enter on a find asks just when Ctrl-N would, and no changes nothing" {
+  keys = each("", "ne", "never\rev", "noon\r\r", "eve\r", "eve\r\r", "eve\r\r{escape}")
+  finds: List<(Text, Text)> = [("Noon", "noon"), ("Never odd or even", "odd"), ("Eye", "eye")]
+  var game = Game.with_finds("eve", finds), other = Game.with_finds("eve", finds)
+  _ = other.press(keys)
+  would_ask = other.press(new_round).contains("Give up")
+  before = game.press(keys)
+  unsaved = copy game.app.unsaved
+  page_before = game.frame_after("{browse}\t{down}{down}")
+  expect game.press("\r").contains("Give up") == would_ask
+
+  if would_ask {
+    // The page's own keys do nothing while the question is open.
+    expect game.frame_after("\t{up}{browse}\r{each("n", escape)}").runs() == page_before.runs()
+    expect game.press(escape) == before
+    _ = game.press("{browse}\t{down}{down}\ry")
+  }
+
+  var fresh = Game.with_finds("noon", finds)
+  expect game.press("") == fresh.press("")
+  expect game.app.unsaved == unsaved and game.app.board == fresh.app.board
+}
+
+test "after no to a find's word, Ctrl-N still draws one" {
+  var game = Game.with_finds("odd", [("Noon", "noon")])
+  screen = game.press("step\r{browse}\rn{browse}{new_round}y")
+  expect screen.contains("No leftover rock") and not screen.contains("noon")
+}
+
+test "in an empty collection, Enter does nothing" {
+  keys = each("", "step\r") + browse
+  expect screen_after(keys + "\r") == screen_after(keys)
+}
+
+test "a word that was edited by hand can be played again, and won with" {
+  // Composing would turn the second into one syllable, and the third into a letter and a mark.
+  (sentence, word) = each(
+    ("Noon", "no on!"),
+    ("\u{1100}\u{1161}\u{1100}", "\u{1100}\u{1161}\u{1100}"),
+    ("\u{958}", "\u{958}"),
+  )
+  var game = Game.with_finds("odd", [(sentence, word)])
+  expect game.press("{browse}\r").contains("Record: 1 ")
+  expect game.press("{down}\r").contains("★ Breakthrough! It scores 1.")
+}
+
+test "the collection's keys all fit" {
+  expect screen_after(browse + each("", "\t")).trim_end().ends_with("Esc back  ^Q quit")
+}
+
+test "Ctrl-Q quits while a find's word is being asked about" {
+  var game = Game.with_finds("odd", [("Noon", "noon")])
+  _ = game.press("step\r{browse}\r\x11")
+  expect game.session.has_quit()
 }

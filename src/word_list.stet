@@ -67,6 +67,15 @@ pub fn WordList.new(take words: List<Phrase>) -> WordList {
   WordList { from_left: index(words, :left), from_right: index(words, :right), words }
 }
 
+// The list with this word too, unless it has one with the same letters.
+pub fn joined_by(take list: Frozen<WordList>, word: Phrase) -> Frozen<WordList> {
+  claim any kept in result.words { kept.letters == word.letters }
+  claim every listed in (old list).words { covers(result.words, listed) }
+
+  if list.words.any(listed => listed.letters == word.letters) { return list }
+  Frozen.of(WordList.new(list.words + [word]))
+}
+
 proof fn dedup_keeps_shortest(words: [Phrase]) {
   require every at in 1..words.size {
     if words[at - 1].letters == words[at].letters { words[at - 1].text.size <= words[at].text.size }
