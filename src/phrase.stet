@@ -23,6 +23,8 @@ pub fn letters_in(text: Str) -> List<Char> {
 }
 
 pub fn spell(letters: [Char]) -> Text {
+  claim result.char_list() == letters
+
   var text = ""
   for letter in letters { text.push_char(letter) }
   text
@@ -75,8 +77,15 @@ pub fn Phrase.of_saved_word(written: Str) -> Phrase {
   proved require is_plain_writing(written) and letters_of(written.char_list()).size > 0
   claim result.letters == letters_of(written.char_list())
 
+  proof spaces_are_no_letters(written.char_list())
   text = spell(written.char_list().filter(c => c != ' '))
   Phrase { text, letters: letters_in(text) }
+}
+
+proof fn spaces_are_no_letters(text: [Char]) {
+  claim letters_of(text.filter(c => c != ' ')) == letters_of(text)
+
+  if text.size > 0 { spaces_are_no_letters(text[..text.size - 1]) }
 }
 
 // Whether a symbol, or punctuation other than an apostrophe, comes after this many letters.
