@@ -6,6 +6,11 @@ import ./phrase { Phrase, letters_in }
 pub type Lexicon { spellings: Map<List<Char>, Text> }
 
 pub fn Lexicon.new(words: [Phrase]) -> Lexicon {
+  claim every word in words { result.spellings.has(word.letters) }
+  claim every letters, _ in result.spellings {
+    any word in words { word.letters == letters }
+  }
+
   var spellings = Map<List<Char>, Text>()
   for word in words {
     edit kept = spellings.get_or_insert(word.letters, word.text)
@@ -32,7 +37,23 @@ pub fn Lexicon.spelling(self, word: Word) -> Text {
 
 fn is_divider(c: Char) -> Bool { unicode.is_punctuation_or_symbol(c) and c is not '\'' | '’' }
 
+// Whether each word has letters, and begins where the one before it ends.
+spec fn are_in_a_row(words: [Word]) -> Bool {
+  (every at, word in words {
+    word.letters.size > 0
+      and word.start == if at == 0 { 0 } else { words[at - 1].start + words[at - 1].letters.size }
+  })
+    and every later in 0..words.size {
+      every at in 0..later {
+        words[at].start + words[at].letters.size <= words[later].start
+      }
+    }
+}
+
 fn push_word(edit words: List<Word>, written: Str, take letters: List<Char>, is_listed: Bool) {
+  proved require are_in_a_row(words)
+  claim are_in_a_row(words)
+
   from written
 
   if letters.is_empty() { return }
@@ -40,6 +61,11 @@ fn push_word(edit words: List<Word>, written: Str, take letters: List<Char>, is_
 }
 
 fn words_in(lexicon: Lexicon, sentence: Str, required: [Char]) -> List<Word> {
+  claim are_in_a_row(result)
+  claim every word in result {
+    word.is_listed == (word.letters == required or lexicon.spellings.has(word.letters))
+  }
+
   var words = List<Word>()
   for part in sentence.split(' ') {
     whole = letters_in(part)
@@ -57,8 +83,35 @@ fn words_in(lexicon: Lexicon, sentence: Str, required: [Char]) -> List<Word> {
   words
 }
 
+// The rule for a word's points, in a slow form that looks at every word of the sentence.
+spec fn rightful_points(words: [Word], word: Word) -> Int {
+  last = words.last() else return 0
+  mirror_end = last.start + last.letters.size - word.start
+  mirror_start = mirror_end - word.letters.size
+  faces_unlisted = any other in words {
+    not other.is_listed
+      and other.start < mirror_end
+      and mirror_start < other.start + other.letters.size
+  }
+
+  faces_one_word = any other in words {
+    other.start == mirror_start and other.letters.size == word.letters.size
+  }
+
+  if not word.is_listed or faces_unlisted {
+    0
+  } else if faces_one_word {
+    1
+  } else {
+    word.letters.size
+  }
+}
+
 // What the word at this position earns there.
 fn points_at(words: [Word], at: Size) -> Size {
+  proved require are_in_a_row(words) and at < words.size
+  claim result == rightful_points(words, words[at])
+
   word = words[at]
   size = words[words.size - 1].end()
   (start, end) = (size - word.end(), size - word.start)
@@ -74,9 +127,20 @@ pub data Earning { word: Word, points: Size }
 
 // Each different word, in the order that they first come, with the most that it earns anywhere.
 pub fn earnings(lexicon: Lexicon, sentence: Str, required: [Char]) -> List<Earning> {
+  // Nonsense earns nothing, and no word earns more than its letters.
+  claim every earning in result {
+    is_listed = earning.word.letters == required or lexicon.spellings.has(earning.word.letters)
+    earning.points <= if is_listed { earning.word.letters.size } else { 0 }
+  }
+
   words = words_in(lexicon, sentence, required)
   var best = Map<List<Char>, Earning>()
   for at, word in words {
+    invariant every letters, earning in best {
+      is_listed = letters == required or lexicon.spellings.has(letters)
+      earning.word.letters == letters and earning.points <= if is_listed { letters.size } else { 0 }
+    }
+
     edit earning = best.get_or_insert(word.letters, Earning { word, points: 0 })
     earning.points = max(earning.points, points_at(words, at))
   }

@@ -15,20 +15,54 @@ pub type Scoreboard {
   // By the letters of a required word.
   records: Map<List<Char>, Int>,
 }
+  // No score, record or place in the ranking is out of date.
+  claim @scores.size == @finds.size
+  claim every at, find in @finds { @scores[at] == score_of(@lexicon.value, find) }
+  claim are_records(@records, @finds, @scores, @finds.size)
+  claim @ranking == ranked(@scores)
 
 fn score_of(lexicon: Lexicon, find: Find) -> Int {
   score.total(lexicon, find.sentence, letters_in(find.word))
 }
 
 fn ranked(scores: [Int]) -> List<Size> {
+  claim result.size == scores.size and every at in result { at < scores.size }
+  claim every at in 0..scores.size { result.has(at) }
+  claim every row in 1..result.size {
+    (above, below) = (result[row - 1], result[row])
+    scores[above] > scores[below] or (scores[above] == scores[below] and above >= below)
+  }
+
   var positions = List<Size>.filled_by(scores.size, at => scores.size - 1 - at)
-  positions.sort_by_int(at => -scores[at])
+  prove every at in 0..scores.size { positions[scores.size - 1 - at] == at and positions.has(at) }
+  positions.sort_by(at => (-scores[at], -at))
   positions
 }
 
+// Whether these are the highest scores for each word among the oldest `count` finds.
+spec fn are_records(
+  records: Map<List<Char>, Int>,
+  finds: [Find],
+  scores: [Int],
+  count: Int,
+) -> Bool {
+  0 <= count <= min(finds.size, scores.size)
+    and (every at in 0..count {
+      records.get(letters_in(finds[at].word)) is some(best) and scores[at] <= best
+    })
+    and every word, best in records {
+      any at in 0..count { letters_in(finds[at].word) == word and scores[at] == best }
+    }
+}
+
 fn records_of(finds: [Find], scores: [Int]) -> Map<List<Char>, Int> {
+  proved require scores.size == finds.size
+  claim are_records(result, finds, scores, finds.size)
+
   var records = Map<List<Char>, Int>()
   for at, find in finds {
+    invariant are_records(records, finds, scores, at)
+
     edit record = records.get_or_insert(letters_in(find.word), scores[at])
     record = max(record, scores[at])
   }
@@ -37,11 +71,15 @@ fn records_of(finds: [Find], scores: [Int]) -> Map<List<Char>, Int> {
 }
 
 pub fn Scoreboard.new(lexicon: Frozen<Lexicon>, take finds: List<Find>) -> Scoreboard {
+  claim result.finds == old finds and identical(result.lexicon, lexicon)
+
   Scoreboard { lexicon, finds: [], scores: [], ranking: [], records: Map() }.with_finds(finds)
 }
 
 // A save usually only adds to the end of the file, so most of the scores are known already.
 pub fn Scoreboard.with_finds(self, take finds: List<Find>) -> Scoreboard {
+  claim result.finds == old finds and identical(result.lexicon, @lexicon)
+
   scores = List.filled_by(finds.size, at => {
     is_known = at < @finds.size and @finds[at] == finds[at]
     if is_known { @scores[at] } else { score_of(@lexicon.value, finds[at]) }
@@ -67,7 +105,17 @@ pub fn Scoreboard.position(self, order: Order, row: Size) -> Size {
 }
 
 // The highest score among the finds for this required word, if it has any.
-pub fn Scoreboard.record(self, word: [Char]) -> Int? { @records.get(word) }
+pub fn Scoreboard.record(self, word: [Char]) -> Int? {
+  claim every at, find in @finds {
+    if letters_in(find.word) == word { result is some(best) and @scores[at] <= best }
+  }
+
+  claim if result is some(best) {
+    any at, find in @finds { letters_in(find.word) == word and @scores[at] == best }
+  }
+
+  @records.get(word)
+}
 
 // Whether a score is above 0, and above those that the oldest `count` finds have for this word.
 pub fn Scoreboard.is_new_record(self, points: Int, word: [Char], count: Size) -> Bool {
