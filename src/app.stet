@@ -49,6 +49,12 @@ pub type App {
   claim if @stage is :through(_) and Find.of(@round.tunnel, @round.required) is some(find) {
     if @unsaved.is_empty() { has_win(@board.finds, find) } else { has_win(@unsaved, find) }
   }
+  // A sentence that isn't saved sets no record.
+  claim if @stage is :through(_) and @is_new_record {
+    @round.has_required_word() and @unsaved.is_empty()
+  }
+  // Scores go by the same list for the whole game, whichever words join the rounds' list.
+  claim every method { identical(@board.lexicon, old @board.lexicon) }
   // No win waits twice.
   claim has_no_repeats(@unsaved, 0)
   // A find waits until it's in the collection, and only a winning breakthrough adds one.
@@ -71,6 +77,7 @@ pub fn App.new(
 ) -> App {
   require not words.is_empty()
   claim result.board.finds == old finds and result.unsaved.is_empty()
+  claim identical(result.board.lexicon.value, Lexicon.new(old words))
   claim every word in old words { covers(result.round.list.words, word) }
   claim if first_word is some(word) {
     result.round.required == word and covers(result.round.list.words, word)
@@ -84,6 +91,14 @@ pub fn App.new(
   App { round: Round.new(list, required), rng, board }
 }
 
+// Whether the collection is as it was, and so is all that decides what the next save writes, and
+// when.
+spec fn App.saves_as(self, before: App) -> Bool {
+  identical(@board, before.board)
+    and @unsaved == before.unsaved
+    and @save_error == before.save_error
+}
+
 pub fn App.is_giving_up(self) -> Bool { @giving_up_for is not none }
 
 fn App.next_round(edit self, next: NextWord) {
@@ -95,6 +110,8 @@ fn App.next_round(edit self, next: NextWord) {
   claim match next {
     :drawn => @round.list == old @round.list
     :again(word) => @round.required == word
+      and (any listed in @round.list.words { listed.letters == word.letters })
+      and every listed in (old @round).list.words { covers(@round.list.words, listed) }
   }
 
   @round = match next {
@@ -108,6 +125,8 @@ fn App.next_round(edit self, next: NextWord) {
 
 // Starts a new round, or asks first if that would drop a tunnel that hasn't won.
 pub fn App.request_new_round(edit self, take next: NextWord) {
+  claim @saves_as(old self)
+
   has_won = @stage is :through(_) and @round.has_required_word()
   if has_won or @round.tunnel.is_untouched() { @next_round(next) } else { @giving_up_for = next }
 }
@@ -115,6 +134,7 @@ pub fn App.request_new_round(edit self, take next: NextWord) {
 pub fn App.answer_giving_up(edit self, is_sure: Bool) {
   require @is_giving_up()
   claim is_sure or identical(self, App { ..old self, giving_up_for: none })
+  claim @saves_as(old self)
 
   if is_sure and copy @giving_up_for is some(next) { @next_round(next) }
   @giving_up_for = none
@@ -122,6 +142,8 @@ pub fn App.answer_giving_up(edit self, is_sure: Bool) {
 
 // Asks for a round with the highlighted find's word.
 pub fn App.play_again(edit self) {
+  claim @saves_as(old self)
+
   browser = @browser else return
   if @board.finds.is_empty() { return }
   find = @board.finds[@board.position(browser.order, browser.highlighted)]
@@ -134,6 +156,8 @@ pub fn App.toggle_collection(edit self) {
 
 // Sorts the collection the other way, and highlights its top find.
 pub fn App.switch_order(edit self) {
+  claim identical(self, App { ..old self, browser: @browser })
+
   browser = @browser else return
   @browser = Browser {
     order: if browser.order is :best_first { :newest_first } else { :best_first },
@@ -240,6 +264,15 @@ pub fn App.is_save_due(self) -> Bool { not @unsaved.is_empty() and @save_error i
 // Takes the collection as a save has left it.
 pub fn App.record_save(edit self, take saved: Extended) {
   proved require not @unsaved.is_empty() and every find in @unsaved { has_win(saved.finds, find) }
+  claim @board.finds == (old saved).finds
+  claim if @stage is :through(sentence) {
+    points = @score_of(sentence)
+    beats_old_finds = every at in 0..(old saved).old_count {
+      if letters(@board.finds[at].word) == @round.required.letters { @board.scores[at] < points }
+    }
+
+    @is_new_record == (@round.has_required_word() and points > 0 and beats_old_finds)
+  }
 
   Extended { finds, old_count } = take saved
   (@board, @unsaved, @save_error) = (Frozen.of(@board.with_finds(finds)), [], none)
@@ -253,9 +286,12 @@ pub fn App.save_status(self) -> SaveStatus {
     (result is :lacks_word) == not phrase.holds_word(sentence, @round.required.letters)
   }
 
+  // The collection has it with the score that was offered.
   claim if @stage is :through(sentence) and result is :collected {
-    any find in @board.finds {
-      find.sentence == sentence and letters(find.word) == @round.required.letters
+    any at, find in @board.finds {
+      find.sentence == sentence
+        and letters(find.word) == @round.required.letters
+        and @board.scores[at] == @score_of(sentence)
     }
   }
 

@@ -2,6 +2,7 @@
 import ./collection { Find }
 import ./phrase { letters_in }
 import ./score { Lexicon }
+import ./tunnel { letters }
 
 pub type Order = newest_first | best_first
 
@@ -120,6 +121,10 @@ pub fn Scoreboard.record(self, word: [Char]) -> Int? {
 // Whether a score is above 0, and above those that the oldest `count` finds have for this word.
 pub fn Scoreboard.is_new_record(self, points: Int, word: [Char], count: Size) -> Bool {
   require count <= @finds.size
+  claim result
+    == (points > 0 and every at in 0..count {
+      if letters(@finds[at].word) == word { @scores[at] < points }
+    })
 
   points > 0
     and every at in 0..count { @scores[at] < points or letters_in(@finds[at].word) != word }
