@@ -345,6 +345,19 @@ test "of two games that win with the same score at once, just one sets the recor
   })
 }
 
+// NOTES.md has an open question about this.
+test "a win that's saved along with an earlier one only has to beat what the file held"
+    with scenarios {
+  with_game(() => {
+    game = start("--word spot")
+    main_host().edit_disk(disk => disk.free_bytes = 0)
+    press(game, "Top, top spot, pot\r\r", "Not saved")
+    main_host().edit_disk(disk => disk.free_bytes = 1 << 20)
+    press(game, "\x1b\x7f\x1bTop spot\r\r", "Score: 7   New record!")
+    expect screen(game).contains("Record: 8 ") and screen(game).contains("Collected: 2")
+  })
+}
+
 test "a better find for another word doesn't stand in a record's way" with scenarios {
   with_game(() => {
     write_file("data/collection.json", `{"finds":[{"sentence":"Top, top spot, pot","word":"top"}]}`)
