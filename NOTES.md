@@ -37,6 +37,7 @@
 - A word's record is the highest score among its saved finds, as this game last read or saved the file. It's shown beside the required word, and a record of 0 is shown too.
 - "New record" needs a score above 0, and above every find for that word that the file held just before the save. So a tie isn't one, and nor is breaking through again with a sentence that's already saved.
 - Each time that the collection is opened, it's newest first with the top find highlighted. Best first has the newer find first in a tie, and Tab highlights the top find.
+- A long sentence wraps beside its score. The highlight moves by whole finds, so one that's taller than the page (about 1,200 characters at 80 by 24) needs a larger screen to be read in full.
 - A find is played again with its word as the file spells it, less any spaces.
 - If a save fails, the game says so and goes on. It tries again on request, at the next win and on exit, and if that fails too, it prints the sentences and exits with 1.
 - With a damaged collection, the game says what's wrong at the start and exits with 2, as it does for a bad option or word list. Later on, the save fails, and the screen and the message at exit say the same.
