@@ -1,7 +1,7 @@
 # Notes
 
 ## Open questions about the spec
-- After a failed save, two wins for one word can reach the file together. Should the later one have to beat the earlier one to be a "New record"? For now it only has to beat what the file held, as the ticket says, so it can be called a record though the other scores more.
+- A retouch leaves my round as it was, but it can make the finished screen's "New record" untrue. Should those words stay? For now they go, unless that score is still the word's record and just one find has it. Otherwise "Score: 9   New record!" could stand under "Record: 21".
 
 ## Rules that must always hold
 1. A sentence that I finish has exactly the same letters forward and backward, ignoring spaces and punctuation.
@@ -13,6 +13,8 @@
 7. A damaged collection is never overwritten.
 8. With the same list and required word, a sentence always has the same score, however it was dug. What I'm offered is what I get, and what the collection shows, now and after a restart.
 9. Sorting the collection or starting a round from it never changes what's saved.
+10. A retouch changes only the text of the find that I chose, and never its letters.
+11. Once the collection shows a retouch, it's there after a restart.
 
 ## Other rules
 - Capitals don't matter, but accents do: é is a different letter from e. Symbols count as punctuation. Digits are refused.
@@ -35,10 +37,15 @@
 - A breakthrough's offer tells its score, even if it lacks the required word.
 - The finished screen lists each different word in the order that it first comes, as the list spells it, or else as the sentence does. If they don't all fit, it says how many more there are. The sentence itself gets the room first.
 - A word's record is the highest score among its saved finds, as this game last read or saved the file. It's shown beside the required word, and a record of 0 is shown too.
-- "New record" needs a score above 0, and above every find for that word that the file held just before the save. So a tie isn't one, and nor is breaking through again with a sentence that's already saved.
+- "New record" needs a score above 0, and above every other find for that word once the save is done, including wins that were saved along with it. So a tie isn't one, and nor is breaking through again with a sentence that's already saved. A retouch never says it.
 - Each time that the collection is opened, it's newest first with the top find highlighted. Best first has the newer find first in a tie, and Tab highlights the top find.
-- A long sentence wraps beside its score. The highlight moves by whole finds, so one that's taller than the page (about 1,200 characters at 80 by 24) needs a larger screen to be read in full.
+- A long sentence wraps beside its score. In a find that's taller than the page, the arrow and page keys scroll, and only move the highlight once that end of it is in view. The highlight always arrives at a find's start.
 - A find is played again with its word as the file spells it, less any spaces.
+- A retouch is tidied as a dig is. It's refused if it has other letters or a character that can't be dug, if the find's word is no longer set apart in it, or if I already have that sentence for that word, in the file or waiting to be saved. If the text is unchanged, before or after tidying, Enter just closes the line.
+- A retouched find keeps its word, its age and the highlight. Its score, its place in best first and the record follow at once.
+- If a retouch is refused or can't be saved, the reason is shown and the text stays on the line. Only Enter tries again. Esc, Ctrl-O and quitting drop it. While the line is open, the highlight and the order can't be changed.
+- A retouch is made in the file as it is by then, and the collection then shows all that the file holds. It's refused if another game or an editor has changed or removed that find. It doesn't save wins that are waiting.
+- After a retouch, the finished screen still has the sentence and the score that were dug, and breaking through again collects that sentence again. If the file turns out to have lost the win, that screen says so.
 - If a save fails, the game says so and goes on. It tries again on request, at the next win and on exit, and if that fails too, it prints the sentences and exits with 1.
 - With a damaged collection, the game says what's wrong at the start and exits with 2, as it does for a bad option or word list. Later on, the save fails, and the screen and the message at exit say the same.
 - A file counts as damaged if any find in it isn't a palindrome, has no letters, lacks its required word or has a character that can't be dug.
