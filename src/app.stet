@@ -267,18 +267,19 @@ pub fn App.record_save(edit self, take saved: Extended) {
   claim @board.finds == (old saved).finds
   claim if @stage is :through(sentence) {
     points = @score_of(sentence)
-    beats_old_finds = every at in 0..(old saved).old_count {
-      if letters(@board.finds[at].word) == @round.required.letters { @board.scores[at] < points }
+    beats_other_finds = every at, find in @board.finds {
+      is_other = at < (old saved).old_count or find.sentence != sentence
+      if is_other and letters(find.word) == @round.required.letters { @board.scores[at] < points }
     }
 
-    @is_new_record == (@round.has_required_word() and points > 0 and beats_old_finds)
+    @is_new_record == (@round.has_required_word() and points > 0 and beats_other_finds)
   }
 
   Extended { finds, old_count } = take saved
   (@board, @unsaved, @save_error) = (Frozen.of(@board.with_finds(finds)), [], none)
   @is_new_record = @stage is :through(sentence)
     and @round.has_required_word()
-    and @board.is_new_record(@score_of(sentence), @round.required.letters, old_count)
+    and @board.is_new_record(sentence, @score_of(sentence), @round.required.letters, old_count)
 }
 
 pub fn App.save_status(self) -> SaveStatus {

@@ -345,16 +345,30 @@ test "of two games that win with the same score at once, just one sets the recor
   })
 }
 
-// NOTES.md has an open question about this.
-test "a win that's saved along with an earlier one only has to beat what the file held"
-    with scenarios {
+test "a new record has to beat a win that's saved along with it" with scenarios {
+  (first, second, record, score_line) = each(
+    ("Top, top spot, pot", "Top spot", 8, "Score: 7\n"),
+    ("Top spot", "Top, top spot, pot", 8, "Score: 8   New record!\n"),
+    ("Top spot", "Top spot!", 7, "Score: 7\n"),
+  )
+  is_disk_full = each(false, true)
   with_game(() => {
     game = start("--word spot")
-    main_host().edit_disk(disk => disk.free_bytes = 0)
-    press(game, "Top, top spot, pot\r\r", "Not saved")
-    main_host().edit_disk(disk => disk.free_bytes = 1 << 20)
-    press(game, "\x1b\x7f\x1bTop spot\r\r", "Score: 7   New record!")
-    expect screen(game).contains("Record: 8 ") and screen(game).contains("Collected: 2")
+    if is_disk_full {
+      main_host().edit_disk(disk => disk.free_bytes = 0)
+    } else {
+      write_file("data/collection.json", "\{")
+    }
+
+    press(game, "{first}\r\r", "Not saved")
+    main_host().edit_disk(disk => {
+      disk.free_bytes = 1 << 20
+      _ = disk.files.swap_remove("data/collection.json")
+    })
+
+    press(game, "\x1b\x7f\x1b{second}\r\r", "Collected: 2")
+    expect screen(game).contains(score_line) and screen(game).contains("Record: {record} ")
+    expect saved_sentences() == [first, second]
   })
 }
 

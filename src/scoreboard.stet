@@ -118,14 +118,24 @@ pub fn Scoreboard.record(self, word: [Char]) -> Int? {
   @records.get(word)
 }
 
-// Whether a score is above 0, and above those that the oldest `count` finds have for this word.
-pub fn Scoreboard.is_new_record(self, points: Int, word: [Char], count: Size) -> Bool {
-  require count <= @finds.size
+// Whether a win that's just been saved scores above 0, and above every other find for its word. If
+// it was among the `old_count` finds from before the save, it only ties with itself.
+pub fn Scoreboard.is_new_record(
+  self,
+  sentence: Str,
+  points: Int,
+  word: [Char],
+  old_count: Size,
+) -> Bool {
   claim result
-    == (points > 0 and every at in 0..count {
-      if letters(@finds[at].word) == word { @scores[at] < points }
+    == (points > 0 and every at, find in @finds {
+      is_other = at < old_count or find.sentence != sentence
+      if is_other and letters(find.word) == word { @scores[at] < points }
     })
 
-  points > 0
-    and every at in 0..count { @scores[at] < points or letters_in(@finds[at].word) != word }
+  points > 0 and every at, find in @finds {
+    @scores[at] < points
+      or (at >= old_count and find.sentence == sentence)
+      or letters_in(find.word) != word
+  }
 }
