@@ -18,7 +18,12 @@ pub type SaveStatus = lacks_word | saving | failed(reason: Text) | collected
 // Where a new round's required word comes from.
 pub type NextWord = drawn | again(Phrase)
 
-pub data Browser { order: Order = :newest_first, highlighted: Size = 0 }
+pub data Browser {
+  order: Order = :newest_first,
+  highlighted: Size = 0,
+  // How many rows of the highlighted find are above the page, if it's too tall to fit.
+  scrolled: Size = 0,
+}
 
 pub type App {
   pub readonly round: Round,

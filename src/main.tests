@@ -576,3 +576,18 @@ test "it says why it can't start" with scenarios {
     expect_refusal("--words words", 1, "can't use the terminal")
   })
 }
+
+test "the keys that are shown reach the start, the middle and the end of a tall find"
+    with scenarios {
+  tall = "top spot ".repeat(200) + "noon" + " top spot".repeat(200)
+  with_game(() => {
+    write_file("data/collection.json", `{"finds":[{"sentence":"` + tall + `","word":"spot"}]}`)
+    game = start("")
+    press(game, "\x0f", "↑↓ PgUp PgDn")
+    first_page = screen(game)
+    expect not first_page.contains("noon")
+    press(game, "\x1b[6~", "noon")
+    press(game, "\x1b[6~", "spot · 2,804 letters")
+    press(game, "\x1b[5~\x1b[5~", first_page)
+  })
+}

@@ -349,11 +349,7 @@ fn collection_page(edit app: App, browser: Browser) {
       return ui.text("Break through with a round's required word, and the sentence is kept here.")
     }
 
-    highlighted = ui.list("finds", board.finds.size, browser.highlighted, row => {
-      find_row(board.value, board.position(browser.order, row))
-    })
-
-    if highlighted != browser.highlighted { app.browser = Browser { ..browser, highlighted } }
+    find_list(edit app, browser)
   })
 
   key_line([
@@ -368,16 +364,57 @@ fn collection_page(edit app: App, browser: Browser) {
   if ui.is_pressed(:escape) { app.toggle_collection() }
 }
 
+fn find_list(edit app: App, browser: Browser) {
+  board = copy app.board
+  ui.with_size((_, page_rows) => {
+    highlighted = ui.list("finds", board.finds.size, browser.highlighted, row => {
+      position = board.position(browser.order, row)
+      find_row(board.value, position, runs => {
+        if row != browser.highlighted { return ui.styled_text(runs, width: :fill) }
+        scrolling_text(edit app, browser, runs, page_rows)
+      })
+    })
+
+    if highlighted != browser.highlighted {
+      app.browser = Browser { ..browser, highlighted, scrolled: 0 }
+    }
+  })
+}
+
 // The score has a column of its own, which a long sentence wraps beside.
-fn find_row(board: Scoreboard, position: Size) {
+fn find_row(board: Scoreboard, position: Size, show_text: fn(List<Run>)) {
   find = board.finds[position]
   score_text = score_runs(board.scores[position])
   size = phrase.letters_in(find.sentence).size.with_noun("letter", "letters")
   ui.row(gap: 1, () => {
     ui.styled_text(score_text, wraps: false, width: :fixed(max(mountain.width_of(score_text), 10)))
-    ui.styled_text(
-      runs: [Run { text: find.sentence }, Run { text: "   {find.word} · {size}", style: muted }],
-      width: :fill,
-    )
+    show_text([Run { text: find.sentence }, Run { text: "   {find.word} · {size}", style: muted }])
+  })
+}
+
+// Shows a page of the highlighted find. It takes a key from the list only if there's more to see
+// in that direction.
+fn scrolling_text(edit app: App, browser: Browser, runs: [Run], page_rows: Size) {
+  ui.with_size(height: :fit, (columns, _) => {
+    rows = tui.wrap(runs, columns)
+    hidden = max(rows.size - page_rows, 0)
+    first = min(browser.scrolled, hidden)
+    for row in rows[first..].first_items(page_rows) { ui.styled_text(row, wraps: false) }
+
+    if app.is_giving_up() { return }
+    ui.intercept_keys(event => {
+      step = match event {
+        :key(:down, :plain) => 1
+        :key(:up, :plain) => -1
+        :key(:page_down, :plain) => page_rows
+        :key(:page_up, :plain) => -page_rows
+        else => return false
+      }
+
+      scrolled = (first + step).clamp(0, hidden)
+      if scrolled == first { return false }
+      app.browser = Browser { ..browser, scrolled }
+      true
+    })
   })
 }

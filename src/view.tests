@@ -665,3 +665,49 @@ test "Ctrl-Q quits while a find's word is being asked about" {
   _ = game.press("step\r{browse}\r\x11")
   expect game.session.has_quit()
 }
+
+// A palindrome whose words are all different, and which takes several pages.
+fn tall_sentence() -> Text {
+  half = List.filled_by(400, at => "é{nonsense(at)}").join(" ")
+  "{half} noon {spell(half.char_list().reversed())}"
+}
+
+test "every word of a tall find comes into view before the highlight leaves it" {
+  (forward, back) = each((down, up), (page_down, page_up))
+  tall = tall_sentence()
+  var game = Game.with_finds("odd", [("Eve", "eve"), (tall, "noon"), ("Eye", "eye")])
+  game.session = ui.Session.new(each((80, 24), (44, 14)))
+  first_page = game.highlight_after(browse + down)
+  var shown = copy first_page, seen = Set<Text>(), presses = 0
+  loop {
+    for word in shown.words() { seen.add(word) }
+    if shown.ends_with("letters") { break }
+    shown = game.highlight_after(forward)
+    presses += 1
+    expect presses < 200
+  }
+
+  expect tall.words().all(word => seen.has(word))
+  expect game.highlight_after(back.repeat(presses)) == first_page
+  expect game.highlight_after(forward.repeat(presses + 1)) == "1 Eve eve · 3 letters"
+  expect game.highlight_after(up) == first_page
+  expect game.highlight_after(back) == "1 Eye eye · 3 letters"
+}
+
+test "a tall find stays put while a question is open, and fills a page that has grown" {
+  var game = Game.with_finds("odd", [(tall_sentence(), "noon")])
+  scrolled = game.press("step\r{browse}{page_down}")
+  expect game.press("\r{down}{page_down}n") == scrolled
+
+  _ = game.press(page_down.repeat(9))
+  game.session = ui.Session.new((200, 40))
+  expect game.highlight_after("").contains(tall_sentence())
+}
+
+test "the page doesn't move while the highlight is on it" {
+  var game = Game.with_finds("odd", List.filled_by(50, at => ("Eve" + "!".repeat(at), "Eve")))
+  opened = game.press(browse)
+  for key in [down, up] {
+    for _ in 0..12 { expect game.press(key) == opened }
+  }
+}
