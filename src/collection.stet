@@ -2,7 +2,7 @@
 import io
 import json { Json }
 import ./damage { Damage }
-import ./phrase { Phrase, has_word, is_plain_writing, letters_in }
+import ./phrase { Phrase, Unreadable, has_word, is_plain_writing, letters_in }
 import ./tunnel { Tunnel, letters, reads_both_ways }
 
 // A palindrome that won a round, and that round's required word.
@@ -40,19 +40,61 @@ pub spec fn has_no_repeats(finds: [Find], first: Size) -> Bool {
   every at in first..finds.size { not has_win(finds[..at], finds[at]) }
 }
 
+pub fn is_among(finds: [Find], find: Find) -> Bool {
+  claim result == has_win(finds, find)
+
+  word = letters_in(find.word)
+  finds.any(kept => kept.sentence == find.sentence and letters_in(kept.word) == word)
+}
+
 pub fn push_if_new(edit finds: List<Find>, find: Find) {
   claim finds == if has_win(old finds, find) { old finds } else { old finds + [find] }
 
-  word = letters_in(find.word)
-  if not finds.any(kept => kept.sentence == find.sentence and letters_in(kept.word) == word) {
-    finds.push(find)
+  if not is_among(finds, find) { finds.push(find) }
+}
+
+// Whether these differ only in capitals, spaces and punctuation.
+pub fn Find.is_version_of(self, other: Find) -> Bool {
+  letters_in(@word) == letters_in(other.word)
+    and letters_in(@sentence) == letters_in(other.sentence)
+}
+
+// A find, where it was when the player chose it, and what it's to become.
+pub type Retouch {
+  pub readonly position: Size,
+  pub readonly before: Find,
+  pub readonly after: Find,
+}
+  claim @after.word == @before.word and letters(@after.sentence) == letters(@before.sentence)
+
+// Why a retouch isn't made.
+pub type Refusal = unreadable(Unreadable) | other_letters | lacks_word | repeated | find_changed
+
+pub fn Retouch.new(position: Size, find: Find, typed: Str) -> Retouch {
+  words = Phrase.parse(typed) catch e { fail Refusal.unreadable(e) }
+  if words.letters != letters_in(find.sentence) { fail Refusal.other_letters }
+  if not has_word(words.text, letters_in(find.word)) { fail Refusal.lacks_word }
+  Retouch { position, before: find, after: Find { sentence: words.text, word: find.word } }
+}
+
+// Where the chosen find is by now. Games never move a find, so another version in its place means
+// that it's been retouched, even if some other find has taken its text. An editor may move it.
+fn Retouch.position_in(self, finds: [Find]) -> Size? {
+  if finds.get(@position) is some(find) {
+    // A save that was reported as failed may have reached the file all the same.
+    if find == @before or find == @after { return @position }
+    if find.is_version_of(@before) { return none }
   }
+
+  finds.find(@before)
 }
 
 // The oldest comes first.
 data Saved { finds: List<Find> }
 
 Saved is Json { is_saved = true }
+
+fn Saved.contents(self) -> List<u8> { (json.pretty(json.encode(self)) + "\n").into_bytes() }
 
 // The screen freezes while this game waits for another to finish saving.
 const longest_wait = 3s
@@ -107,8 +149,24 @@ fn extended(contents: [u8]?, new_finds: [Find]) -> (Extended, List<u8>) {
   var saved = Saved { finds: finds_in(contents) }
   old_count = saved.finds.size
   saved.add(new_finds)
-  bytes = (json.pretty(json.encode(saved)) + "\n").into_bytes()
+  bytes = saved.contents()
   (Extended { finds: saved.finds, old_count }, bytes)
+}
+
+// The whole collection after a retouch, and where the retouched find is in it.
+pub data Retouched { finds: List<Find>, position: Size }
+
+// The collection once this retouch is made, and the file's new contents.
+fn retouched(contents: [u8]?, change: Retouch) -> (Retouched, List<u8>) {
+  var saved = Saved { finds: finds_in(contents) }
+  position = change.position_in(saved.finds) else fail Refusal.find_changed
+  if saved.finds[position] != change.after and is_among(saved.finds, change.after) {
+    fail Refusal.repeated
+  }
+
+  saved.finds[position] = change.after
+  bytes = saved.contents()
+  (Retouched { finds: saved.finds, position }, bytes)
 }
 
 pub fn load(folder: Path) -> List<Find> {
@@ -130,6 +188,18 @@ pub fn add(folder: Path, new_finds: [Find]) -> Extended {
   var whole = Extended { finds: [], old_count: 0 }
   io.update("{folder}/collection.json", wait: longest_wait, f: contents => {
     (collection, bytes) = extended(contents, new_finds)
+    whole = collection
+    bytes
+  })
+
+  whole
+}
+
+// Makes a retouch in whatever the file holds by now, and returns the whole collection.
+pub fn retouch(folder: Path, change: Retouch) -> Retouched {
+  var whole = Retouched { finds: [], position: 0 }
+  io.update("{folder}/collection.json", wait: longest_wait, f: contents => {
+    (collection, bytes) = retouched(contents, change)
     whole = collection
     bytes
   })

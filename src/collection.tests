@@ -158,3 +158,95 @@ test "no crash, disk fault or power cut loses a find that was saved" {
   expect load("data") == [won("noon"), won("level")]
     or (not is_saved and load("data") == [won("noon")])
 }
+
+fn spot(sentence: Str) -> Find { find_for(sentence, "spot") else panic("{sentence} wins") }
+
+fn save_finds(finds: List<Find>) {
+  io.make_folders("data")
+  io.save("data/collection.json", json.encode(Saved { finds }))
+}
+
+test "a retouch is tidied as a dig is, and has to keep the letters and the word" {
+  find = spot("top spot")
+  expect Retouch.new(0, find, "  TOP,  spot. ").after == spot("TOP, spot.")
+  expect Retouch.new(0, won("été"), "E\u{301}te\u{301}").after.sentence == "Été"
+  expect Retouch.new(0, find, each("Tops, spot", "Tóp spót", "spot tops")) fails :other_letters
+  expect Retouch.new(0, find, "Top spot 2") fails :unreadable(:bad_character('2'))
+  expect Retouch.new(0, find, each("", " ?")) fails :unreadable(:no_letters)
+  expect Retouch.new(
+    0,
+    find,
+    each("topspot", "tops pot", "top'spot", "top sp ot"),
+  ) fails :lacks_word
+}
+
+test "a retouch changes only the chosen find, even if the file has it twice" {
+  var finds: List<Find> = [spot("top spot"), won("noon"), spot("top spot")]
+  save_finds(finds)
+  position = each(0, 2)
+  saved = retouch("data", Retouch.new(position, finds[position], "Top spot."))
+  finds[position] = spot("Top spot.")
+  expect saved == Retouched { finds, position } and load("data") == finds
+}
+
+test "a retouch can't repeat a sentence for its own word, but can for another" {
+  word = each("spot", "S-POT", "top")
+  finds: List<Find> = [spot("top spot"), find_for("Top spot!", word) else panic("it wins")]
+  save_finds(finds)
+  change = Retouch.new(0, finds[0], "Top spot!")
+  if word == "top" {
+    expect retouch("data", change).finds == [spot("Top spot!"), finds[1]]
+  } else {
+    expect retouch("data", change) fails Refusal(:repeated)
+    expect load("data") == finds
+  }
+}
+
+test "a retouch follows a find that an editor has moved" {
+  save_finds([won("noon"), spot("top spot")])
+  expect retouch("data", Retouch.new(each(0, 2), spot("top spot"), "Top spot."))
+    == Retouched { finds: [won("noon"), spot("Top spot.")], position: 1 }
+}
+
+test "a retouch is refused if its find is gone or has changed, even if another has its text" {
+  finds =
+    each(List<Find>(), [won("noon")], [spot("TOP SPOT")], [spot("TOP SPOT"), spot("top spot")])
+  save_finds(finds)
+  expect retouch("data", Retouch.new(0, spot("top spot"), "Top spot.")) fails Refusal(:find_changed)
+  expect load("data") == finds
+}
+
+test "games that retouch and add at the same time keep each other's work" {
+  save_finds([won("noon"), won("eye")])
+  jobs: List<(Size, Text, Text)> = [
+    (0, "noon", "Noon!"),
+    (0, "noon", "NOON"),
+    (1, "eye", "Eye."),
+    (2, "kayak", ""),
+  ]
+  are_saved = tasks.map(jobs, ((position, word, typed)) => {
+    if typed.is_empty() { return add("data", [won(word)]).finds.size == 3 }
+    _ = retouch("data", Retouch.new(position, won(word), typed)) catch Refusal(_) { return false }
+    true
+  })
+
+  expect are_saved[0] != are_saved[1] and are_saved[2] and are_saved[3]
+  expect load("data").map(find => find.sentence)
+    == [if are_saved[0] { "Noon!" } else { "NOON" }, "Eye.", "kayak"]
+}
+
+test "no crash, disk fault or power cut loses a retouch that was saved, or any find" {
+  _ = add("data", [spot("top spot"), won("noon")])
+  change = Retouch.new(0, spot("top spot"), "Top spot.")
+  is_saved = simulate(() => sim.with_crashes(() => {
+    _ = retouch("data", change) catch io.Error(_) { return false }
+    true
+  }))
+
+  Disk.restart(Sim.below(9))
+  expect load("data") == [change.after, won("noon")]
+    or (not is_saved and load("data") == [change.before, won("noon")])
+
+  // Trying again works, whether or not the first try got there.
+  expect retouch("data", change).finds == [change.after, won("noon")]
+}
