@@ -1,7 +1,7 @@
 // The state of the interface, and what the player can do to it. There are no ports here.
 import random { Rng }
 import unicode
-import ./collection { Extended, Find, has_no_repeats, has_win }
+import ./collection { Extended, Find, Refusal, Retouch, Retouched, has_no_repeats, has_win }
 import ./phrase { Phrase, Unreadable }
 import ./round { Round }
 import ./route
@@ -18,11 +18,18 @@ pub type SaveStatus = lacks_word | saving | failed(reason: Text) | collected
 // Where a new round's required word comes from.
 pub type NextWord = drawn | again(Phrase)
 
+// A retouch is due from Enter until main has tried to save it, which is before the next key.
+pub type RetouchStatus = editing | due(Retouch) | refused(Refusal) | failed(reason: Text)
+
+// The line on which a find is being retouched. `position` is the find's, and not its row.
+pub data RetouchLine { position: Size, find: Find, typed: Text, status: RetouchStatus = :editing }
+
 pub data Browser {
   order: Order = :newest_first,
   highlighted: Size = 0,
   // How many rows of the highlighted find are above the page, if it's too tall to fit.
   scrolled: Size = 0,
+  line: RetouchLine? = none,
 }
 
 pub type App {
@@ -169,6 +176,65 @@ pub fn App.switch_order(edit self) {
   }
 }
 
+// Puts the highlighted find's sentence on a line to be edited.
+pub fn App.start_retouch(edit self) {
+  edit browser = @browser else return
+  if @board.finds.is_empty() { return }
+  position = @board.position(browser.order, browser.highlighted)
+  find = @board.finds[position]
+  browser.line = RetouchLine { position, find, typed: find.sentence }
+}
+
+pub fn App.close_retouch(edit self) {
+  if edit @browser is some(browser) { browser.line = none }
+}
+
+pub fn App.set_retouch_text(edit self, take typed: Text) {
+  if edit @browser is some(browser) and edit browser.line is some(line) {
+    (line.typed, line.status) = (typed, :editing)
+  }
+}
+
+pub fn App.set_retouch_status(edit self, take status: RetouchStatus) {
+  if edit @browser is some(browser) and edit browser.line is some(line) { line.status = status }
+}
+
+// Puts the line up for saving, unless it's unchanged or refused.
+pub fn App.submit_retouch(edit self) {
+  line = copy @browser?.line else return
+
+  // A sentence that was edited by hand may not be tidy, and is left that way.
+  if line.typed == line.find.sentence { return @close_retouch() }
+  change = Retouch.new(line.position, line.find, line.typed) catch reason {
+    return @set_retouch_status(:refused(reason))
+  }
+
+  if change.after == line.find { return @close_retouch() }
+
+  // The save looks for a repeat among the file's finds.
+  is_waiting = collection.is_among(@unsaved, change.after)
+  @set_retouch_status(if is_waiting { :refused(:repeated) } else { :due(change) })
+}
+
+pub fn App.due_retouch(self) -> Retouch? {
+  :due(change) = (try @browser?.line).status else return none
+  change
+}
+
+// Takes the collection as a retouch has left it.
+pub fn App.record_retouch(edit self, take saved: Retouched) {
+  Retouched { finds, position } = take saved
+  @board = Frozen.of(@board.with_finds(finds))
+  @close_retouch()
+  @highlight(position)
+}
+
+fn App.highlight(edit self, position: Size) {
+  if edit @browser is some(browser) and @board.row(browser.order, position) is some(row) {
+    browser.highlighted = row
+  }
+}
+
 // The positions of the round's offers that begin with what's been typed.
 pub fn App.suggestions(self) -> List<Size> {
   claim result == range_list(0, @round.offers.value.size).filter(at => {
@@ -285,6 +351,9 @@ pub fn App.record_save(edit self, take saved: Extended) {
   @is_new_record = @stage is :through(sentence)
     and @round.has_required_word()
     and @board.is_new_record(sentence, @score_of(sentence), @round.required.letters, old_count)
+
+  // The new finds mustn't push the highlight off one that's being retouched.
+  if @browser?.line is some(line) { @highlight(line.position) }
 }
 
 pub fn App.save_status(self) -> SaveStatus {

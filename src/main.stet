@@ -9,14 +9,14 @@ import system
 import terminal
 import extra/term_ui as ui
 import ./app { App }
-import ./collection
+import ./collection { Refusal }
 import ./damage { Damage }
 import ./phrase { Phrase }
 import ./view
 import ./word_list
 
-// Only `collection.add` changes any file.
-claim never uses files except [files.read, collection.add]
+// Only `collection.add` and `collection.retouch` change any file.
+claim never uses files except [files.read, collection.add, collection.retouch]
 
 // Build a palindrome from both ends, and make the two tunnels meet.
 data Options {
@@ -57,6 +57,19 @@ fn save_finds(edit app: App, folder: Path) {
   app.record_save(saved)
 }
 
+fn save_retouch(edit app: App, folder: Path) {
+  change = app.due_retouch() else return
+  saved = collection.retouch(folder, change) catch e {
+    return app.set_retouch_status(match e {
+      Refusal(reason) => :refused(reason)
+      Damage(damage) => :failed(cant_read(folder, "{damage}").unquoted())
+      io.Error(error) => :failed("{error}")
+    })
+  }
+
+  app.record_retouch(saved)
+}
+
 // Takes over the terminal, runs the view until it ends, and then puts the terminal back.
 fn run_on_screen(edit app: App, folder: Path) -> ui.Ending {
   (ending, received) = terminal.full_screen(time_to_stop, screen => with ScreenIo = screen.io() {
@@ -67,6 +80,7 @@ fn run_on_screen(edit app: App, folder: Path) -> ui.Ending {
       ui.Options { uses_mouse: false, uses_alt: false },
       (edit draft, edit provider) => with ui.View = edit provider {
         view.show(edit draft)
+        save_retouch(edit draft, folder)
         if draft.is_save_due() and ui.every("save", 10ms) { save_finds(edit draft, folder) }
       },
     )

@@ -9,6 +9,11 @@ import server/scenarios {
 const quit = "\x11"
 const hint = "\x07"
 const break_through = "\x14"
+const browse = "\x0f"
+const retouch = "\x12"
+const down = "\x1b[B"
+const escape = "\x1b"
+const clear_line = "\x15"
 
 fn with_game(scene: fn()) {
   scenarios.run(
@@ -19,11 +24,13 @@ fn with_game(scene: fn()) {
   )
 }
 
-fn screen(game: HostProcess) -> Text {
+fn frame(game: HostProcess) -> tui.Frame {
   var pane = tui.Pane.new(80, 24, 0)
   _ = pane.push(game.terminal_output().bytes)
-  pane.frame(0).text()
+  pane.frame(0)
 }
+
+fn screen(game: HostProcess) -> Text { frame(game).text() }
 
 // Types the keys, and waits for the screen to show the text.
 fn press(game: HostProcess, keys: Str, expected: Str) {
@@ -65,9 +72,13 @@ test "a seed repeats the required word" with scenarios {
 
 const evil_round = "--words words --word evil"
 
+fn finds_in(saved: Str) -> List<collection.Find> {
+  json.parse(saved).at("finds").decode<List<collection.Find>>()
+}
+
 fn saved_sentences() -> List<Text> {
   saved = read_file("data/collection.json") else return []
-  json.parse(saved).at("finds").decode<List<collection.Find>>().map(find => find.sentence)
+  finds_in(saved).map(find => find.sentence)
 }
 
 test "a win is in the collection of the next game, even after a kill" with scenarios {
@@ -587,7 +598,144 @@ test "the keys that are shown reach the start, the middle and the end of a tall 
     first_page = screen(game)
     expect not first_page.contains("noon")
     press(game, "\x1b[6~", "noon")
-    press(game, "\x1b[6~", "spot · 2,804 letters")
-    press(game, "\x1b[5~\x1b[5~", first_page)
+    press(game, "\x1b[6~".repeat(2), "spot · 2,804 letters")
+    press(game, "\x1b[5~".repeat(3), first_page)
+  })
+}
+
+const bare_finds = `{"finds":[{"sentence":"top spot","word":"spot"},`
+  + `{"sentence":"murder for a jar of redrum","word":"jar"},`
+  + `{"sentence":"madam im adam","word":"Adam"},{"sentence":"Top spot!","word":"spot"}]}`
+
+fn start_with_bare_finds(arguments: Str = "") -> HostProcess {
+  write_file("data/collection.json", bare_finds)
+  start(arguments)
+}
+
+// Opens the collection, and a line for "top spot".
+fn start_retouching() -> HostProcess {
+  game = start_with_bare_finds()
+  press(game, browse + down.repeat(3) + retouch, "Retouch ► top spot\n")
+  game
+}
+
+fn highlighted(game: HostProcess) -> Text {
+  ui.highlighted_text(frame(game)).words().list().join(" ")
+}
+
+fn is_line_open(game: HostProcess) -> Bool { screen(game).contains("Retouch ►") }
+
+test "a retouch takes its find's place, and is there after a kill" with scenarios {
+  with_game(() => {
+    game = start_with_bare_finds()
+    press(game, browse + down, "^R retouch")
+    press(game, retouch, "Retouch ► madam im adam\n")
+    expect screen(game).contains("Enter save  Esc cancel")
+    press(game, "{clear_line}  Madam,  I'm Adam. \r", "11 bronze  Madam, I'm Adam.")
+    rows = find_rows(game)
+    expect rows.size == 4 and rows[1] == "11 bronze Madam, I'm Adam. Adam · 11 letters"
+    expect highlighted(game) == rows[1] and not is_line_open(game)
+    game.signal(:kill)
+
+    next = start("")
+    press(next, browse, "Your collection")
+    expect find_rows(next) == rows
+    expect finds_in(read_file("data/collection.json") else "")
+      == finds_in(bare_finds.replace("madam im adam", "Madam, I'm Adam."))
+  })
+}
+
+test "a find's score, its place in best first and the record follow a retouch" with scenarios {
+  with_game(() => {
+    game = start_with_bare_finds("--word jar")
+    expect screen(game).contains("Record: 9 ")
+    press(game, "{browse}\t{down}{retouch}", "Retouch ► murder for a jar of redrum\n")
+    press(game, "{clear_line}Murder for a jar of red rum.\r", "Record: 21 ")
+    row = "21 silver Murder for a jar of red rum. jar · 21 letters"
+    expect find_rows(game)[0] == row and highlighted(game) == row
+    expect not screen(game).contains("New record")
+    press(game, "\t", "Your collection, newest first")
+    expect find_rows(game)[2] == row
+
+    press(game, "{down}{down}{retouch}{clear_line}Murder for a jar of redrum\r", "Record: 9 ")
+  })
+}
+
+test "a retouch that's refused stays on the line, with the reason" with scenarios {
+  (typed, reason) = each(
+    ("Tops, spot", "the letters have to stay the same."),
+    ("Tóp spót", "the letters have to stay the same."),
+    ("Top spot 2", "only letters, spaces and punctuation can be used, and not “2”."),
+    ("", "the letters have to stay the same."),
+    ("Tops pot", "“spot” has to stay a word of its own."),
+  )
+  with_game(() => {
+    game = start_retouching()
+    rows = find_rows(game)
+    press(game, "{clear_line}{typed}\r", "Not saved: {reason}")
+    expect screen(game).contains("Retouch ► {typed}".trim_end() + "\n")
+    press(game, escape, "^R retouch")
+    expect not is_line_open(game) and find_rows(game) == rows and highlighted(game) == rows[3]
+    expect read_file("data/collection.json") == bare_finds
+  })
+}
+
+test "a retouch can't repeat a find, and unchanged text just closes the line" with scenarios {
+  with_game(() => {
+    game = start_retouching()
+    press(game, "{clear_line}Top spot!\r", "you already have that sentence for “spot”.")
+    expect read_file("data/collection.json") == bare_finds
+    press(game, "\x7f?\r", "Top spot?   spot")
+    expect saved_sentences()[0] == "Top spot?"
+
+    // Nothing is saved, or this would be complained of.
+    write_file("data/collection.json", "\{")
+    before = screen(game)
+    press(game, retouch, "Retouch ► Top spot?")
+    press(game, each("\r", "  \r"), before)
+    expect read_file("data/collection.json") == "\{"
+  })
+}
+
+test "a retouch that can't be saved says why, and Enter tries again" with scenarios {
+  (contents, free_bytes, reason) = each(
+    ("\{", 1 << 20, "can't read collection.json in data: "),
+    (bare_finds[..], 0, "full"),
+    (`{"finds":[]}`, 1 << 20, "this find has been changed or removed"),
+  )
+  with_game(() => {
+    game = start_retouching()
+    write_file("data/collection.json", contents)
+    main_host().edit_disk(disk => disk.free_bytes = free_bytes)
+    press(game, "{clear_line}Top spot.\r", "Not saved: ")
+    expect screen(game).contains(reason) and screen(game).contains("Retouch ► Top spot.\n")
+    expect highlighted(game) == "7 top spot spot · 7 letters"
+    expect read_file("data/collection.json") == contents
+
+    main_host().edit_disk(disk => disk.free_bytes = 1 << 20)
+    write_file("data/collection.json", bare_finds)
+    press(game, "\r", "Top spot.   spot")
+    expect saved_sentences()[0] == "Top spot."
+  })
+}
+
+test "a retouch leaves the round as it was" with scenarios {
+  with_game(() => {
+    game = start_with_bare_finds("--word drawer")
+    press(game, "Reward\rdra", "Right crew ◄ dra\n")
+    before = screen(game)
+    press(game, "{browse}{retouch}{"\x7f".repeat(20)}TOP SPOT!\r", "TOP SPOT!   spot")
+    press(game, escape, before)
+    expect before.contains(" Reward ► ")
+  })
+}
+
+test "in an empty collection, Ctrl-R does nothing" with scenarios {
+  with_game(() => {
+    game = start("")
+    press(game, browse + retouch + "\t", "Your collection, best first")
+    expect not is_line_open(game)
+    game.type_text(quit)
+    expect game.wait_for_exit(1s) == 0 and read_file("data/collection.json") is none
   })
 }

@@ -105,6 +105,14 @@ pub fn Scoreboard.position(self, order: Order, row: Size) -> Size {
   }
 }
 
+// The row of the collection that the find at this position is on, if there is one.
+pub fn Scoreboard.row(self, order: Order, position: Size) -> Size? {
+  match order {
+    :newest_first => Size.of(@finds.size - 1 - position)
+    :best_first => @ranking.find(position)
+  }
+}
+
 // The highest score among the finds for this required word, if it has any.
 pub fn Scoreboard.record(self, word: [Char]) -> Int? {
   claim every at, find in @finds {

@@ -2,7 +2,8 @@
 import unicode
 import extra/term_ui as ui
 import extra/tui { Frame, Run, Style }
-import ./app { App, Browser }
+import ./app { App, Browser, RetouchLine }
+import ./collection { Find, Refusal }
 import ./mountain { success_style, unmatched_style }
 import ./offers { Offer }
 import ./phrase { Phrase, spell }
@@ -352,22 +353,53 @@ fn collection_page(edit app: App, browser: Browser) {
     find_list(edit app, browser)
   })
 
-  key_line([
-    ("↑↓ PgUp PgDn", "move"),
-    ("Enter", "play again"),
-    ("Tab", other_order),
-    ("Esc", "back"),
-    ("^Q", "quit"),
-  ])
+  if browser.line is some(line) { return retouch_line(edit app, line) }
+
+  key_line([("↑↓ PgUp PgDn", "move or scroll"), ("Tab", other_order)])
+  key_line([("Enter", "play again"), ("^R", "retouch"), ("Esc", "back"), ("^Q", "quit")])
   if ui.is_pressed(:enter) { app.play_again() }
+  if ui.is_pressed(:char('r'), mods: :ctrl) { app.start_retouch() }
   if ui.is_pressed(:tab) { app.switch_order() }
   if ui.is_pressed(:escape) { app.toggle_collection() }
+}
+
+fn retouch_line(edit app: App, line: RetouchLine) {
+  ui.column(padding: (1, 0), () => {
+    ui.row(gap: 1, () => {
+      ui.label("Retouch ►", style: accent)
+      var typed = copy line.typed
+      is_submitted = ui.text_input("retouch", edit typed)
+      if typed != line.typed { app.set_retouch_text(typed) }
+      if is_submitted { app.submit_retouch() }
+    })
+
+    match line.status {
+      :editing | :due(_) => ui.label("Change capitals, spaces and punctuation.", style: muted)
+      :refused(reason) => ui.text("Not saved: {refusal_text(reason, line.find)}", style: alarm)
+      :failed(reason) => ui.text("Not saved: {reason}. Enter tries again.", style: alarm)
+    }
+  })
+
+  key_line([("Enter", "save"), ("Esc", "cancel"), ("^Q", "quit")])
+  if ui.is_pressed(:escape) { app.close_retouch() }
+}
+
+fn refusal_text(reason: Refusal, find: Find) -> Text {
+  match reason {
+    :unreadable(:bad_character(c)) =>
+      "only letters, spaces and punctuation can be used, and not “{c}”."
+    :unreadable(:no_letters) | :other_letters => "the letters have to stay the same."
+    :lacks_word => "“{find.word}” has to stay a word of its own."
+    :repeated => "you already have that sentence for “{find.word}”."
+    :find_changed => "this find has been changed or removed outside this game. Restart to see the collection as it is now."
+  }
 }
 
 fn find_list(edit app: App, browser: Browser) {
   board = copy app.board
   ui.with_size((_, page_rows) => {
-    highlighted = ui.list("finds", board.finds.size, browser.highlighted, row => {
+    takes_focus = browser.line is none
+    highlighted = ui.list("finds", board.finds.size, browser.highlighted, takes_focus, row => {
       position = board.position(browser.order, row)
       find_row(board.value, position, runs => {
         if row != browser.highlighted { return ui.styled_text(runs, width: :fill) }
@@ -375,7 +407,7 @@ fn find_list(edit app: App, browser: Browser) {
       })
     })
 
-    if highlighted != browser.highlighted {
+    if takes_focus and highlighted != browser.highlighted {
       app.browser = Browser { ..browser, highlighted, scrolled: 0 }
     }
   })

@@ -15,6 +15,7 @@ const hint = "\x07"
 const break_through = "\x14"
 const browse = "\x0f"
 const new_round = "\x0e"
+const retouch = "\x12"
 
 const listed = "never odd or even seven eve step on no pets zebra"
 
@@ -283,6 +284,7 @@ table Keys  | text: Str {
   finish    | break_through
   restart   | new_round
   look      | browse
+  rewrite   | retouch
 }
 
 test "whatever is pressed, on a screen of any size, the rules hold" (
@@ -710,4 +712,37 @@ test "the page doesn't move while the highlight is on it" {
   for key in [down, up] {
     for _ in 0..12 { expect game.press(key) == opened }
   }
+}
+
+test "while a find is retouched, the collection's keys do nothing, and the cursor's keys work" {
+  var game = Game.with_finds("odd", [("Eve", "eve"), ("Noon", "noon"), ("Eye", "eye")])
+  opened = game.frame_after("{browse}{down}{retouch}!")
+  expect game.frame_after(each(up, down, page_up, page_down, "\t", retouch, new_round)).runs()
+    == opened.runs()
+
+  (home, end, left) = ("\x1b[H", "\x1b[F", "\x1b[D")
+  expect game.press("{home}¡{end}{left}?").contains("Retouch ► ¡Noon?!\n")
+  expect game.highlight_after("") == "1 Noon noon · 4 letters"
+}
+
+test "Esc and Ctrl-O drop a retouch" {
+  var game = Game.with_finds("odd", [("Eve", "eve"), ("Noon", "noon")])
+  opened = game.frame_after(browse)
+  _ = game.press("{retouch}!")
+  expect game.frame_after(each(escape, browse.repeat(2)[..])).runs() == opened.runs()
+  expect game.press(retouch).contains("Retouch ► Noon\n")
+}
+
+test "Enter on unchanged text closes the line, even if a dig would have tidied it" {
+  (sentence, word) = each((" Step  on no pets", "pets"), ("\u{958}", "\u{958}"))
+  var game = Game.with_finds("odd", [(sentence, word)])
+  opened = game.press(browse)
+  expect game.press("{retouch}\r") == opened
+}
+
+test "a tall find leaves room for its line, and a small screen for the reason" {
+  var game = Game.with_finds("odd", [(tall_sentence(), "noon")])
+  game.session = ui.Session.new(each((80, 24), (44, 14)))
+  screen = game.press("{browse}{retouch}x\r")
+  expect screen.contains("aaaéx") and screen.contains("same.") and screen.contains("Esc cancel")
 }
