@@ -13,7 +13,11 @@ import ./word_list { WordList, covers }
 pub type Stage = digging | through(sentence: Text)
 
 // What has become of the sentence that the crews broke through with.
-pub type SaveStatus = lacks_word | saving | failed(reason: Text) | collected
+pub type SaveStatus = lacks_word | saving | failed(reason: Text) | collected | removed
+
+// How the collection has a win that was saved. A retouch may change it, or show that an editor has
+// taken it out of the file.
+pub type Kept = as_dug | retouched | removed
 
 // Where a new round's required word comes from.
 pub type NextWord = drawn | again(Phrase)
@@ -50,6 +54,7 @@ pub type App {
   pub save_error: Text? = none,
   // Whether the sentence on the finished screen set a record when it was saved.
   pub readonly is_new_record: Bool = false,
+  pub readonly kept: Kept = :as_dug,
   // The collection's page, if it's open.
   pub browser: Browser? = none,
 }
@@ -59,7 +64,12 @@ pub type App {
   }
   // If it won the round, it's waiting to be saved, or else nothing is and it's in the collection.
   claim if @stage is :through(_) and Find.of(@round.tunnel, @round.required) is some(find) {
-    if @unsaved.is_empty() { has_win(@board.finds, find) } else { has_win(@unsaved, find) }
+    match @kept {
+      _ if not @unsaved.is_empty() => has_win(@unsaved, find)
+      :as_dug => has_win(@board.finds, find)
+      :retouched => @board.finds.any(other => other.is_version_of(find))
+      :removed => not @board.finds.any(other => other.is_version_of(find))
+    }
   }
   // A sentence that isn't saved sets no record.
   claim if @stage is :through(_) and @is_new_record {
@@ -225,8 +235,19 @@ pub fn App.due_retouch(self) -> Retouch? {
 pub fn App.record_retouch(edit self, take saved: Retouched) {
   Retouched { finds, position } = take saved
   @board = Frozen.of(@board.with_finds(finds))
+  if @stage is :through(sentence) and Find.of(@round.tunnel, @round.required) is some(win) {
+    @kept = how_kept(@board.finds, win)
+    points = score.total(@board.lexicon.value, sentence, @round.required.letters)
+    @is_new_record = @is_new_record and @board.is_sole_record(points, @round.required.letters)
+  }
+
   @close_retouch()
   @highlight(position)
+}
+
+fn how_kept(finds: [Find], win: Find) -> Kept {
+  if collection.is_among(finds, win) { return :as_dug }
+  if finds.any(find => find.is_version_of(win)) { :retouched } else { :removed }
 }
 
 fn App.highlight(edit self, position: Size) {
@@ -348,6 +369,7 @@ pub fn App.record_save(edit self, take saved: Extended) {
 
   Extended { finds, old_count } = take saved
   (@board, @unsaved, @save_error) = (Frozen.of(@board.with_finds(finds)), [], none)
+  @kept = :as_dug
   @is_new_record = @stage is :through(sentence)
     and @round.has_required_word()
     and @board.is_new_record(sentence, @score_of(sentence), @round.required.letters, old_count)
@@ -372,7 +394,8 @@ pub fn App.save_status(self) -> SaveStatus {
 
   if not @round.has_required_word() { return :lacks_word }
   if @save_error is some(reason) { return :failed(reason) }
-  if @unsaved.is_empty() { :collected } else { :saving }
+  if not @unsaved.is_empty() { return :saving }
+  if @kept is :removed { :removed } else { :collected }
 }
 
 // Whatever changes the tunnel calls this first, since a finished sentence has to match its tunnel.

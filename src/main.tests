@@ -739,3 +739,52 @@ test "in an empty collection, Ctrl-R does nothing" with scenarios {
     expect game.wait_for_exit(1s) == 0 and read_file("data/collection.json") is none
   })
 }
+
+test "after a retouch, the finished screen is as it was, unless its new record no longer stands"
+    with scenarios {
+  (keys, record, is_still_new) = each(
+    ("{clear_line}Top, top spot, pot.", 8, true),
+    ("{clear_line}Toptop spot pot", 7, false),
+    ("{escape}{down}{retouch}{clear_line}Top spot.", 8, true),
+    ("{escape}{down}{down}{retouch}{clear_line}top top spot pot", 8, false),
+  )
+  with_game(() => {
+    write_file(
+      "data/collection.json",
+      `{"finds":[{"sentence":"toptop spot pot","word":"spot"},`
+        + `{"sentence":"top spot","word":"spot"}]}`,
+    )
+    game = start("--word spot")
+    press(game, "Top, top spot, pot\r\r", "Score: 8   New record!")
+    press(game, "{browse}{retouch}{keys}\r", "^R retouch")
+    press(game, escape, "It's in your collection.")
+    expect screen(game).contains("Record: {record} ")
+    expect screen(game).count(" Top, top spot, pot\n") == 2
+    expect screen(game).contains(if is_still_new { "Score: 8   New record!" } else { "Score: 8\n" })
+  })
+}
+
+test "a win that's retouched to a higher score isn't called a record, and can be collected again"
+    with scenarios {
+  with_game(() => {
+    game = start("--word jar")
+    press(game, "murder for a jar of redrum\r\r", "Score: 9   New record!")
+    press(game, "{browse}{retouch}{clear_line}Murder for a jar of red rum.\r", "Record: 21 ")
+    press(game, escape, "Score: 9\n")
+    press(game, "{escape}\r", "Collected: 2")
+    expect saved_sentences() == ["Murder for a jar of red rum.", "murder for a jar of redrum"]
+  })
+}
+
+test "the finished screen says so if a retouch shows that its win has left the file"
+    with scenarios {
+  with_game(() => {
+    game = start_with_bare_finds("--word noon")
+    press(game, "Noon\r\r", "New record")
+    write_file("data/collection.json", bare_finds)
+    press(game, "{browse}{down}{retouch}!\r", "Collected: 4")
+    press(game, escape, "It's no longer in your collection.")
+    expect not screen(game).contains("ecord")
+    press(game, "{escape}\r", "It's in your collection.")
+  })
+}

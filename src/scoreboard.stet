@@ -147,3 +147,13 @@ pub fn Scoreboard.is_new_record(
       or letters_in(find.word) != word
   }
 }
+
+// Whether this score is the word's record, and just one find has it.
+pub fn Scoreboard.is_sole_record(self, points: Int, word: [Char]) -> Bool {
+  var holders = 0
+  for at, find in @finds {
+    if @scores[at] == points and letters_in(find.word) == word { holders += 1 }
+  }
+
+  @record(word) == points and holders == 1
+}
