@@ -788,3 +788,66 @@ test "the finished screen says so if a retouch shows that its win has left the f
     press(game, "{escape}\r", "It's in your collection.")
   })
 }
+
+test "a retouch is saved whatever key follows Enter in the same instant" with scenarios {
+  keys = each(quit, "\x03", "{escape}{quit}", "{browse}{quit}")
+  with_game(() => {
+    game = start_retouching()
+    game.type_text(".\r{keys}")
+    expect game.wait_for_exit(1s) is not none and saved_sentences()[0] == "top spot."
+  })
+}
+
+test "a retouch keeps what another game has saved, and the highlight stays on its find"
+    with scenarios {
+  with_game(() => {
+    game = start_retouching()
+    press(start("--word spot"), "top spot?\r\r", "Collected: 5")
+    press(game, "?\r", "you already have that sentence")
+    press(game, "\x7f.\r", "Collected: 5")
+    expect highlighted(game) == "7 top spot. spot · 7 letters"
+    expect saved_sentences()
+      == ["top spot.", "murder for a jar of redrum", "madam im adam", "Top spot!", "top spot?"]
+  })
+}
+
+test "of two games that retouch one find at once, the one that shows its retouch has saved it"
+    with scenarios {
+  marks = [".", "?"]
+  with_game(() => {
+    games = [start_retouching(), start_retouching()]
+    for at, game in games { game.type_text("{marks[at]}\r") }
+    expect becomes_true(5s, () => {
+      games.count(game => is_line_open(game)) == 1
+        and games.any(game => screen(game).contains("changed or removed outside this game"))
+    })
+
+    winner = games.find_where(game => not is_line_open(game)) else panic("one has closed")
+    expect saved_sentences()[0] == "top spot{marks[winner]}" and saved_sentences().size == 4
+  })
+}
+
+test "a retouch neither repeats nor saves a win that's waiting" with scenarios {
+  with_game(() => {
+    game = start_with_bare_finds("--word spot")
+    main_host().edit_disk(disk => disk.free_bytes = 0)
+    press(game, "Top spot!!\r\r", "Not saved")
+    main_host().edit_disk(disk => disk.free_bytes = 1 << 20)
+    press(game, "{browse}{retouch}!\r", "you already have that sentence")
+    press(game, "!\r", "Top spot!!!   spot")
+    expect screen(game).contains("Unsaved: 1") and saved_sentences().size == 4
+    press(game, "{escape}\r", "It's in your collection.")
+    expect saved_sentences()[3..] == ["Top spot!!!", "Top spot!!"]
+  })
+}
+
+test "a win that's saved while the line is open doesn't change which find is retouched"
+    with scenarios {
+  with_game(() => {
+    game = start_with_bare_finds("--word noon")
+    press(game, "Noon\r\r{browse}{retouch}", "Collected: 5")
+    expect highlighted(game) == "7 Top spot! spot · 7 letters"
+    press(game, "?\r", "Top spot!?   spot")
+    expect saved_sentences()[3..] == ["Top spot!?", "Noon"]
+  })
+}

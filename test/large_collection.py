@@ -1,5 +1,5 @@
 #!/usr/bin/env python3
-"""Sorts 100,000 finds in the built program, $PROGRAM, and beats the record of the best one's word."""
+"""Sorts 100,000 finds in the built program, $PROGRAM, beats the best one's record and retouches it."""
 import itertools
 import json
 import os
@@ -32,8 +32,11 @@ with Game("--word", "Panama", "--data", "data") as game:
     game.press(b"\r", b"Required word: jar Record: 21")
     game.press(b"Never odd or even. Murder for a jar of red rum? Never odd or even.\r", b"scores 35")
     game.press(b"\r", b"35 gold New record")
+    game.press(b"\x0f\t\x1b[B\x12", "Retouch ► Murder for a jar of red rum".encode())
+    game.press(b"!\r", b"21 silver Murder for a jar of red rum!")
     game.quit()
 
 with open("data/collection.json") as file:
     saved = json.load(file)["finds"]
+finds[50_000]["sentence"] += "!"
 assert saved[:-1] == finds and sorted(saved[-1]) == ["sentence", "word"], saved[-1]
