@@ -75,6 +75,16 @@ pub type App {
   claim if @stage is :through(_) and @is_new_record {
     @round.has_required_word() and @unsaved.is_empty()
   }
+  // "New record" never stands beside a higher score for the word.
+  claim if @stage is :through(sentence) and @is_new_record {
+    every at, find in @board.finds {
+      if letters(find.word) == @round.required.letters {
+        @board.scores[at] <= score.total(@board.lexicon.value, sentence, @round.required.letters)
+      }
+    }
+  }
+  // Only a retouch can show that a saved win has changed.
+  claim every method except [record_retouch] { @kept == old @kept or @kept is :as_dug }
   // Scores go by the same list for the whole game, whichever words join the rounds' list.
   claim every method { identical(@board.lexicon, old @board.lexicon) }
   // No win waits twice.
@@ -188,6 +198,14 @@ pub fn App.switch_order(edit self) {
 
 // Puts the highlighted find's sentence on a line to be edited.
 pub fn App.start_retouch(edit self) {
+  claim identical(self, App { ..old self, browser: @browser })
+  claim if old @browser is some(browser) and browser.highlighted < @board.finds.size {
+    position = @board.position(browser.order, browser.highlighted)
+    @browser?.line is some(line)
+      and line.position == position
+      and line.find == @board.finds[position]
+  }
+
   edit browser = @browser else return
   if @board.finds.is_empty() { return }
   position = @board.position(browser.order, browser.highlighted)
@@ -211,6 +229,13 @@ pub fn App.set_retouch_status(edit self, take status: RetouchStatus) {
 
 // Puts the line up for saving, unless it's unchanged or refused.
 pub fn App.submit_retouch(edit self) {
+  claim identical(self, App { ..old self, browser: @browser })
+  claim if (old @browser)?.line is some(line) and @due_retouch() is some(change) {
+    change.position == line.position
+      and change.before == line.find
+      and not has_win(@unsaved, change.after)
+  }
+
   line = copy @browser?.line else return
 
   // A sentence that was edited by hand may not be tidy, and is left that way.
@@ -233,6 +258,23 @@ pub fn App.due_retouch(self) -> Retouch? {
 
 // Takes the collection as a retouch has left it.
 pub fn App.record_retouch(edit self, take saved: Retouched) {
+  claim @board.finds == (old saved).finds
+
+  // The round, its line and the waiting wins stay as they were, and no record is announced.
+  claim identical(self, App {
+    ..old self,
+    board: @board,
+    browser: @browser,
+    kept: @kept,
+    is_new_record: @is_new_record,
+  })
+
+  claim if @is_new_record { old @is_new_record }
+  claim if @browser is some(browser) and (old saved).position < @board.finds.size {
+    browser.highlighted < @board.finds.size
+      and @board.position(browser.order, browser.highlighted) == (old saved).position
+  }
+
   Retouched { finds, position } = take saved
   @board = Frozen.of(@board.with_finds(finds))
   if @stage is :through(sentence) and Find.of(@round.tunnel, @round.required) is some(win) {
@@ -383,8 +425,15 @@ pub fn App.save_status(self) -> SaveStatus {
     (result is :lacks_word) == not phrase.holds_word(sentence, @round.required.letters)
   }
 
-  // The collection has it with the score that was offered.
+  // The collection has its letters for this word. Unless it's been retouched, the text is the same,
+  // and the score is the one that was offered.
   claim if @stage is :through(sentence) and result is :collected {
+    any find in @board.finds {
+      letters(find.sentence) == letters(sentence) and letters(find.word) == @round.required.letters
+    }
+  }
+
+  claim if @stage is :through(sentence) and result is :collected and @kept is not :retouched {
     any at, find in @board.finds {
       find.sentence == sentence
         and letters(find.word) == @round.required.letters

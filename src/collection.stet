@@ -1,6 +1,7 @@
 // The player's finished palindromes, and the file that keeps them.
 import io
 import json { Json }
+import unicode
 import ./damage { Damage }
 import ./phrase { Phrase, Unreadable, has_word, is_plain_writing, letters_in }
 import ./tunnel { Tunnel, letters, reads_both_ways }
@@ -55,6 +56,9 @@ pub fn push_if_new(edit finds: List<Find>, find: Find) {
 
 // Whether these differ only in capitals, spaces and punctuation.
 pub fn Find.is_version_of(self, other: Find) -> Bool {
+  claim result
+    == (letters(@word) == letters(other.word) and letters(@sentence) == letters(other.sentence))
+
   letters_in(@word) == letters_in(other.word)
     and letters_in(@sentence) == letters_in(other.sentence)
 }
@@ -71,6 +75,16 @@ pub type Retouch {
 pub type Refusal = unreadable(Unreadable) | other_letters | lacks_word | repeated | find_changed
 
 pub fn Retouch.new(position: Size, find: Find, typed: Str) -> Retouch {
+  // Any way of writing the same letters is accepted, so long as it has the word.
+  spec tidied = unicode.words(unicode.nfc(typed)).join(" ")
+  claim succeeds
+    == (is_plain_writing(tidied)
+      and letters(tidied) == letters(find.sentence)
+      and phrase.holds_word(tidied, letters(find.word)))
+  claim if succeeds {
+    result.position == position and result.before == find and result.after.sentence == tidied
+  }
+
   words = Phrase.parse(typed) catch e { fail Refusal.unreadable(e) }
   if words.letters != letters_in(find.sentence) { fail Refusal.other_letters }
   if not has_word(words.text, letters_in(find.word)) { fail Refusal.lacks_word }
@@ -158,6 +172,38 @@ pub data Retouched { finds: List<Find>, position: Size }
 
 // The collection once this retouch is made, and the file's new contents.
 fn retouched(contents: [u8]?, change: Retouch) -> (Retouched, List<u8>) {
+  claim if succeeds {
+    json.means_as_saved(result.1, Saved { finds: result.0.finds })
+  }
+
+  // One find is replaced, which is the chosen one, and the others stay in their places.
+  claim if succeeds {
+    (was, now, position) = (finds_in(contents), result.0.finds, result.0.position)
+    now.size == was.size
+      and position < now.size
+      and now[position] == change.after
+      and (was[position] == change.before or now == was)
+      and (if was.get(change.position) == change.before { position == change.position })
+      and every at in 0..was.size { at == position or now[at] == was[at] }
+  }
+
+  // No find loses its word or a letter, and none becomes a repeat.
+  claim if succeeds {
+    every at, find in finds_in(contents) {
+      now = result.0.finds[at]
+      now.word == find.word
+        and letters(now.sentence) == letters(find.sentence)
+        and (now == find or not has_win(finds_in(contents), now))
+    }
+  }
+
+  // A damaged file is never rewritten, and a fair retouch is never refused.
+  claim if finds_in(contents) returns was {
+    if was.get(change.position) == change.before and not has_win(was, change.after) { succeeds }
+  } else {
+    fails
+  }
+
   var saved = Saved { finds: finds_in(contents) }
   position = change.position_in(saved.finds) else fail Refusal.find_changed
   if saved.finds[position] != change.after and is_among(saved.finds, change.after) {
@@ -197,6 +243,10 @@ pub fn add(folder: Path, new_finds: [Find]) -> Extended {
 
 // Makes a retouch in whatever the file holds by now, and returns the whole collection.
 pub fn retouch(folder: Path, change: Retouch) -> Retouched {
+  claim if succeeds { io.update returned _ }
+  claim if succeeds { result.finds.get(result.position) == change.after }
+  claim never uses files except [io.update]
+
   var whole = Retouched { finds: [], position: 0 }
   io.update("{folder}/collection.json", wait: longest_wait, f: contents => {
     (collection, bytes) = retouched(contents, change)

@@ -58,6 +58,13 @@ fn save_finds(edit app: App, folder: Path) {
 }
 
 fn save_retouch(edit app: App, folder: Path) {
+  // The collection only shows a retouch once it's been saved.
+  claim before App.record_retouch(_, shown) {
+    last collection.retouch returned written and written == shown
+  }
+
+  claim identical(app.board, (old app).board) or collection.retouch returned _
+
   change = app.due_retouch() else return
   saved = collection.retouch(folder, change) catch e {
     return app.set_retouch_status(match e {

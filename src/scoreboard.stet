@@ -21,6 +21,7 @@ pub type Scoreboard {
   claim every at, find in @finds { @scores[at] == score_of(@lexicon.value, find) }
   claim are_records(@records, @finds, @scores, @finds.size)
   claim @ranking == ranked(@scores)
+  claim @ranking.size == @finds.size and every at in 0..@finds.size { @ranking.has(at) }
 
 fn score_of(lexicon: Lexicon, find: Find) -> Int {
   score.total(lexicon, find.sentence, letters_in(find.word))
@@ -107,6 +108,9 @@ pub fn Scoreboard.position(self, order: Order, row: Size) -> Size {
 
 // The row of the collection that the find at this position is on, if there is one.
 pub fn Scoreboard.row(self, order: Order, position: Size) -> Size? {
+  claim (result is not none) == (position < @finds.size)
+  claim if result is some(row) { row < @finds.size and @position(order, row) == position }
+
   match order {
     :newest_first => Size.of(@finds.size - 1 - position)
     :best_first => @ranking.find(position)
