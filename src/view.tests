@@ -746,3 +746,13 @@ test "a tall find leaves room for its line, and a small screen for the reason" {
   screen = game.press("{browse}{retouch}x\r")
   expect screen.contains("aaaéx") and screen.contains("same.") and screen.contains("Esc cancel")
 }
+
+test "at any width, a find wraps the same way whether or not it's highlighted" {
+  sentence = each("Never odd or even. ", "上海自来水 水来自海上 odd-ddo 上海自来水 水来自海上 ")
+    .repeat(3)
+    .trim_end()
+  var game = Game.with_finds("odd", [(sentence, "odd"), ("Eve", "eve")])
+  game.session = ui.Session.new((each(40..60), 24))
+  plain = game.press(browse)
+  expect game.press(down) == plain
+}
