@@ -54,6 +54,7 @@ pub type App {
   pub save_error: Text? = none,
   // Whether the sentence on the finished screen set a record when it was saved.
   pub readonly is_new_record: Bool = false,
+  // How the collection has that sentence, once it's been saved.
   pub readonly kept: Kept = :as_dug,
   // The collection's page, if it's open.
   pub browser: Browser? = none,
@@ -279,6 +280,8 @@ pub fn App.record_retouch(edit self, take saved: Retouched) {
   @board = Frozen.of(@board.with_finds(finds))
   if @stage is :through(sentence) and Find.of(@round.tunnel, @round.required) is some(win) {
     @kept = how_kept(@board.finds, win)
+
+    // "New record" goes if the retouch has tied, beaten or undone it.
     points = score.total(@board.lexicon.value, sentence, @round.required.letters)
     @is_new_record = @is_new_record and @board.is_sole_record(points, @round.required.letters)
   }
@@ -288,6 +291,8 @@ pub fn App.record_retouch(edit self, take saved: Retouched) {
 }
 
 fn how_kept(finds: [Find], win: Find) -> Kept {
+  claim (result is :as_dug) == has_win(finds, win)
+
   if collection.is_among(finds, win) { return :as_dug }
   if finds.any(find => find.is_version_of(win)) { :retouched } else { :removed }
 }
