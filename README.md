@@ -57,25 +57,28 @@ A word's record is the highest score among its finds, and it's shown beside the 
 
 ## What's proved
 
-- **Sentences.** A finished sentence is the one that was dug, has the same letters forward and backward, and has nothing else but spaces and punctuation. That stays true for as long as the game is on its finished screen.
-- **Digging.** The leftover rock is exactly the unmatched letters. A dig is accepted if and only if the two ends still mirror each other with it. Its words then join that crew's end, the other end stays as it was, and the turn goes to the crew that's behind. Taking it back restores the tunnel and the turn, and is possible until the tunnel is untouched.
-- **Suggestions.** A round holds exactly the listed words that fit, for the tunnel as it is and the crew whose turn it is, or none if that crew is ahead. Typing narrows them to exactly those that begin with the typed letters.
-- **The word list.** Reading it keeps every entry that can be dug. A game's list has each word that the game was started with, or one with the same letters whose spelling takes no more bytes.
-- **Breakthroughs.** Once anything is dug, one is available exactly when the rock is a palindrome. Trying when there's none changes nothing but the notice.
-- **The required word.** It's found exactly when its letters come in a row with no space among them, and on each side there's either no other letter, or a space, a symbol or punctuation other than an apostrophe before the next one. So a word that's alone between spaces always counts. Breaking through puts the sentence up for saving exactly when it's found, which is also when the round reports it for the ✓. Nothing else puts a sentence up for saving.
-- **New rounds.** A new round is only started if the tunnel is untouched, it has just won, or the question of giving it up is open. Answering no closes the question and changes nothing else.
-- **The collection.** Every find is a palindrome that has letters and its required word. A win waits to be saved, just once, until a save has returned it, and only then is its status "in your collection". The contents that are worked out for saving wins have the file's old finds in order, each new win once and nothing else, and they read back. None are worked out if the file is damaged. Nothing but saving wins or a retouch changes a file.
-- **Retouching.** The line opens for the highlighted find, and what Enter puts up for saving is for the line's find and repeats no waiting win. A text gets that far only if, tidied as a dig is, it can be dug and has the find's letters and its word. The contents that are worked out for it read back, and differ from the file's old finds in just one, which had the chosen find's text and word, and is the very one if that's still in its place. Every find keeps its word, its letters and its place, and none becomes a repeat. None are worked out if the file is damaged, and they always are if the find is still in its place and the text is no repeat. The step that saves a retouch changes the collection only after the save has succeeded, and then to what the save returned, with the highlight on the retouched find. The round, its line and the waiting wins stay as they were, and no record is announced. Closing the line on unchanged text, keeping it open after a refusal, and following a find that an editor has moved are only tested.
-- **Points.** Given a sentence's words, each earns at its place just what the three rules above say. A word counts as listed exactly when it's the sentence's required word or was in the list that the game was started with, whatever joins that list later. No word is credited with more than its letters, or with anything if it isn't listed. Dividing a sentence into words, counting a repeated word where it earns most, the sum and the medals are only tested.
-- **Scores and records.** Each find's score is always what its sentence and its word's letters score by that list, so a sentence that's "in your collection" is there with the score that its round gives it, unless it's been retouched, when it's there with the same letters. A word's record is the highest score among its finds, and it has none without a find. A saved win is a new record exactly when it scores more than 0 and more than every other find for its word after the save, and isn't among those that the save reports as old. The old finds are worked out as just the ones in the contents that the save read. A sentence that isn't saved is never a new record, and nor is one whose word has a higher score, even after a retouch. That a retouch which ties or lowers the record takes "New record" away is only tested.
-- **Sorting and playing again.** The ranking for best first has each find once, by score and then with the newer first. Sorting changes nothing but the order and the highlight. Starting a round, and asking about it, change neither the collection nor what's waiting to be saved. A round for a word that's played again has that word in its list, and loses none. Taking the word from the highlighted find is only tested.
-- **A bad find's fault.** Given a find's sentence and word, a fault is named exactly when they break one of those rules, and it's one that they really have. Picking out the first bad find in the file, and the wording, are only tested.
+The proofs cover the game's state, and the contents that it prepares for collection.json. They don't cover the screen, the keys, or that those contents reach the disk, so "a find is never lost" is only partly proved. They take Unicode's tables and the libraries as given, and say nothing about a step that panics, runs out of memory or never ends.
 
-The proofs stop at the game's state and at those contents. They take Unicode's tables and the libraries as given, and say nothing about a call that panics or never ends.
+- **Sentences.** A finished sentence is the one that was dug. It has the same letters forward and backward, and nothing else but spaces, punctuation and symbols.
+- **Digging.** The leftover rock is exactly the unmatched letters. A dig is accepted exactly when the two ends still mirror each other with it. Its words join that crew's end, the other end stays as it was, and the turn goes to the crew that's behind. Taking a dig back restores the tunnel and the turn, and every dig can be taken back.
+- **Suggestions.** They're exactly the listed words that fit at the current crew's end, or none if that crew is ahead. Typing narrows them to exactly those that begin with the typed letters.
+- **The word list.** No entry that can be dug is lost, except that of entries with the same letters, the shortest spelling is kept.
+- **Breakthroughs.** Once anything is dug, you can break through exactly when the rock is a palindrome. Trying at any other time changes nothing but the message.
+- **The required word.** It counts exactly when its letters come in a row with no space among them, and it's set apart from any letter on either side. A space, a symbol or punctuation sets it apart, but an apostrophe doesn't. A breakthrough is a win, to be saved, exactly when the word counts. Nothing else is a win.
+- **New rounds.** A new round starts only if the tunnel is untouched, you've just won, or you're being asked about giving up. Answering no closes the question and changes nothing else.
+- **The collection.** Every find is a palindrome with its required word. A win waits until a save of it has succeeded, and isn't called "in your collection" before that. A save keeps the file's finds in order, adds each new win once and nothing else, and can be read back. Nothing is prepared for a damaged file. Only saving a win or a retouch changes any file.
+- **What a retouch may be.** It starts from the highlighted find. Its text has to have that find's letters and word, and only characters that can be dug. It can't repeat a win that's waiting to be saved. That the text which gets saved is the one you typed is only tested, as is what happens to the line after Enter.
+- **What a retouch changes.** It changes the text of at most one find, and makes no repeat. Every find keeps its word, its letters and its place, and the result can be read back. If the find that you chose is still at its place in the file, that's the one that changes, and only a repeat or a damaged file is refused. The collection shows a retouch only after its save has succeeded. Your round, its line and the waiting wins stay as they were. If an editor has moved or removed the find, it isn't proved that the retouch is either made or refused (see bug 2 in REVIEWS.md).
+- **Points.** Each word earns, at its place in the sentence, just what the three rules above say. It counts as listed exactly when it's the sentence's required word or was in the list that the game started with. No word earns more than its letters, or anything if it isn't listed. Dividing a sentence into words, counting a repeated word where it earns most, the sum and the medals are only tested.
+- **Scores.** A find's score always follows from its sentence, its word and that list. When a win is called "in your collection", it's there with the score that its round gave it. But once you've retouched any find, it's only proved that some find has the win's letters and word, and that may be another one (see bug 1 in REVIEWS.md).
+- **Records.** A word's record is the highest score among its finds, and it has none without a find. When a win is saved, it's a "New record" exactly when it wasn't in the file already, scores more than 0, and beats every other find for its word. Those words never stand for a win that's still waiting to be saved, for a sentence that lacks its word, or beside a higher score for that word. A retouch never brings them up. That it takes them away when it ties or lowers the record is only tested.
+- **Sorting.** The ranking for best first has each find once, by score and then with the newer first. Sorting changes nothing but the order and the highlight. That the page follows the order that you chose is only tested.
+- **Playing again.** Starting a round, or asking about it, changes neither the collection nor the waiting wins. A word that's played again is in its round's list, which loses no word. Taking the word from the highlighted find is only tested.
+- **A bad find's fault.** A fault is named exactly when a find's sentence or word breaks a rule, and it's one that the find really has. Picking out the first bad find in the file, and the wording, are only tested.
 
 ## What's checked as it runs
 
-- Each find in collection.json is checked as it's read, for all that's said of a find above.
+- Each find in collection.json is checked as it's read, to be a palindrome with its required word, and to have only characters that can be dug.
 
 ## What's only tested
 
