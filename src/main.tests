@@ -324,6 +324,15 @@ test "a win is saved if the player quits in the same instant" with scenarios {
   })
 }
 
+test "a win is in the collection for keys that are typed in the same instant" with scenarios {
+  with_game(() => {
+    game = start_with_bare_finds("--word noon")
+    press(game, "Noon\r\r{browse}{retouch}", "Retouch ► Noon\n")
+    press(game, "?\r", "Noon?   noon")
+    expect saved_sentences()[3..] == ["Top spot!", "Noon?"]
+  })
+}
+
 test "two games that win at once both keep their finds" with scenarios {
   with_game(() => {
     games = [start(evil_round), start(evil_round)]

@@ -4,6 +4,7 @@ import os
 import pty
 import re
 import select
+import signal
 import struct
 import subprocess
 import termios
@@ -37,6 +38,12 @@ class Game:
             assert select.select([self.keyboard], [], [], 60)[0], f"no {expected} in {squeezed(output)[-3000:].decode(errors='replace')}"
             output += os.read(self.keyboard, 65536)
         print(f"{expected.decode()}: {time.monotonic() - started:.2f} s")
+
+    def close_terminal(self):
+        """Does what closing its window would, and waits for the program to end."""
+        os.close(self.keyboard)
+        self.program.send_signal(signal.SIGHUP)
+        self.program.wait(60)
 
     def quit(self):
         os.write(self.keyboard, b"\x11")
