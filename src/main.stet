@@ -44,6 +44,8 @@ fn cant_read(folder: Path, reason: LogLine) -> LogLine {
 }
 
 fn save_finds(edit app: App, folder: Path) {
+  claim if not (old app).unsaved.is_empty() { collection.add called }
+
   if app.unsaved.is_empty() { return }
   saved = collection.add(folder, app.unsaved) catch e {
     app.save_error = match e {
@@ -77,6 +79,16 @@ fn save_retouch(edit app: App, folder: Path) {
   app.record_retouch(saved)
 }
 
+// One pass of the view, which acts on one key at most.
+fn run_pass(edit app: App, folder: Path) {
+  // No save is left for later, where it would wait behind the keys that were typed ahead.
+  claim not app.is_save_due() and app.due_retouch() is none
+
+  view.show(edit app)
+  save_retouch(edit app, folder)
+  if app.is_save_due() and ui.every("save", 10ms) { save_finds(edit app, folder) }
+}
+
 // Takes over the terminal, runs the view until it ends, and then puts the terminal back.
 fn run_on_screen(edit app: App, folder: Path) -> ui.Ending {
   (ending, received) = terminal.full_screen(time_to_stop, screen => with ScreenIo = screen.io() {
@@ -85,11 +97,7 @@ fn run_on_screen(edit app: App, folder: Path) -> ui.Ending {
     ui.run(
       edit app,
       ui.Options { uses_mouse: false, uses_alt: false },
-      (edit draft, edit provider) => with ui.View = edit provider {
-        view.show(edit draft)
-        save_retouch(edit draft, folder)
-        if draft.is_save_due() and ui.every("save", 10ms) { save_finds(edit draft, folder) }
-      },
+      (edit draft, edit provider) => with ui.View = edit provider { run_pass(edit draft, folder) },
     )
   })
 

@@ -1,5 +1,6 @@
 // These tests run the real main on a simulated machine.
 import json
+import tasks
 import unix { SignalKind }
 import extra/tui
 import server/scenarios {
@@ -9,6 +10,7 @@ import server/scenarios {
 const quit = "\x11"
 const hint = "\x07"
 const break_through = "\x14"
+const new_round = "\x0e"
 const browse = "\x0f"
 const retouch = "\x12"
 const down = "\x1b[B"
@@ -331,6 +333,38 @@ test "a win is in the collection for keys that are typed in the same instant" wi
     press(game, "?\r", "Noon?   noon")
     expect saved_sentences()[3..] == ["Top spot!", "Noon?"]
   })
+}
+
+table LaterKeys | keys: List<Text> {
+  restart       | [new_round]
+  play_again    | [browse, "\r"]
+  retouch_top   | [browse, retouch, "!", "\r"]
+  win_again     | [escape, "a", "\r", "\r"]
+  press_enter   | ["\r"]
+  press_escape  | [escape]
+  press_hint    | [hint]
+  press_browse  | [browse]
+}
+
+type FewLaterKeys = List<LaterKeys> where it.size <= 4
+
+// The screen and the saved sentences after a win and these keys.
+fn outcome_after_win(bursts: [Text]) -> (Text, List<Text>) {
+  game = start_with_bare_finds("{evil_round} --seed 1")
+  game.type_text("live\revil\r")
+  for burst in bursts {
+    game.type_text(burst)
+    _ = tasks.sleep(200ms)
+  }
+
+  (screen(game), saved_sentences())
+}
+
+test "keys that are typed ahead of a win's save do just what they'd do one at a time" (
+  later: FewLaterKeys,
+) with scenarios {
+  keys = [break_through] + later.flat_map(each_one => each_one.keys)
+  with_game(() => expect outcome_after_win([keys.join("")]) == outcome_after_win(keys))
 }
 
 test "two games that win at once both keep their finds" with scenarios {
