@@ -15,6 +15,7 @@
 9. Sorting the collection or starting a round from it never changes what's saved.
 10. A retouch changes only the text of the find that I chose, and never its letters.
 11. Once the collection shows a retouch, it's there after a restart.
+12. Nothing that I type after a win delays its save.
 
 ## Other rules
 - Capitals don't matter, but accents do: é is a different letter from e. Symbols count as punctuation. Digits are refused.
@@ -46,6 +47,7 @@
 - If a retouch is refused or can't be saved, the reason is shown and the text stays on the line. Only Enter tries again. Esc, Ctrl-O and quitting drop it. While the line is open, the highlight and the order can't be changed.
 - A retouch is made in the file as it is by then, and the collection then shows all that the file holds. It's refused if another game or an editor has changed or removed that find. It doesn't save wins that are waiting.
 - After a retouch, the finished screen still has the sentence and the score that were dug, and breaking through again collects that sentence again. If the file turns out to have lost the win, that screen says so.
+- A win's save is tried before the finished screen is drawn, and before the game acts on any later key. Those keys then take effect, in order.
 - If a save fails, the game says so and goes on. It tries again on request, at the next win and on exit, and if that fails too, it prints the sentences and exits with 1.
 - With a damaged collection, the game says what's wrong at the start and exits with 2, as it does for a bad option or word list. Later on, the save fails, and the screen and the message at exit say the same.
 - A file counts as damaged if any find in it isn't a palindrome, has no letters, lacks its required word or has a character that can't be dug.

@@ -420,9 +420,6 @@ pub fn App.record_save(edit self, take saved: Extended) {
   @is_new_record = @stage is :through(sentence)
     and @round.has_required_word()
     and @board.is_new_record(sentence, @score_of(sentence), @round.required.letters, old_count)
-
-  // The new finds mustn't push the highlight off one that's being retouched.
-  if @browser?.line is some(line) { @highlight(line.position) }
 }
 
 pub fn App.save_status(self) -> SaveStatus {

@@ -86,7 +86,7 @@ fn run_pass(edit app: App, folder: Path) {
 
   view.show(edit app)
   save_retouch(edit app, folder)
-  if app.is_save_due() and ui.every("save", 10ms) { save_finds(edit app, folder) }
+  if app.is_save_due() { save_finds(edit app, folder) }
 }
 
 // Takes over the terminal, runs the view until it ends, and then puts the terminal back.

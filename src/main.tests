@@ -883,14 +883,3 @@ test "a retouch neither repeats nor saves a win that's waiting" with scenarios {
     expect saved_sentences()[3..] == ["Top spot!!!", "Top spot!!"]
   })
 }
-
-test "a win that's saved while the line is open doesn't change which find is retouched"
-    with scenarios {
-  with_game(() => {
-    game = start_with_bare_finds("--word noon")
-    press(game, "Noon\r\r{browse}{retouch}", "Collected: 5")
-    expect highlighted(game) == "7 Top spot! spot · 7 letters"
-    press(game, "?\r", "Top spot!?   spot")
-    expect saved_sentences()[3..] == ["Top spot!?", "Noon"]
-  })
-}
