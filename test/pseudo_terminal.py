@@ -16,6 +16,11 @@ def squeezed(output):
     return re.sub(rb"\x1b\[[0-9;?]*[a-zA-Z]| ", b"", output)
 
 
+def pasted(text):
+    """What a terminal sends for a paste."""
+    return b"\x1b[200~" + text.encode() + b"\x1b[201~"
+
+
 class Game:
     def __init__(self, *arguments):
         self.keyboard, terminal = pty.openpty()
