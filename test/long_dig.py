@@ -1,7 +1,10 @@
 #!/usr/bin/env python3
 """Digs 100,000 characters at once in the built program, $PROGRAM, and judges what that takes."""
 import contextlib
+import itertools
 import json
+import pathlib
+import random
 import resource
 
 from pseudo_terminal import Game, pasted
@@ -26,8 +29,28 @@ def last_find():
         return json.load(file)["finds"][-1]["sentence"]
 
 
+listed = (pathlib.Path(__file__).parent / "../src/words.txt").read_text().lower().split()
+mirrored = sorted(set(listed) & {word[::-1] for word in listed})
+rng = random.Random(1)
+# The list can match most of these all the way through, and the short words in many ways.
+vocabularies = [mirrored, rng.sample(mirrored, 2), [word for word in mirrored if len(word) < 3], ["a"], listed]
+
+# The smaller size comes first, so that a cost that grows too fast is stopped before it's huge.
+for size, words, gap in itertools.product([25_000, 100_000], vocabularies, [" ", "-", ""]):
+    half = gap.join(rng.choices(words, k=size // 2))[: size // 2]
+    turn = rng.choice([b"", b"\t"])
+    with cheap_game("--word", "noon") as game:
+        game.press(turn + pasted(f"{half} noon {half[::-1]}") + b"\r", b"Breakthrough!")
+        game.press(b"\x14", b"It's in your collection.")
+    assert last_find() == f"{half} noon {half[::-1]}"
+
+    # This is no palindrome, though it looks like one until its middle.
+    with cheap_game("--word", "noon") as game:
+        game.press(turn + pasted(f"{half} stop {half[::-1]}") + b"\r", b"crew needs")
+        game.press(b"\x07", b" win ")
+
 sentence = "step " * 10_000 + "noon" + " pets" * 10_000
 with cheap_game("--word", "noon") as game:
     game.press(pasted(sentence) + b"\r", b"Breakthrough! It scores 3.")
-    game.press(b"\x14", b"Collected: 1")
+    game.press(b"\x14", b"It's in your collection.")
 assert last_find() == sentence
