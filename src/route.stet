@@ -7,10 +7,40 @@ import ./word_list { WordList }
 // A word, by its position in the list, and the crew that digs it.
 pub data Move { crew: Crew, position: Size }
 
-// All that matters about a tunnel for how it can be finished.
-type Place { rock: Rock, needs_word: Bool }
+// The rock at some point of a search. The one that it starts from may be of any length, so that's
+// never copied. Once it's used up, the rock is no longer than a word.
+type Leftover = of_start(matched: Size) | short(Rock)
 
-fn Place.is_goal(self) -> Bool { not @needs_word and @rock.is_breakable() }
+fn Leftover.letters(self, start: Rock) -> [Char] {
+  match self {
+    :of_start(matched) => start.letters[matched..]
+    :short(rock) => rock.letters[..]
+  }
+}
+
+fn Leftover.behind(self, start: Rock) -> Crew {
+  if self is :short(rock) { rock.behind() } else { start.behind() }
+}
+
+// What's left once the crew that's behind has dug a word that matches.
+fn Leftover.after(self, start: Rock, word: [Char]) -> Leftover {
+  crew = @behind(start)
+  next = match self {
+    :of_start(matched) if matched + word.size < start.letters.size =>
+      return :of_start(matched + word.size)
+    :of_start(_) => Rock { ahead: start.ahead, letters: @letters(start) }.after(crew, word)
+    :short(rock) => rock.after(crew, word)
+  }
+
+  :short(next else panic("a matching word fits"))
+}
+
+// All that matters about a tunnel for how it can be finished.
+type Place { rock: Leftover, needs_word: Bool }
+
+fn Place.is_goal(self, start: Rock) -> Bool {
+  not @needs_word and is_palindrome(@rock.letters(start))
+}
 
 // A place, with the earlier visit and the move that led to it.
 type Visit { place: Place, came_by: (Size, Move)? }
@@ -37,24 +67,24 @@ fn supplies(entry: Phrase, wanted: Phrase) -> Bool {
 // Only the crew that's behind digs. Any palindrome can be built in that order, and it keeps the
 // rock from outgrowing a word, so the search ends.
 pub fn shortest(list: WordList, from: Rock, needed: Phrase?) -> List<Move>? {
-  start = Place { rock: from, needs_word: needed is not none }
-  if start.is_goal() { return [] }
+  start = Place { rock: :of_start(0), needs_word: needed is not none }
+  if start.is_goal(from) { return [] }
 
   var visits: List<Visit> = [Visit { place: start, came_by: none }], seen = Set.of([start]), at = 0
   while at < visits.size {
     here = visits[at].place
-    crew = here.rock.behind()
-    for position in list.matching(crew, here.rock.letters) {
+    crew = here.rock.behind(from)
+    for position in list.matching(crew, here.rock.letters(from)) {
       word = list.words[position]
       next = Place {
-        rock: here.rock.after(crew, word.letters) else panic("a matching word fits"),
+        rock: here.rock.after(from, word.letters),
         needs_word: here.needs_word and needed is some(wanted) and not supplies(word, wanted),
       }
 
       if seen.has(next) { continue }
 
       visits.push(Visit { place: next, came_by: (at, Move { crew, position }) })
-      if next.is_goal() { return moves_to_last(visits) }
+      if next.is_goal(from) { return moves_to_last(visits) }
       seen.add(next)
     }
 

@@ -55,10 +55,12 @@ test "a poor list still gives a word" {
 type Letter = a | b | c
 type FewWords = List<(Letter, List<Letter>)> where 1 <= it.size <= 5
 
+fn spelled(words: FewWords) -> Text {
+  words.map(((first, rest)) => first.name + rest.map(letter => letter.name).join("")).join(" ")
+}
+
 test "a route is as short as the best that trying every sentence finds" (words: FewWords) {
-  list = list_of(
-    words.map(((first, rest)) => first.name + rest.map(letter => letter.name).join("")).join(" ")
-  )
+  list = list_of(spelled(words))
   word = list.words[0]
   found = solution(list, word).map(sentence => sentence.words().count())
 
@@ -81,4 +83,42 @@ test "a route counts the required word in a listed one just when the referee doe
   word = each("a", "b", "ab", "bb", "abb", "abba")
   expect solution(list_of(entry), Phrase.parse(word))
     == if referee.has_word(entry, word) { entry } else { none }
+}
+
+// The fewest words that leave a palindrome, found by trying each word on each rock.
+fn plain_words_to_break(list: WordList, from: Rock) -> Int? {
+  var rocks = Set.of([from]), count = 0
+  while not rocks.any(rock => rock.is_breakable()) {
+    next = rocks.keys()
+      .flat_map(rock => list.words.filter_map(word => rock.after(rock.behind(), word.letters)))
+    if next.all(rock => rocks.has(rock)) { return none }
+    rocks.extend(next)
+    count += 1
+  }
+
+  count
+}
+
+test "from any rock, a route fits, breaks through and is as short as a plain search's" (
+  words: FewWords,
+  letters: List<Letter>,
+  ahead: Crew,
+) {
+  list = list_of(spelled(words))
+  var rock = Rock { ahead, letters: letters.map(letter => letter.name).join("").char_list() }
+  moves = shortest(list, rock, none)
+  expect moves?.size == plain_words_to_break(list, rock)
+  found = moves else return
+  for move in found {
+    rock = rock.after(move.crew, list.words[move.position].letters) else panic("it doesn't fit")
+  }
+
+  expect rock.is_breakable()
+}
+
+test "a route goes all the way through a long rock" {
+  list = list_of("step pets")
+  dug = "pets".repeat(2000) + each("noon", "none")
+  moves = shortest(list, Rock { ahead: :right, letters: dug.char_list() }, none)
+  expect moves?.size == if dug.ends_with("noon") { 2000 } else { none }
 }

@@ -92,6 +92,9 @@ pub fn WordList.matching(self, crew: Crew, rock: [Char]) -> List<Size> {
   var found = List<Size>()
   var entries = if crew is :left { @from_left[..] } else { @from_right[..] }
   for depth, letter in rock {
+    // The rock may be far longer than any word.
+    if entries.is_empty() { break }
+
     // These entries all begin with rock[..depth], so one that ends there comes first.
     if entries.first() is some(first) and first.inward.size == depth {
       found.push(first.position)

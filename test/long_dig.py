@@ -37,7 +37,7 @@ vocabularies = [mirrored, rng.sample(mirrored, 2), [word for word in mirrored if
 
 # The smaller size comes first, so that a cost that grows too fast is stopped before it's huge.
 for size, words, gap in itertools.product([25_000, 100_000], vocabularies, [" ", "-", ""]):
-    half = gap.join(rng.choices(words, k=size // 2))[: size // 2]
+    half = gap.join(rng.choices(words, k=size // 2))[: size // 2].strip()
     turn = rng.choice([b"", b"\t"])
     with cheap_game("--word", "noon") as game:
         game.press(turn + pasted(f"{half} noon {half[::-1]}") + b"\r", b"Breakthrough!")
@@ -46,7 +46,7 @@ for size, words, gap in itertools.product([25_000, 100_000], vocabularies, [" ",
 
     # This is no palindrome, though it looks like one until its middle.
     with cheap_game("--word", "noon") as game:
-        game.press(turn + pasted(f"{half} stop {half[::-1]}") + b"\r", b"crew needs")
+        game.press(turn + pasted(f"{half} stop {half[::-1]}") + b"\r", b"Leftover rock:")
         game.press(b"\x07", b" win ")
 
 sentence = "step " * 10_000 + "noon" + " pets" * 10_000
