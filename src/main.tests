@@ -883,3 +883,77 @@ test "a retouch neither repeats nor saves a win that's waiting" with scenarios {
     expect saved_sentences()[3..] == ["Top spot!!!", "Top spot!!"]
   })
 }
+
+// Each find is a sentence and its word, and the oldest comes first.
+fn file_of(finds: [(Str, Str)]) -> Text {
+  entries = finds.map(((sentence, word)) => {
+    `{"sentence":` + json.quote(sentence) + `,"word":` + json.quote(word) + "}"
+  })
+
+  `{"finds":[` + entries.join(",") + "]}"
+}
+
+fn write_finds(finds: [(Str, Str)]) { write_file("data/collection.json", file_of(finds)) }
+
+const bare_spot = ("top spot", "spot")
+const loud_spot = ("Top spot!", "spot")
+const noon = ("noon", "noon")
+
+test "a retouch can't repeat a find that has moved to its place" with scenarios {
+  with_game(() => {
+    write_finds([bare_spot, loud_spot])
+    game = start("")
+    write_finds([loud_spot, bare_spot])
+    press(game, "{browse}{down}{retouch}{clear_line}Top spot!\r", "you already have that sentence")
+    expect screen(game).contains("Retouch ► Top spot!\n")
+    press(game, "\x7f?\r", "^R retouch")
+    expect highlighted(game) == "7 Top spot? spot · 7 letters"
+    expect saved_sentences() == ["Top spot!", "Top spot?"]
+  })
+}
+
+test "a find that's gone can't be retouched, even to the text that's in its place" with scenarios {
+  typed = each("Top spot!", "Top spot?")
+  has_failed_first = each(false, true)
+  with_game(() => {
+    write_finds([bare_spot, loud_spot])
+    game = start("")
+    press(game, "{browse}{down}{retouch}{clear_line}{typed}", "Retouch ► {typed}\n")
+    if has_failed_first {
+      write_file("data/collection.json", "\{")
+      press(game, "\r", "can't read collection.json")
+    }
+
+    write_finds([loud_spot])
+    press(game, "\r", "this find has been changed or removed")
+    expect screen(game).contains("Retouch ► {typed}\n")
+    expect read_file("data/collection.json") == file_of([loud_spot])
+  })
+}
+
+test "a find is retouched after an earlier one has been deleted" with scenarios {
+  with_game(() => {
+    write_finds([noon, bare_spot, loud_spot])
+    game = start("")
+    write_finds([bare_spot, loud_spot])
+    press(game, "{browse}{down}{retouch}.\r", "Collected: 2")
+    expect find_rows(game) == ["7 Top spot! spot · 7 letters", "7 top spot. spot · 7 letters"]
+    expect highlighted(game) == find_rows(game)[1] and not is_line_open(game)
+    expect saved_sentences() == ["top spot.", "Top spot!"]
+  })
+}
+
+test "a retouch can be tried again after a failure that came too late to stop it" with scenarios {
+  keys = each("\r", "!\x7f\r", "{escape}{retouch}.\r")
+  with_game(() => {
+    game = start_retouching()
+
+    // The new file is synced and takes the old one's place, and then its folder can't be synced.
+    main_host().edit_disk(disk => disk.syncs_before_failure = 1)
+    press(game, ".\r", "the system reported an error")
+    expect saved_sentences()[0] == "top spot."
+    main_host().edit_disk(disk => disk.syncs_before_failure = none)
+    press(game, keys, "top spot.   spot")
+    expect not is_line_open(game) and saved_sentences().size == 4
+  })
+}
