@@ -182,9 +182,18 @@ fn retouched(contents: [u8]?, change: Retouch) -> (Retouched, List<u8>) {
     now.size == was.size
       and position < now.size
       and now[position] == change.after
-      and (was[position] == change.before or now == was)
-      and (if was.get(change.position) == change.before { position == change.position })
+      and was[position] == change.before
       and every at in 0..was.size { at == position or now[at] == was[at] }
+  }
+
+  // If the file has it twice, that's the one at its old place, or else the first.
+  claim if succeeds {
+    (was, position) = (finds_in(contents), result.0.position)
+    if was.get(change.position) == change.before {
+      position == change.position
+    } else {
+      not was[..position].has(change.before)
+    }
   }
 
   // No find loses its word or a letter, and none becomes a repeat.
@@ -199,7 +208,7 @@ fn retouched(contents: [u8]?, change: Retouch) -> (Retouched, List<u8>) {
 
   // A damaged file is never rewritten, and a fair retouch is never refused.
   claim if finds_in(contents) returns was {
-    if was.get(change.position) == change.before and not has_win(was, change.after) { succeeds }
+    if was.has(change.before) and not has_win(was, change.after) { succeeds }
   } else {
     fails
   }

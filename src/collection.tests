@@ -216,6 +216,34 @@ test "a retouch is refused if its find is gone or has changed, even if another h
   expect load("data") == finds
 }
 
+// Every file of up to three of these finds.
+fn each_small_file() -> List<Find> {
+  var finds = List<Find>()
+  for _ in 0..each(0..=3) {
+    finds.push(each(spot("top spot"), spot("Top spot."), spot("TOP SPOT"), won("noon")))
+  }
+
+  finds
+}
+
+test "wherever the finds are by now, a retouch changes the chosen one or is refused" {
+  (chosen, wanted) = (spot("top spot"), spot("Top spot."))
+  old_place = each(0..3)
+  var finds = each_small_file()
+  save_finds(finds)
+  change = Retouch.new(old_place, chosen, wanted.sentence)
+  match if finds.get(old_place) == chosen { old_place } else { finds.find(chosen) } {
+    none => expect retouch("data", change) fails Refusal(:find_changed)
+    some(_) if finds.has(wanted) => expect retouch("data", change) fails Refusal(:repeated)
+    some(position) => {
+      finds[position] = wanted
+      expect retouch("data", change) == Retouched { finds, position }
+    }
+  }
+
+  expect load("data") == finds
+}
+
 test "games that retouch and add at the same time keep each other's work" {
   save_finds([won("noon"), won("eye")])
   jobs: List<(Size, Text, Text)> = [
