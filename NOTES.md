@@ -13,7 +13,7 @@
 7. A damaged collection is never overwritten.
 8. With the same list and required word, a sentence always has the same score, however it was dug. What I'm offered is what I get, and what the collection shows, now and after a restart.
 9. Sorting the collection or starting a round from it never changes what's saved.
-10. A retouch changes only the text of the find that I chose, and never its letters.
+10. A retouch that's shown as saved has changed the text of the find that I chose, and no other, and never its letters.
 11. Once the collection shows a retouch, it's there after a restart.
 12. Nothing that I type after a win delays its save.
 
@@ -45,7 +45,9 @@
 - A retouch is tidied as a dig is. It's refused if it has other letters or a character that can't be dug, if the find's word is no longer set apart in it, or if I already have that sentence for that word, in the file or waiting to be saved. If the text is unchanged, before or after tidying, Enter just closes the line.
 - A retouched find keeps its word, its age and the highlight. Its score, its place in best first and the record follow at once.
 - If a retouch is refused or can't be saved, the reason is shown and the text stays on the line. Only Enter tries again. Esc, Ctrl-O and quitting drop it. While the line is open, the highlight and the order can't be changed.
-- A retouch is made in the file as it is by then, and the collection then shows all that the file holds. It's refused if another game or an editor has changed or removed that find. It doesn't save wins that are waiting.
+- A retouch is made in the file as it is by then, and the collection then shows all that the file holds. It doesn't save wins that are waiting.
+- The find that's retouched is the one with the chosen sentence and word, spelled as they were, wherever it now is in the file. If the file has it twice, it's the one at its old place, or else the first. If it's gone, the retouch is refused.
+- If a retouch's save failed as it was written but reached the file all the same, trying the same text again succeeds, and changes nothing more.
 - After a retouch, the finished screen still has the sentence and the score that were dug, and breaking through again collects that sentence again. If the file turns out to have lost the win, that screen says so.
 - A win's save is tried before the finished screen is drawn, and before the game acts on any later key. Those keys then take effect, in order.
 - If a save fails, the game says so and goes on. It tries again on request, at the next win and on exit, and if that fails too, it prints the sentences and exits with 1.

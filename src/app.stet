@@ -1,7 +1,9 @@
 // The state of the interface, and what the player can do to it. There are no ports here.
 import random { Rng }
 import unicode
-import ./collection { Extended, Find, Refusal, Retouch, Retouched, has_no_repeats, has_win }
+import ./collection {
+  Attempt, Extended, Find, Refusal, Retouch, Retouched, has_no_repeats, has_win,
+}
 import ./phrase { Phrase, Unreadable }
 import ./round { Round }
 import ./route
@@ -56,6 +58,8 @@ pub type App {
   pub readonly is_new_record: Bool = false,
   // How the collection has that sentence, once it's been saved.
   pub readonly kept: Kept = :as_dug,
+  // The last retouch whose save failed as it was written, until the collection is next saved.
+  pub failed_retouch: Attempt? = none,
   // The collection's page, if it's open.
   pub browser: Browser? = none,
 }
@@ -416,7 +420,7 @@ pub fn App.record_save(edit self, take saved: Extended) {
 
   Extended { finds, old_count } = take saved
   (@board, @unsaved, @save_error) = (Frozen.of(@board.with_finds(finds)), [], none)
-  @kept = :as_dug
+  (@kept, @failed_retouch) = (:as_dug, none)
   @is_new_record = @stage is :through(sentence)
     and @round.has_required_word()
     and @board.is_new_record(sentence, @score_of(sentence), @round.required.letters, old_count)

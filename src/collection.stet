@@ -91,16 +91,39 @@ pub fn Retouch.new(position: Size, find: Find, typed: Str) -> Retouch {
   Retouch { position, before: find, after: Find { sentence: words.text, word: find.word } }
 }
 
-// Where the chosen find is by now. Games never move a find, so another version in its place means
-// that it's been retouched, even if some other find has taken its text. An editor may move it.
-fn Retouch.position_in(self, finds: [Find]) -> Size? {
-  if finds.get(@position) is some(find) {
-    // A save that was reported as failed may have reached the file all the same.
-    if find == @before or find == @after { return @position }
-    if find.is_version_of(@before) { return none }
+// Returns the position of the find that it changed. An editor may have moved it.
+fn Retouch.make_in(self, edit finds: List<Find>) -> Size {
+  position = if finds.get(@position) == @before {
+    @position
+  } else {
+    finds.find(@before) else fail Refusal.find_changed
   }
 
-  finds.find(@before)
+  if is_among(finds, @after) { fail Refusal.repeated }
+  finds[position] = @after
+  position
+}
+
+// A retouch that got as far as being written. If its save was then reported as failed, it may have
+// reached the file all the same.
+pub type Attempt {
+  change: Retouch,
+  position: Size,
+  // How many other finds had the chosen one's sentence and word.
+  twins: Int,
+}
+
+// Where this very retouch already is, if the attempt did reach the file.
+fn made_at(attempt: Attempt?, change: Retouch, finds: [Find]) -> Size? {
+  claim if result is some(position) {
+    attempt?.change == change and finds.get(position) == change.after
+  }
+
+  tried = try attempt
+  has_reached = tried.change == change
+    and finds.get(tried.position) == change.after
+    and finds.count(find => find == change.before) <= tried.twins
+  if has_reached { tried.position } else { none }
 }
 
 // The oldest comes first.
@@ -171,28 +194,30 @@ fn extended(contents: [u8]?, new_finds: [Find]) -> (Extended, List<u8>) {
 pub data Retouched { finds: List<Find>, position: Size }
 
 // The collection once this retouch is made, and the file's new contents.
-fn retouched(contents: [u8]?, change: Retouch) -> (Retouched, List<u8>) {
+fn retouched(contents: [u8]?, change: Retouch, earlier: Attempt?) -> (Retouched, List<u8>) {
   claim if succeeds {
     json.means_as_saved(result.1, Saved { finds: result.0.finds })
   }
 
-  // One find is replaced, which is the chosen one, and the others stay in their places.
+  // One find is replaced, and the others stay in their places.
   claim if succeeds {
     (was, now, position) = (finds_in(contents), result.0.finds, result.0.position)
     now.size == was.size
       and position < now.size
       and now[position] == change.after
-      and was[position] == change.before
       and every at in 0..was.size { at == position or now[at] == was[at] }
   }
 
-  // If the file has it twice, that's the one at its old place, or else the first.
+  // Unless an earlier attempt has made the change, it's the find with the chosen sentence and word.
+  // If the file has that twice, it's the one at its old place, or else the first.
   claim if succeeds {
     (was, position) = (finds_in(contents), result.0.position)
-    if was.get(change.position) == change.before {
+    if made_at(earlier, change, was) is some(made) {
+      position == made and result.0.finds == was
+    } else if was.get(change.position) == change.before {
       position == change.position
     } else {
-      not was[..position].has(change.before)
+      was[position] == change.before and not was[..position].has(change.before)
     }
   }
 
@@ -214,12 +239,7 @@ fn retouched(contents: [u8]?, change: Retouch) -> (Retouched, List<u8>) {
   }
 
   var saved = Saved { finds: finds_in(contents) }
-  position = change.position_in(saved.finds) else fail Refusal.find_changed
-  if saved.finds[position] != change.after and is_among(saved.finds, change.after) {
-    fail Refusal.repeated
-  }
-
-  saved.finds[position] = change.after
+  position = made_at(earlier, change, saved.finds) else change.make_in(edit saved.finds)
   bytes = saved.contents()
   (Retouched { finds: saved.finds, position }, bytes)
 }
@@ -250,18 +270,25 @@ pub fn add(folder: Path, new_finds: [Find]) -> Extended {
   whole
 }
 
-// Makes a retouch in whatever the file holds by now, and returns the whole collection.
-pub fn retouch(folder: Path, change: Retouch) -> Retouched {
+// Makes a retouch in whatever the file holds by now, and returns the whole collection. If writing
+// fails, `attempt` keeps what a retry needs.
+pub fn retouch(folder: Path, change: Retouch, edit attempt: Attempt?) -> Retouched {
   claim if succeeds { io.update returned _ }
   claim if succeeds { result.finds.get(result.position) == change.after }
   claim never uses files except [io.update]
 
+  earlier = copy attempt
   var whole = Retouched { finds: [], position: 0 }
   io.update("{folder}/collection.json", wait: longest_wait, f: contents => {
-    (collection, bytes) = retouched(contents, change)
+    // If the file changes meanwhile, this runs again, and what it returned before isn't written.
+    attempt = earlier
+    (collection, bytes) = retouched(contents, change, earlier)
+    twins = collection.finds.count(find => find == change.before)
+    attempt = Attempt { change, position: collection.position, twins }
     whole = collection
     bytes
   })
 
+  attempt = none
   whole
 }

@@ -166,6 +166,11 @@ fn save_finds(finds: List<Find>) {
   io.save("data/collection.json", json.encode(Saved { finds }))
 }
 
+fn first_try(change: Retouch) -> Retouched {
+  var attempt: Attempt? = none
+  retouch("data", change, edit attempt)
+}
+
 test "a retouch is tidied as a dig is, and has to keep the letters and the word" {
   find = spot("top spot")
   expect Retouch.new(0, find, "  TOP,  spot. ").after == spot("TOP, spot.")
@@ -184,7 +189,7 @@ test "a retouch changes only the chosen find, even if the file has it twice" {
   var finds: List<Find> = [spot("top spot"), won("noon"), spot("top spot")]
   save_finds(finds)
   position = each(0, 2)
-  saved = retouch("data", Retouch.new(position, finds[position], "Top spot."))
+  saved = first_try(Retouch.new(position, finds[position], "Top spot."))
   finds[position] = spot("Top spot.")
   expect saved == Retouched { finds, position } and load("data") == finds
 }
@@ -195,24 +200,24 @@ test "a retouch can't repeat a sentence for its own word, but can for another" {
   save_finds(finds)
   change = Retouch.new(0, finds[0], "Top spot!")
   if word == "top" {
-    expect retouch("data", change).finds == [spot("Top spot!"), finds[1]]
+    expect first_try(change).finds == [spot("Top spot!"), finds[1]]
   } else {
-    expect retouch("data", change) fails Refusal(:repeated)
+    expect first_try(change) fails Refusal(:repeated)
     expect load("data") == finds
   }
 }
 
 test "a retouch follows a find that an editor has moved" {
   save_finds([won("noon"), spot("top spot")])
-  expect retouch("data", Retouch.new(each(0, 2), spot("top spot"), "Top spot."))
+  expect first_try(Retouch.new(each(0, 2), spot("top spot"), "Top spot."))
     == Retouched { finds: [won("noon"), spot("Top spot.")], position: 1 }
 }
 
-test "a retouch is refused if its find is gone or has changed, even if another has its text" {
-  finds =
-    each(List<Find>(), [won("noon")], [spot("TOP SPOT")], [spot("TOP SPOT"), spot("top spot")])
+test "a retouch is refused if its find is gone or has changed" {
+  respelled = find_for("top spot", "Spot") else panic("it wins")
+  finds = each(List<Find>(), [won("noon")], [spot("TOP SPOT")], [respelled])
   save_finds(finds)
-  expect retouch("data", Retouch.new(0, spot("top spot"), "Top spot.")) fails Refusal(:find_changed)
+  expect first_try(Retouch.new(0, spot("top spot"), "Top spot.")) fails Refusal(:find_changed)
   expect load("data") == finds
 }
 
@@ -233,11 +238,11 @@ test "wherever the finds are by now, a retouch changes the chosen one or is refu
   save_finds(finds)
   change = Retouch.new(old_place, chosen, wanted.sentence)
   match if finds.get(old_place) == chosen { old_place } else { finds.find(chosen) } {
-    none => expect retouch("data", change) fails Refusal(:find_changed)
-    some(_) if finds.has(wanted) => expect retouch("data", change) fails Refusal(:repeated)
+    none => expect first_try(change) fails Refusal(:find_changed)
+    some(_) if finds.has(wanted) => expect first_try(change) fails Refusal(:repeated)
     some(position) => {
       finds[position] = wanted
-      expect retouch("data", change) == Retouched { finds, position }
+      expect first_try(change) == Retouched { finds, position }
     }
   }
 
@@ -254,7 +259,7 @@ test "games that retouch and add at the same time keep each other's work" {
   ]
   are_saved = tasks.map(jobs, ((position, word, typed)) => {
     if typed.is_empty() { return add("data", [won(word)]).finds.size == 3 }
-    _ = retouch("data", Retouch.new(position, won(word), typed)) catch Refusal(_) { return false }
+    _ = first_try(Retouch.new(position, won(word), typed)) catch Refusal(_) { return false }
     true
   })
 
@@ -267,14 +272,71 @@ test "no crash, disk fault or power cut loses a retouch that was saved, or any f
   _ = add("data", [spot("top spot"), won("noon")])
   change = Retouch.new(0, spot("top spot"), "Top spot.")
   is_saved = simulate(() => sim.with_crashes(() => {
-    _ = retouch("data", change) catch io.Error(_) { return false }
+    _ = first_try(change) catch e {
+      // A crash may have come after the change was made, and the next game knows nothing of it.
+      expect e is io.Error(_) or e is Refusal(:find_changed)
+      return false
+    }
+
     true
   }))
 
   Disk.restart(Sim.below(9))
   expect load("data") == [change.after, won("noon")]
     or (not is_saved and load("data") == [change.before, won("noon")])
+}
 
-  // Trying again works, whether or not the first try got there.
-  expect retouch("data", change).finds == [change.after, won("noon")]
+test "after any disk fault, trying again works, whether or not the first try got there" {
+  _ = add("data", [spot("top spot"), won("noon")])
+  change = Retouch.new(0, spot("top spot"), "Top spot.")
+  (is_saved, left) = simulate(() => {
+    var attempt: Attempt? = none
+    _ = retouch("data", change, edit attempt) catch io.Error(_) { return (false, attempt) }
+    (true, attempt)
+  })
+
+  Disk.restart(Sim.below(9))
+  if not is_saved {
+    var attempt = copy left
+    expect retouch("data", change, edit attempt).position == 0
+  }
+
+  expect load("data") == [change.after, won("noon")]
+}
+
+// Has a retouch fail before its file takes the old one's place, or just after.
+fn failed_attempt(change: Retouch, has_reached: Bool) -> Attempt? {
+  var attempt: Attempt? = none
+  Fs.syncs_before_failure = if has_reached { 1 } else { 0 }
+  expect retouch("data", change, edit attempt) fails io.Error(_)
+  Fs.syncs_before_failure = none
+  expect load("data").has(change.after) == has_reached
+  attempt
+}
+
+test "trying again changes just one find, even if the file has it twice or it had moved" {
+  var finds = each_small_file()
+  change = Retouch.new(each(0, 2), spot("top spot"), "Top spot?")
+  if not finds.has(change.before) { return }
+  save_finds(finds)
+  expected = first_try(change)
+
+  save_finds(finds)
+  var attempt = failed_attempt(change, each(false, true))
+  expect retouch("data", change, edit attempt) == expected and load("data") == expected.finds
+}
+
+test "a failed attempt doesn't excuse a repeat, or another retouch" {
+  (chosen, wanted) = (spot("top spot"), spot("Top spot."))
+  change = Retouch.new(0, chosen, wanted.sentence)
+  save_finds([chosen])
+  var attempt = failed_attempt(change, false)
+  save_finds([wanted, chosen])
+  expect retouch("data", change, edit attempt) fails Refusal(:repeated)
+
+  save_finds([chosen, chosen])
+  attempt = failed_attempt(change, true)
+  twin_change = Retouch.new(1, chosen, wanted.sentence)
+  expect retouch("data", twin_change, edit attempt) fails Refusal(:repeated)
+  expect load("data") == [wanted, chosen]
 }

@@ -45,6 +45,7 @@ fn cant_read(folder: Path, reason: LogLine) -> LogLine {
 
 fn save_finds(edit app: App, folder: Path) {
   claim if not (old app).unsaved.is_empty() { collection.add called }
+  claim not app.is_save_due() and app.browser == (old app).browser
 
   if app.unsaved.is_empty() { return }
   saved = collection.add(folder, app.unsaved) catch e {
@@ -66,9 +67,10 @@ fn save_retouch(edit app: App, folder: Path) {
   }
 
   claim identical(app.board, (old app).board) or collection.retouch returned _
+  claim app.due_retouch() is none
 
   change = app.due_retouch() else return
-  saved = collection.retouch(folder, change) catch e {
+  saved = collection.retouch(folder, change, edit app.failed_retouch) catch e {
     return app.set_retouch_status(match e {
       Refusal(reason) => :refused(reason)
       Damage(damage) => :failed(cant_read(folder, "{damage}").unquoted())
