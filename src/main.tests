@@ -957,3 +957,43 @@ test "a retouch can be tried again after a failure that came too late to stop it
     expect not is_line_open(game) and saved_sentences().size == 4
   })
 }
+
+const is_kept = "It's in your collection."
+const is_retouched = "You've retouched it in your collection."
+const is_gone = "It's no longer in your collection."
+
+test "the finished screen says when its sentence has been retouched, and when it's back"
+    with scenarios {
+  dug = "murder for a jar of redrum"
+  with_game(() => {
+    game = start("--word jar")
+    press(game, "{dug}\r\r", "Score: 9   New record!")
+    press(game, "{browse}{retouch}{clear_line}Murder for a jar of red rum.\r", "Record: 21 ")
+    press(game, escape, is_retouched)
+    expect screen(game).count(" {dug}\n") == 2 and screen(game).contains("Score: 9\n")
+    expect screen(game).contains("Record: 21 ") and not screen(game).contains("New record")
+    press(game, "{browse}{retouch}{clear_line}{dug}\r{escape}", is_kept)
+  })
+}
+
+test "another find with the same letters doesn't stand in for a win that's gone" with scenarios {
+  with_game(() => {
+    write_finds([loud_spot, noon])
+    game = start("--word spot")
+    press(game, "top spot\r\r", is_kept)
+    write_finds([loud_spot, noon])
+    press(game, "{browse}{down}{retouch}!\r", "noon!   noon")
+    press(game, escape, is_gone)
+  })
+}
+
+test "the finished screen says so if a retouch is refused because the win is gone" with scenarios {
+  with_game(() => {
+    game = start("--word spot")
+    press(game, "top spot\r\r", "New record")
+    write_finds([])
+    press(game, "{browse}{retouch}!\r", "this find has been changed or removed")
+    press(game, browse, is_gone)
+    expect screen(game).contains("Score: 7\n")
+  })
+}
