@@ -431,15 +431,8 @@ pub fn App.save_status(self) -> SaveStatus {
     (result is :lacks_word) == not phrase.holds_word(sentence, @round.required.letters)
   }
 
-  // The collection has its letters for this word. Unless it's been retouched, the text is the same,
-  // and the score is the one that was offered.
+  // The collection has that very sentence for this word, with the score that was offered.
   claim if @stage is :through(sentence) and result is :collected {
-    any find in @board.finds {
-      letters(find.sentence) == letters(sentence) and letters(find.word) == @round.required.letters
-    }
-  }
-
-  claim if @stage is :through(sentence) and result is :collected and @kept is not :retouched {
     any at, find in @board.finds {
       find.sentence == sentence
         and letters(find.word) == @round.required.letters

@@ -997,3 +997,60 @@ test "the finished screen says so if a retouch is refused because the win is gon
     expect screen(game).contains("Score: 7\n")
   })
 }
+
+type Row = first | second | third
+type Meddling = add_mark(Row) | drop_marks(Row) | delete_win | restore_file | reverse_file
+type Meddlings = List<Meddling> where it.size <= 6
+
+fn edit_finds(change: fn(List<(Str, Str)>) -> List<(Str, Str)>) {
+  finds = finds_in(read_file("data/collection.json") else "")
+  write_finds(change(finds.map(find => (find.sentence[..], find.word[..]))))
+}
+
+// Puts the find on this row on the line, and returns its sentence.
+fn open_row(game: HostProcess, row: Row) -> Text {
+  press(game, browse + down.repeat(Int(row)) + retouch, "Retouch ► ")
+  (screen(game).cut_text("Retouch ► ").1 else panic("it's shown")).cut('\n').0
+}
+
+// Only the win begins with a small t, however it's retouched.
+test "whatever is retouched or edited, the finished screen goes by the file as last read" (
+  steps: Meddlings,
+) with scenarios {
+  with_game(() => {
+    write_finds([loud_spot, noon])
+    game = start("--words words --word spot")
+    press(game, "top spot\r\r", is_kept)
+    var last_read = saved_sentences(), retouched_to: Text? = none
+    for step in steps {
+      match step {
+        :delete_win => edit_finds(finds => finds.filter(find => not find.0.starts_with("t")))
+        :restore_file => write_finds([loud_spot, noon, bare_spot])
+        :reverse_file => edit_finds(finds => finds.reversed())
+        :add_mark(row) | :drop_marks(row) => {
+          chosen = open_row(game, row)
+          typed = if step is :add_mark(_) { "{chosen}." } else { chosen.replace(".", "") }
+          game.type_text("{clear_line}{typed}\r")
+          _ = tasks.sleep(200ms)
+          if typed != chosen { last_read = saved_sentences() }
+          if typed != chosen and chosen.starts_with("t") and not is_line_open(game) {
+            retouched_to = typed
+          }
+
+          press(game, browse, "The tunnels meet!")
+        }
+      }
+
+      has_retouch = retouched_to is some(text) and last_read.has(text)
+      expect screen(game).contains(
+        if last_read.has("top spot") {
+          is_kept
+        } else if has_retouch {
+          is_retouched
+        } else {
+          is_gone
+        }
+      )
+    }
+  })
+}
