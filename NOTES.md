@@ -1,7 +1,7 @@
 # Notes
 
 ## Open questions about the spec
-- A retouch leaves my round as it was, but it can make the finished screen's "New record" untrue. Should those words stay? For now they go, unless that score is still the word's record and just one find has it. Otherwise "Score: 9   New record!" could stand under "Record: 21".
+None.
 
 ## Rules that must always hold
 1. A sentence that I finish has exactly the same letters forward and backward, ignoring spaces and punctuation.
@@ -16,6 +16,7 @@
 10. A retouch that's shown as saved has changed the text of the find that I chose, and no other, and never its letters.
 11. Once the collection shows a retouch, it's there after a restart.
 12. Nothing that I type after a win delays its save.
+13. The finished screen says "It's in your collection." only if that very sentence is.
 
 ## Other rules
 - Capitals don't matter, but accents do: é is a different letter from e. Symbols count as punctuation. Digits are refused.
@@ -37,7 +38,7 @@
 - A round that's in progress isn't saved. Ctrl-N asks before dropping it, even if it's a finished sentence that lacks the required word, and n goes back to the same screen. Ctrl-N doesn't ask on a winning sentence's finished screen, and quitting never does. Enter on a find asks whenever Ctrl-N would, and n goes back to the collection.
 - A breakthrough's offer tells its score, even if it lacks the required word.
 - The finished screen lists each different word in the order that it first comes, as the list spells it, or else as the sentence does. If they don't all fit, it says how many more there are. The sentence itself gets the room first.
-- A word's record is the highest score among its saved finds, as this game last read or saved the file. It's shown beside the required word, and a record of 0 is shown too.
+- A word's record is the highest score among its saved finds, as the collection's page has them. It's shown beside the required word, and a record of 0 is shown too.
 - "New record" needs a score above 0, and above every other find for that word once the save is done, including wins that were saved along with it. So a tie isn't one, and nor is breaking through again with a sentence that's already saved. A retouch never says it.
 - Each time that the collection is opened, it's newest first with the top find highlighted. Best first has the newer find first in a tie, and Tab highlights the top find.
 - A long sentence wraps beside its score. In a find that's taller than the page, the arrow and page keys scroll, and only move the highlight once that end of it is in view. The highlight always arrives at a find's start.
@@ -48,7 +49,10 @@
 - A retouch is made in the file as it is by then, and the collection then shows all that the file holds. It doesn't save wins that are waiting.
 - The find that's retouched is the one with the chosen sentence and word, spelled as they were, wherever it now is in the file. If the file has it twice, it's the one at its old place, or else the first. If it's gone, the retouch is refused.
 - If a retouch's save failed as it was written but reached the file all the same, trying the same text again succeeds, and changes nothing more.
-- After a retouch, the finished screen still has the sentence and the score that were dug, and breaking through again collects that sentence again. If the file turns out to have lost the win, that screen says so.
+- After a retouch, the finished screen still has the sentence and the score that were dug, and breaking through again collects that sentence again.
+- Of a win that was saved, that screen goes by the file as this game last read or saved it. If the file has that very sentence for that word, it says "It's in your collection." If not, but it has the text that I last retouched that find to in this game, it says "You've retouched it in your collection." Otherwise it says "It's no longer in your collection."
+- A retouch that's refused or fails at the file counts as reading it for those words, but leaves the collection's page and the records as they were.
+- "New record" goes after a retouch, unless that score is still the word's record and just one find has it. It also goes once the win is no longer in the collection.
 - A win's save is tried before the finished screen is drawn, and before the game acts on any later key. Those keys then take effect, in order.
 - If a save fails, the game says so and goes on. It tries again on request, at the next win and on exit, and if that fails too, it prints the sentences and exits with 1.
 - With a damaged collection, the game says what's wrong at the start and exits with 2, as it does for a bad option or word list. Later on, the save fails, and the screen and the message at exit say the same.

@@ -2,7 +2,7 @@
 import random { Rng }
 import unicode
 import ./collection {
-  Attempt, Extended, Find, Refusal, Retouch, Retouched, has_no_repeats, has_win,
+  Attempt, Extended, Find, Refusal, Retouch, Retouched, has_no_repeats, has_win, is_among,
 }
 import ./phrase { Phrase, Unreadable }
 import ./round { Round }
@@ -15,11 +15,7 @@ import ./word_list { WordList, covers }
 pub type Stage = digging | through(sentence: Text)
 
 // What has become of the sentence that the crews broke through with.
-pub type SaveStatus = lacks_word | saving | failed(reason: Text) | collected | removed
-
-// How the collection has a win that was saved. A retouch may change it, or show that an editor has
-// taken it out of the file.
-pub type Kept = as_dug | retouched | removed
+pub type SaveStatus = lacks_word | saving | failed(reason: Text) | collected | retouched | removed
 
 // Where a new round's required word comes from.
 pub type NextWord = drawn | again(Phrase)
@@ -49,15 +45,18 @@ pub type App {
   // A position in `suggestions()`, if the player has moved into them.
   pub readonly chosen: Size? = none,
   pub notice: Text = "",
-  // The collection as it was last read or saved, and the finds that have yet to reach it.
+  // The collection as it was first read or last saved, and the finds that have yet to reach it.
   pub readonly board: Frozen<Scoreboard>,
   pub readonly unsaved: List<Find> = [],
   // Why the last save failed. It's cleared to have the save tried again.
   pub save_error: Text? = none,
   // Whether the sentence on the finished screen set a record when it was saved.
   pub readonly is_new_record: Bool = false,
-  // How the collection has that sentence, once it's been saved.
-  pub readonly kept: Kept = :as_dug,
+  // What the player last retouched that sentence's find to.
+  retouched_win: Find? = none,
+  // The file's finds, if they've been read since the board's were. A retouch that isn't saved
+  // leaves the board as it was, but may show that the finished screen's sentence is gone.
+  newer_finds: Frozen<List<Find>>? = none,
   // The last retouch whose save failed as it was written, until the collection is next saved.
   pub failed_retouch: Attempt? = none,
   // The collection's page, if it's open.
@@ -67,14 +66,9 @@ pub type App {
   claim if @stage is :through(sentence) {
     reads_both_ways(sentence) and @round.tunnel.breakthrough() == sentence
   }
-  // If it won the round, it's waiting to be saved, or else nothing is and it's in the collection.
+  // If it won the round, it's waiting to be saved, or else nothing is.
   claim if @stage is :through(_) and Find.of(@round.tunnel, @round.required) is some(find) {
-    match @kept {
-      _ if not @unsaved.is_empty() => has_win(@unsaved, find)
-      :as_dug => has_win(@board.finds, find)
-      :retouched => @board.finds.any(other => other.is_version_of(find))
-      :removed => not @board.finds.any(other => other.is_version_of(find))
-    }
+    @unsaved.is_empty() or has_win(@unsaved, find)
   }
   // A sentence that isn't saved sets no record.
   claim if @stage is :through(_) and @is_new_record {
@@ -88,8 +82,10 @@ pub type App {
       }
     }
   }
-  // Only a retouch can show that a saved win has changed.
-  claim every method except [record_retouch] { @kept == old @kept or @kept is :as_dug }
+  // Only a save or a read of the file changes what's known of it.
+  claim every method except [record_save, record_retouch, record_read] {
+    identical(@board, old @board) and @newer_finds == old @newer_finds
+  }
   // Scores go by the same list for the whole game, whichever words join the rounds' list.
   claim every method { identical(@board.lexicon, old @board.lexicon) }
   // No win waits twice.
@@ -252,7 +248,7 @@ pub fn App.submit_retouch(edit self) {
   if change.after == line.find { return @close_retouch() }
 
   // The save looks for a repeat among the file's finds.
-  is_waiting = collection.is_among(@unsaved, change.after)
+  is_waiting = is_among(@unsaved, change.after)
   @set_retouch_status(if is_waiting { :refused(:repeated) } else { :due(change) })
 }
 
@@ -262,15 +258,16 @@ pub fn App.due_retouch(self) -> Retouch? {
 }
 
 // Takes the collection as a retouch has left it.
-pub fn App.record_retouch(edit self, take saved: Retouched) {
-  claim @board.finds == (old saved).finds
+pub fn App.record_retouch(edit self, change: Retouch, take saved: Retouched) {
+  claim @board.finds == (old saved).finds and @last_read() == @board.finds
 
   // The round, its line and the waiting wins stay as they were, and no record is announced.
   claim identical(self, App {
     ..old self,
     board: @board,
     browser: @browser,
-    kept: @kept,
+    retouched_win: @retouched_win,
+    newer_finds: none,
     is_new_record: @is_new_record,
   })
 
@@ -281,24 +278,51 @@ pub fn App.record_retouch(edit self, take saved: Retouched) {
   }
 
   Retouched { finds, position } = take saved
-  @board = Frozen.of(@board.with_finds(finds))
-  if @stage is :through(sentence) and Find.of(@round.tunnel, @round.required) is some(win) {
-    @kept = how_kept(@board.finds, win)
-
+  (@board, @newer_finds) = (Frozen.of(@board.with_finds(finds)), none)
+  if @stage is :through(sentence) {
     // "New record" goes if the retouch has tied, beaten or undone it.
     points = score.total(@board.lexicon.value, sentence, @round.required.letters)
     @is_new_record = @is_new_record and @board.is_sole_record(points, @round.required.letters)
   }
 
+  @follow_retouch(change)
+  if @save_status() is :removed { @is_new_record = false }
   @close_retouch()
   @highlight(position)
 }
 
-fn how_kept(finds: [Find], win: Find) -> Kept {
-  claim (result is :as_dug) == has_win(finds, win)
+// Takes the file's finds as they were read after this retouch was refused or failed.
+pub fn App.record_read(edit self, change: Retouch, take finds: List<Find>) {
+  claim @last_read() == old finds
+  claim identical(self, App {
+    ..old self,
+    retouched_win: @retouched_win,
+    newer_finds: @newer_finds,
+    is_new_record: @is_new_record,
+  })
 
-  if collection.is_among(finds, win) { return :as_dug }
-  if finds.any(find => find.is_version_of(win)) { :retouched } else { :removed }
+  claim if @is_new_record { old @is_new_record }
+
+  has_reached_file = collection.made_at(@failed_retouch, change, finds) is not none
+  @newer_finds = Frozen.of(finds)
+  if has_reached_file { @follow_retouch(change) }
+  if @save_status() is :removed { @is_new_record = false }
+}
+
+// Keeps track of the find that the finished screen's sentence was saved as.
+fn App.follow_retouch(edit self, change: Retouch) {
+  win = Find.of(@round.tunnel, @round.required) else return
+
+  // While its retouched text is in the file, a find with the text that was dug is another one.
+  is_elsewhere = @retouched_win is some(find) and is_among(@last_read(), find)
+  if @retouched_win == change.before or (is_among([change.before], win) and not is_elsewhere) {
+    @retouched_win = change.after
+  }
+}
+
+// The file's finds, as this game last read or saved them.
+fn App.last_read(self) -> [Find] {
+  if @newer_finds is some(finds) { finds.value[..] } else { @board.finds[..] }
 }
 
 fn App.highlight(edit self, position: Size) {
@@ -407,7 +431,8 @@ pub fn App.is_save_due(self) -> Bool { not @unsaved.is_empty() and @save_error i
 // Takes the collection as a save has left it.
 pub fn App.record_save(edit self, take saved: Extended) {
   proved require not @unsaved.is_empty() and every find in @unsaved { has_win(saved.finds, find) }
-  claim @board.finds == (old saved).finds
+  claim @board.finds == (old saved).finds and @last_read() == @board.finds
+  claim if @stage is :through(_) and @round.has_required_word() { @save_status() is :collected }
   claim if @stage is :through(sentence) {
     points = @score_of(sentence)
     beats_other_finds = every at, find in @board.finds {
@@ -420,7 +445,7 @@ pub fn App.record_save(edit self, take saved: Extended) {
 
   Extended { finds, old_count } = take saved
   (@board, @unsaved, @save_error) = (Frozen.of(@board.with_finds(finds)), [], none)
-  (@kept, @failed_retouch) = (:as_dug, none)
+  (@retouched_win, @newer_finds, @failed_retouch) = (none, none, none)
   @is_new_record = @stage is :through(sentence)
     and @round.has_required_word()
     and @board.is_new_record(sentence, @score_of(sentence), @round.required.letters, old_count)
@@ -431,8 +456,18 @@ pub fn App.save_status(self) -> SaveStatus {
     (result is :lacks_word) == not phrase.holds_word(sentence, @round.required.letters)
   }
 
-  // The collection has that very sentence for this word, with the score that was offered.
-  claim if @stage is :through(sentence) and result is :collected {
+  // It's in the collection just when it's been saved, and the file has that very sentence for this
+  // word.
+  claim if @stage is :through(sentence) {
+    is_saved = @round.has_required_word() and @unsaved.is_empty() and @save_error is none
+    (result is :collected)
+      == (is_saved and any find in @last_read() {
+        find.sentence == sentence and letters(find.word) == @round.required.letters
+      })
+  }
+
+  // Its score there is the one that was offered.
+  claim if @stage is :through(sentence) and result is :collected and @newer_finds is none {
     any at, find in @board.finds {
       find.sentence == sentence
         and letters(find.word) == @round.required.letters
@@ -440,10 +475,11 @@ pub fn App.save_status(self) -> SaveStatus {
     }
   }
 
-  if not @round.has_required_word() { return :lacks_word }
+  win = Find.of(@round.tunnel, @round.required) else return :lacks_word
   if @save_error is some(reason) { return :failed(reason) }
   if not @unsaved.is_empty() { return :saving }
-  if @kept is :removed { :removed } else { :collected }
+  if is_among(@last_read(), win) { return :collected }
+  if @retouched_win is some(find) and is_among(@last_read(), find) { :retouched } else { :removed }
 }
 
 // Whatever changes the tunnel calls this first, since a finished sentence has to match its tunnel.

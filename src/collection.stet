@@ -54,15 +54,6 @@ pub fn push_if_new(edit finds: List<Find>, find: Find) {
   if not is_among(finds, find) { finds.push(find) }
 }
 
-// Whether these differ only in capitals, spaces and punctuation.
-pub fn Find.is_version_of(self, other: Find) -> Bool {
-  claim result
-    == (letters(@word) == letters(other.word) and letters(@sentence) == letters(other.sentence))
-
-  letters_in(@word) == letters_in(other.word)
-    and letters_in(@sentence) == letters_in(other.sentence)
-}
-
 // A find, where it was when the player chose it, and what it's to become.
 pub type Retouch {
   pub readonly position: Size,
@@ -114,7 +105,7 @@ pub type Attempt {
 }
 
 // Where this very retouch already is, if the attempt did reach the file.
-fn made_at(attempt: Attempt?, change: Retouch, finds: [Find]) -> Size? {
+pub fn made_at(attempt: Attempt?, change: Retouch, finds: [Find]) -> Size? {
   claim if result is some(position) {
     attempt?.change == change and finds.get(position) == change.after
   }

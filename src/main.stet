@@ -62,7 +62,7 @@ fn save_finds(edit app: App, folder: Path) {
 
 fn save_retouch(edit app: App, folder: Path) {
   // The collection only shows a retouch once it's been saved.
-  claim before App.record_retouch(_, shown) {
+  claim before App.record_retouch(_, _, shown) {
     last collection.retouch returned written and written == shown
   }
 
@@ -71,14 +71,19 @@ fn save_retouch(edit app: App, folder: Path) {
 
   change = app.due_retouch() else return
   saved = collection.retouch(folder, change, edit app.failed_retouch) catch e {
-    return app.set_retouch_status(match e {
+    app.set_retouch_status(match e {
       Refusal(reason) => :refused(reason)
       Damage(damage) => :failed(cant_read(folder, "{damage}").unquoted())
       io.Error(error) => :failed("{error}")
     })
+
+    // The finished screen goes by the file as it now is, if that can be read.
+    if app.stage is :digging { return }
+    finds = collection.load(folder) catch _ { return }
+    return app.record_read(change, finds)
   }
 
-  app.record_retouch(saved)
+  app.record_retouch(change, saved)
 }
 
 // One pass of the view, which acts on one key at most.

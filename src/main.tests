@@ -17,6 +17,10 @@ const down = "\x1b[B"
 const escape = "\x1b"
 const clear_line = "\x15"
 
+const is_kept = "It's in your collection."
+const is_retouched = "You've retouched it in your collection."
+const is_gone = "It's no longer in your collection."
+
 fn with_game(scene: fn()) {
   scenarios.run(
     main,
@@ -783,13 +787,13 @@ test "in an empty collection, Ctrl-R does nothing" with scenarios {
   })
 }
 
-test "after a retouch, the finished screen is as it was, unless its new record no longer stands"
+test "after a retouch, the finished screen keeps its sentence, and its new record if that stands"
     with scenarios {
-  (keys, record, is_still_new) = each(
-    ("{clear_line}Top, top spot, pot.", 8, true),
-    ("{clear_line}Toptop spot pot", 7, false),
-    ("{escape}{down}{retouch}{clear_line}Top spot.", 8, true),
-    ("{escape}{down}{down}{retouch}{clear_line}top top spot pot", 8, false),
+  (keys, status, record, is_still_new) = each(
+    ("{clear_line}Top, top spot, pot.", is_retouched, 8, true),
+    ("{clear_line}Toptop spot pot", is_retouched, 7, false),
+    ("{escape}{down}{retouch}{clear_line}Top spot.", is_kept, 8, true),
+    ("{escape}{down}{down}{retouch}{clear_line}top top spot pot", is_kept, 8, false),
   )
   with_game(() => {
     write_file(
@@ -800,7 +804,7 @@ test "after a retouch, the finished screen is as it was, unless its new record n
     game = start("--word spot")
     press(game, "Top, top spot, pot\r\r", "Score: 8   New record!")
     press(game, "{browse}{retouch}{keys}\r", "^R retouch")
-    press(game, escape, "It's in your collection.")
+    press(game, escape, status)
     expect screen(game).contains("Record: {record} ")
     expect screen(game).count(" Top, top spot, pot\n") == 2
     expect screen(game).contains(if is_still_new { "Score: 8   New record!" } else { "Score: 8\n" })
@@ -958,10 +962,6 @@ test "a retouch can be tried again after a failure that came too late to stop it
   })
 }
 
-const is_kept = "It's in your collection."
-const is_retouched = "You've retouched it in your collection."
-const is_gone = "It's no longer in your collection."
-
 test "the finished screen says when its sentence has been retouched, and when it's back"
     with scenarios {
   dug = "murder for a jar of redrum"
@@ -995,6 +995,42 @@ test "the finished screen says so if a retouch is refused because the win is gon
     press(game, "{browse}{retouch}!\r", "this find has been changed or removed")
     press(game, browse, is_gone)
     expect screen(game).contains("Score: 7\n")
+  })
+}
+
+test "the finished screen follows its own find when another takes the sentence that was dug"
+    with scenarios {
+  with_game(() => {
+    write_finds([loud_spot, noon])
+    game = start("--word spot")
+    press(game, "top spot\r\r{browse}{retouch}.\r{escape}", is_retouched)
+    press(game, "{browse}{down}{down}{retouch}{clear_line}top spot\r{escape}", is_kept)
+    press(game, "{browse}{down}{down}{retouch}?\r{escape}", is_retouched)
+    expect saved_sentences() == ["top spot?", "noon", "top spot."]
+    write_finds([("top spot?", "spot"), noon])
+    press(game, "{browse}{down}{retouch}!\r{escape}", is_gone)
+  })
+}
+
+test "a win that's collected again isn't the find that was retouched before" with scenarios {
+  with_game(() => {
+    game = start("--word spot")
+    press(game, "top spot\r\r{browse}{retouch}.\r{escape}", is_retouched)
+    press(game, "{escape}\r", is_kept)
+    write_finds([("top spot.", "spot")])
+    press(game, "{browse}{retouch}!\r{browse}", is_gone)
+  })
+}
+
+test "after a retouch has failed, the finished screen says whether it reached the file"
+    with scenarios {
+  (syncs, status) = each((0, is_kept), (1, is_retouched))
+  with_game(() => {
+    game = start("--word spot")
+    press(game, "top spot\r\r", is_kept)
+    main_host().edit_disk(disk => disk.syncs_before_failure = syncs)
+    press(game, "{browse}{retouch}.\r", "Not saved")
+    press(game, browse, status)
   })
 }
 

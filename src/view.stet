@@ -330,6 +330,7 @@ fn save_report(edit app: App) {
       ui.text("It lacks “{app.round.required.text}”, so it isn't saved.", align: :center)
     :saving => ui.text("Saving…", style: accent, align: :center)
     :collected => ui.text("It's in your collection.", style: accent, align: :center)
+    :retouched => ui.text("You've retouched it in your collection.", style: accent, align: :center)
     :removed => ui.text("It's no longer in your collection.", style: alarm, align: :center)
     :failed(reason) => {
       ui.text("Not saved: {reason}. Enter tries again.", style: alarm, align: :center)
