@@ -142,6 +142,27 @@ test "a new round asks before it throws away a finished sentence that lacks the 
   expect game.app.unsaved.is_empty() and screen.contains("Collected: 0")
 }
 
+test "a new round asks before it throws away what's on the line" {
+  var game = Game.new("drawer")
+  typed = game.press("Reward a drawer")
+  expect game.press(new_round).contains("Give up this tunnel?")
+  expect game.press("n") == typed
+  expect game.press("\r{backspace}{new_round}").contains("Give up this tunnel?")
+  expect game.press("n") == typed
+
+  _ = game.press("{escape}{new_round}")
+  expect not game.app.is_giving_up() and game.app.round.required.text != "drawer"
+}
+
+test "Enter on a find asks before it throws away what's on the line" {
+  var game = Game.with_finds("drawer", [("top spot", "spot")])
+  typed = game.press("Reward a drawer")
+  expect game.press("{browse}\r").contains("Give up this tunnel?")
+  _ = game.press("n")
+  expect game.press(escape) == typed
+  expect game.press("{browse}\ry").contains("Required word: spot ") and game.app.typed == ""
+}
+
 test "after a win, a new round begins at once" {
   var game = Game.new("drawer")
   screen = game.press("Reward a drawer.\r{break_through}{new_round}")
