@@ -135,8 +135,8 @@ spec fn App.saves_as(self, before: App) -> Bool {
 pub fn App.is_giving_up(self) -> Bool { @giving_up_for is not none }
 
 fn App.next_round(edit self, next: NextWord) {
-  // What's been dug is only dropped once it has won, or the player has been asked.
-  proved require @round.tunnel.is_untouched()
+  // What's been dug or typed is only dropped once the round is won, or the player has been asked.
+  proved require (@round.tunnel.is_untouched() and letters(@typed).size == 0)
     or @is_giving_up()
     or (@stage is :through(_) and @round.has_required_word())
   claim @round.tunnel.is_untouched()
@@ -159,6 +159,9 @@ fn App.next_round(edit self, next: NextWord) {
 // Starts a new round, or asks first if that would drop a tunnel that hasn't won.
 pub fn App.request_new_round(edit self, take next: NextWord) {
   claim @saves_as(old self)
+  claim if @is_giving_up() and not (old self).is_giving_up() {
+    identical(self, App { ..old self, giving_up_for: @giving_up_for })
+  }
 
   has_won = @stage is :through(_) and @round.has_required_word()
   if has_won or @round.tunnel.is_untouched() { @next_round(next) } else { @giving_up_for = next }

@@ -133,9 +133,10 @@ pub fn Referee.break_through(edit self) {
   @set_line("")
 }
 
-// Whether a new round would lose something that was dug and didn't win.
+// Whether a new round would lose something that was dug or typed, and didn't win.
 pub fn Referee.has_work_to_lose(self) -> Bool {
-  not @history.is_empty() and not (@screen is :finished and @board.has(@required))
+  has_won = @screen is :finished and @board.has(@required)
+  not has_won and not (@history.is_empty() and plain(@line).is_empty())
 }
 
 pub fn Referee.new_round(edit self, take required: Text) {

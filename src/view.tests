@@ -539,6 +539,9 @@ test "wherever a round has got to, Ctrl-N and the keys after it do as in a plain
   var played = Match.new("eve")
   for key in each(
     "",
+    " ?",
+    "ne",
+    "never\r{backspace}",
     "never\r",
     "noon\r",
     "noon\r\r",
