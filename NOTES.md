@@ -35,7 +35,7 @@ None.
 - A required word is drawn from those that can start or end a palindrome of listed words, so never from those that only fit in the middle. If possible, it has four letters or more and takes three words or more. If the list can't win with any, the player has to bring words of their own. A word from `--word`, or from a find that's played again, joins the list for the rest of the game, and may not be winnable. It doesn't count as listed in the score of another word's sentence.
 - A list's entries that can't be dug, such as "3rd", are skipped, and the game says how many. Of entries with the same letters, the shortest spelling is kept.
 - The same sentence for the same required word is collected once, however the required word was spelled. A sentence that's written with other capitals, spaces or punctuation is another sentence.
-- A round that's in progress isn't saved. Ctrl-N asks before dropping it, even if it's a finished sentence that lacks the required word, and n goes back to the same screen. Ctrl-N doesn't ask on a winning sentence's finished screen, and quitting never does. Enter on a find asks whenever Ctrl-N would, and n goes back to the collection.
+- A round that's in progress isn't saved. Ctrl-N asks before dropping it, even if it's a finished sentence that lacks the required word, or just a letter on the digging line, and n goes back to the same screen and line. Ctrl-N doesn't ask on a winning sentence's finished screen, and quitting never does. Enter on a find asks whenever Ctrl-N would, and n goes back to the collection.
 - A breakthrough's offer tells its score, even if it lacks the required word.
 - The finished screen lists each different word in the order that it first comes, as the list spells it, or else as the sentence does. If they don't all fit, it says how many more there are. The sentence itself gets the room first.
 - A word's record is the highest score among its saved finds, as the collection's page has them. It's shown beside the required word, and a record of 0 is shown too.

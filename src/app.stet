@@ -156,7 +156,7 @@ fn App.next_round(edit self, next: NextWord) {
   @set_line("")
 }
 
-// Starts a new round, or asks first if that would drop a tunnel that hasn't won.
+// Starts a new round, or asks first if that would drop a tunnel that hasn't won, or a typed line.
 pub fn App.request_new_round(edit self, take next: NextWord) {
   claim @saves_as(old self)
   claim if @is_giving_up() and not (old self).is_giving_up() {
@@ -164,7 +164,8 @@ pub fn App.request_new_round(edit self, take next: NextWord) {
   }
 
   has_won = @stage is :through(_) and @round.has_required_word()
-  if has_won or @round.tunnel.is_untouched() { @next_round(next) } else { @giving_up_for = next }
+  is_blank = @round.tunnel.is_untouched() and phrase.letters_in(@typed).is_empty()
+  if has_won or is_blank { @next_round(next) } else { @giving_up_for = next }
 }
 
 pub fn App.answer_giving_up(edit self, is_sure: Bool) {

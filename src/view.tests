@@ -150,7 +150,8 @@ test "a new round asks before it throws away what's on the line" {
   expect game.press("\r{backspace}{new_round}").contains("Give up this tunnel?")
   expect game.press("n") == typed
 
-  _ = game.press("{escape}{new_round}")
+  _ = game.press(escape)
+  _ = game.press(new_round)
   expect not game.app.is_giving_up() and game.app.round.required.text != "drawer"
 }
 
