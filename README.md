@@ -26,11 +26,21 @@ For a first win with that last command, type `Reward a`, Enter, `drawer.`, Enter
 
 In the collection, Up, Down, Page Up and Page Down move the highlight, Tab switches between newest first and best first, Enter starts a round with the highlighted find's word, and Esc goes back. In a find that's taller than the page, the arrow and page keys scroll through it first.
 
-Ctrl-R in the collection puts the highlighted find's sentence on a line, so that "madam im adam" can become "Madam, I'm Adam." You can change capitals, spaces and punctuation, so long as the find keeps its required word and doesn't repeat another. Enter saves it in place of the old text, and Esc cancels. Its score follows the new text.
+Ctrl-R in the collection puts the highlighted find's sentence on a line, so that "madam im adam" can become "Madam, I'm Adam." You can change capitals, spaces and punctuation, so long as the find keeps its required word and doesn't repeat another. Enter saves it in place of the old text, and Esc cancels. Its score follows the new text. If the file has been edited meanwhile, the find is retouched wherever it now is, and the retouch is refused if it's gone.
 
-- `--words FILE` takes the place of the 1,800 built-in words. It's UTF-8 text, with spaces or line breaks between the words. Other alphabets work, with limits. A word is skipped if it has a mark that Unicode can't join to its letter, such as a Hindi vowel sign. A Hebrew final letter doesn't match its ordinary form, and I doesn't match Turkish ı. A list of 400,000 takes about three seconds at the start of each round, and again whenever the right crew gets the turn with no rock to match. A hint can take five.
+A new round asks first if it would drop a tunnel that hasn't won, or a line with a letter on it.
+
+- `--words FILE` takes the place of the 1,800 built-in words. It's UTF-8 text, with spaces or line breaks between the words. Other alphabets work, with limits. A word is skipped if it has a mark that Unicode can't join to its letter, such as a Hindi vowel sign. A Hebrew final letter doesn't match its ordinary form, and I doesn't match Turkish ı. A list of 400,000 takes about three seconds at the start of each round, and again whenever the right crew gets the turn with no rock to match. A hint can take seven.
 - `--word WORD` sets the first round's required word, and `--seed N` repeats a game's draws.
 - `--data DIR` is the folder for collection.json. By default that's `$XDG_DATA_HOME/tunnels`, or else `~/.local/share/tunnels`. collection.json can't be a link out of its folder. To keep it somewhere else, point `--data` at the real folder.
+
+## Limits
+
+- An Alt key counts as Esc and a key. So Alt-B, which many terminals send for Option-Left, clears the line or drops a retouch, and then is a b.
+- From about 400 characters, the finished screen cuts things short at 80 by 24: the words' points, the reason that a save failed, and then the sentence itself.
+- A collection that goes missing counts as empty, even during a game. The next win starts a new file.
+- A dig can be of any length, and one of 100,000 characters takes under a second with the built-in list. But a terminal that doesn't mark a paste as one sends it a key at a time, which takes seconds for 10,000 characters and minutes for 100,000.
+- If another game is saving, the screen can freeze for up to three seconds at a win or a retouch.
 
 ## Scoring
 
@@ -65,13 +75,15 @@ The proofs cover the game's state, and the contents that it prepares for collect
 - **The word list.** No entry that can be dug is lost, except that of entries with the same letters, the shortest spelling is kept.
 - **Breakthroughs.** Once anything is dug, you can break through exactly when the rock is a palindrome. Trying at any other time changes nothing but the message.
 - **The required word.** It counts exactly when its letters come in a row with no space among them, and it's set apart from any letter on either side. A space, a symbol or punctuation sets it apart, but an apostrophe doesn't. A breakthrough is a win, to be saved, exactly when the word counts. Nothing else is a win.
-- **New rounds.** A new round starts only if the tunnel is untouched, you've just won, or you're being asked about giving up. Answering no closes the question and changes nothing else.
-- **The collection.** Every find is a palindrome with its required word. A win waits until a save of it has succeeded, and isn't called "in your collection" before that. A save keeps the file's finds in order, adds each new win once and nothing else, and can be read back. Nothing is prepared for a damaged file. Only saving a win or a retouch changes any file.
+- **New rounds.** A new round starts only if the tunnel is untouched and the line has no letter, or you've just won, or you're being asked about giving up. Asking changes nothing else, and nor does answering no.
+- **The collection.** Every find is a palindrome with its required word. A win waits until a save of it has succeeded. A save keeps the file's finds in order, adds each new win once and nothing else, and can be read back. Nothing is prepared for a damaged file. Only saving a win or a retouch changes any file.
+- **Saving at once.** No pass of the screen's code ends with a save still to be tried. That a pass acts on one key at most, so that nothing you type gets ahead of the save, is only tested.
+- **"It's in your collection."** A win has that status exactly when no save is waiting or has failed, and the finds that the game last took from the file have that very sentence for that word. It has it as soon as it's saved. Reading the file after a retouch that wasn't saved, and choosing between "You've retouched it" and "It's no longer", are only tested.
 - **What a retouch may be.** It starts from the highlighted find. Its text has to have that find's letters and word, and only characters that can be dug. It can't repeat a win that's waiting to be saved. That the text which gets saved is the one you typed is only tested, as is what happens to the line after Enter.
-- **What a retouch changes.** It changes the text of at most one find, and makes no repeat. Every find keeps its word, its letters and its place, and the result can be read back. If the find that you chose is still at its place in the file, that's the one that changes, and only a repeat or a damaged file is refused. The collection shows a retouch only after its save has succeeded. Your round, its line and the waiting wins stay as they were. If an editor has moved or removed the find, it isn't proved that the retouch is either made or refused (see bug 2 in REVIEWS.md).
+- **What a retouch changes.** It changes the text of at most one find, and makes no repeat. Every find keeps its word, its letters and its place, and the result can be read back. The one that changes has the sentence and word that you chose, and is the one at its old place, or else the first. If the file has such a find, only a repeat or a damaged file is refused. The only retouch that succeeds without changing a find is a retry of the same one, whose new text is already in the file. Telling whether the failed save put it there is only tested. The collection shows a retouch only after its save has succeeded. Your round, its line and the waiting wins stay as they were.
 - **Points.** Each word earns, at its place in the sentence, just what the three rules above say. It counts as listed exactly when it's the sentence's required word or was in the list that the game started with. No word earns more than its letters, or anything if it isn't listed. Dividing a sentence into words, counting a repeated word where it earns most, the sum and the medals are only tested.
-- **Scores.** A find's score always follows from its sentence, its word and that list. When a win is called "in your collection", it's there with the score that its round gave it. But once you've retouched any find, it's only proved that some find has the win's letters and word, and that may be another one (see bug 1 in REVIEWS.md).
-- **Records.** A word's record is the highest score among its finds, and it has none without a find. When a win is saved, it's a "New record" exactly when it wasn't in the file already, scores more than 0, and beats every other find for its word. Those words never stand for a win that's still waiting to be saved, for a sentence that lacks its word, or beside a higher score for that word. A retouch never brings them up. That it takes them away when it ties or lowers the record is only tested.
+- **Scores.** A find's score always follows from its sentence, its word and that list. When a win is called "in your collection", it's there with the score that its round gave it. That leaves out the time from a retouch that was refused or failed until the next save.
+- **Records.** A word's record is the highest score among its finds, and it has none without a find. When a win is saved, it's a "New record" exactly when it wasn't in the file already, scores more than 0, and beats every other find for its word. Those words never stand for a win that's still waiting to be saved, for a sentence that lacks its word, or beside a higher score for that word. A retouch never brings them up. That it takes them away when it ties or lowers the record, or shows that the win is gone, is only tested.
 - **Sorting.** The ranking for best first has each find once, by score and then with the newer first. Sorting changes nothing but the order and the highlight. That the page follows the order that you chose is only tested.
 - **Playing again.** Starting a round, or asking about it, changes neither the collection nor the waiting wins. A word that's played again is in its round's list, which loses no word. Taking the word from the highlighted find is only tested.
 - **A bad find's fault.** A fault is named exactly when a find's sentence or word breaks a rule, and it's one that the find really has. Picking out the first bad find in the file, and the wording, are only tested.
@@ -86,6 +98,7 @@ The proofs cover the game's state, and the contents that it prepares for collect
 - The overview under the picture, as sentences grow to three lines, at three screen sizes.
 - Whole scores, against a plain second scorer, on random texts and on every short one. The record, the list of words, the collection's page, scrolling a tall find and the retouch line are tested by examples.
 - That 100,000 finds can be opened, sorted, added to and retouched. The script prints the times, and doesn't judge them. Starting took 0.2 s here, or 0.7 s with 24 words in each find, and sorting and digging took no time to speak of. Saving a retouch takes about as long as saving a win.
+- That a dig of 100,000 characters, with its marks and a hint, takes under 300 MB and five seconds of processor time. A script draws them from the built-in list in several ways.
 - That a capital is the same letter as its small form. The proofs take that from Unicode's tables, and a test tries every letter.
 - Opening a word list, splitting it into entries and handing its words to the game. Also the order and marks of the suggestions, the hints, and that a drawn word can be won with.
-- That a save is started, and that its contents reach the disk, for a win and for a retouch. Tests try crashes, power cuts, a full disk, a damaged file and two games at once, and signals while a win is waiting.
+- That a save's contents reach the disk, for a win and for a retouch. Tests try crashes, power cuts, a full disk, a damaged file and two games at once, signals while a win is waiting, and closing the terminal with keys typed ahead.
