@@ -29,7 +29,8 @@ with Game("--word", "Panama", "--data", "data") as game:
     game.press(b"e", b"That fits")
     game.press(b"\x0f", b"newest first")
     game.press(b"\t", b"21 silver Murder for a jar of red rum")
-    game.press(b"\r", b"Required word: jar Record: 21")
+    game.press(b"\r", b"Give up this tunnel?")
+    game.press(b"y", b"Required word: jar Record: 21")
     game.press(b"Never odd or even. Murder for a jar of red rum? Never odd or even.\r", b"scores 35")
     game.press(b"\r", b"35 gold New record")
     game.press(b"\x0f\t\x1b[B\x12", "Retouch ► Murder for a jar of red rum".encode())
