@@ -1053,6 +1053,7 @@ fn open_row(game: HostProcess, row: Row) -> Text {
 test "whatever is retouched or edited, the finished screen goes by the file as last read" (
   steps: Meddlings,
 ) with scenarios {
+  set_time_limit(120s)
   with_game(() => {
     write_finds([loud_spot, noon])
     game = start("--words words --word spot")
