@@ -1,7 +1,7 @@
 # Notes
 
 ## Open questions about the spec
-None.
+- If an editor only respells a find's word, from "spot" to "Spot", is it still the find that I chose to retouch? For now it isn't, and the retouch is refused, since a file may have the sentence under both spellings.
 
 ## Rules that must always hold
 1. A sentence that I finish has exactly the same letters forward and backward, ignoring spaces and punctuation.
