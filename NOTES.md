@@ -1,8 +1,5 @@
 # Notes
 
-## Open questions about the spec
-- If an editor only respells a find's word, from "spot" to "Spot", is it still the find that I chose to retouch? For now it isn't, and the retouch is refused, since a file may have the sentence under both spellings.
-
 ## Rules that must always hold
 1. A sentence that I finish has exactly the same letters forward and backward, ignoring spaces and punctuation.
 2. Every word that's suggested to me fits the unmatched letters, and no word that fits is refused.
@@ -19,42 +16,40 @@
 13. The finished screen says "It's in your collection." only if that very sentence is.
 
 ## Other rules
-- Capitals don't matter, but accents do: é is a different letter from e. Symbols count as punctuation. Digits are refused.
-- A mark that stands apart from its letter is refused too, such as a Hindi vowel sign or a Thai tone mark. That rules out most Hindi and Thai words, and emoji that carry an invisible mark, such as ❤️.
-- A capital I is always an i, as İ is, and never a Turkish ı. So "ışı" is a palindrome and "Işı" isn't.
-- A Hebrew final letter is a letter of its own, so מים isn't a palindrome. Greek ς and σ are the same, since they share a capital.
-- A typed word needn't be in the list, so names, rare words and nonsense can all be dug.
-- An untouched tunnel has no breakthrough.
-- A sentence without the required word can break through. It's shown but isn't saved, and the player can go back and dig on.
-- The required word counts where its letters come in a row with no space among them, and it's set apart on both sides. A side is set apart if no letter lies beyond it, or if a space, a punctuation mark or a symbol stands between it and the next letter. Apostrophes (' and ’) don't set it apart. So "canal—Panama" has Panama and "We'll" has well, but "Dog's" doesn't have dog.
-- The ✓, the hints, saving and reading the collection all go by that rule. So a hint for evil may be a listed "evil-minded".
-- After a dig, the turn goes to the crew that has rock to match, or to the left crew if there's none.
-- The crew that's ahead may dig further ahead, but gets no suggestions, since it has nothing to match.
-- When the picture can't show the whole sentence, an overview under it does, in up to two lines, or one on a low screen. A sentence that needs more is shown by its start and its end, in equal shares, with … where they're cut, which may be inside a word.
-- Suggestions have the required word itself first and dead ends last, and otherwise longer words come first.
-- A required word is drawn from those that can start or end a palindrome of listed words, so never from those that only fit in the middle. If possible, it has four letters or more and takes three words or more. If the list can't win with any, the player has to bring words of their own. A word from `--word`, or from a find that's played again, joins the list for the rest of the game, and may not be winnable. It doesn't count as listed in the score of another word's sentence.
+
+### Letters and words
+- Accents matter, so é is a different letter from e. Greek ς and σ are the same letter. I and İ are both an i, so "ışı" is a palindrome and "Işı" isn't.
+- Symbols count as punctuation. Digits can't be dug, and nor can a mark that stands apart from its letter. That rules out most Hindi and Thai words, and emoji that carry an invisible mark, such as ❤️.
+- The required word counts where its letters come in a row with no space among them, and it's set apart from any letter on either side by a space, a symbol or punctuation other than an apostrophe (' or ’). So "canal—Panama" has Panama and "We'll" has well, but "Dog's" doesn't have dog. The ✓, the hints and the collection all go by this, so a hint for evil may be a listed "evil-minded".
 - A list's entries that can't be dug, such as "3rd", are skipped, and the game says how many. Of entries with the same letters, the shortest spelling is kept.
-- The same sentence for the same required word is collected once, however the required word was spelled. A sentence that's written with other capitals, spaces or punctuation is another sentence.
-- A round that's in progress isn't saved. Ctrl-N asks before dropping it, even if it's a finished sentence that lacks the required word, or just a letter on the digging line, and n goes back to the same screen and line. Ctrl-N doesn't ask on a winning sentence's finished screen, and quitting never does. Enter on a find asks whenever Ctrl-N would, and n goes back to the collection.
-- A breakthrough's offer tells its score, even if it lacks the required word.
-- The finished screen lists each different word in the order that it first comes, as the list spells it, or else as the sentence does. If they don't all fit, it says how many more there are. The sentence itself gets the room first.
-- A word's record is the highest score among its saved finds, as the collection's page has them. It's shown beside the required word, and a record of 0 is shown too.
-- "New record" needs a score above 0, and above every other find for that word once the save is done, including wins that were saved along with it. So a tie isn't one, and nor is breaking through again with a sentence that's already saved. A retouch never says it.
-- Each time that the collection is opened, it's newest first with the top find highlighted. Best first has the newer find first in a tie, and Tab highlights the top find.
-- A long sentence wraps beside its score. In a find that's taller than the page, the arrow and page keys scroll, and only move the highlight once that end of it is in view. The highlight always arrives at a find's start.
-- A find is played again with its word as the file spells it, less any spaces.
-- A retouch is tidied as a dig is. It's refused if it has other letters or a character that can't be dug, if the find's word is no longer set apart in it, or if I already have that sentence for that word, in the file or waiting to be saved. If the text is unchanged, before or after tidying, Enter just closes the line.
-- A retouched find keeps its word, its age and the highlight. Its score, its place in best first and the record follow at once.
-- If a retouch is refused or can't be saved, the reason is shown and the text stays on the line. Only Enter tries again. Esc, Ctrl-O and quitting drop it. While the line is open, the highlight and the order can't be changed.
-- A retouch is made in the file as it is by then, and the collection then shows all that the file holds. It doesn't save wins that are waiting.
-- The find that's retouched is the one with the chosen sentence and word, spelled as they were, wherever it now is in the file. If the file has it twice, it's the one at its old place, or else the first. If it's gone, the retouch is refused.
-- If a retouch's save failed as it was written but reached the file all the same, trying the same text again succeeds, and changes nothing more.
-- After a retouch, the finished screen still has the sentence and the score that were dug, and breaking through again collects that sentence again.
-- Of a win that was saved, that screen goes by the file as this game last read or saved it. If the file has that very sentence for that word, it says "It's in your collection." If not, but it has the text that I last retouched that find to in this game, it says "You've retouched it in your collection." Otherwise it says "It's no longer in your collection."
-- A retouch that's refused or fails at the file counts as reading it for those words, but leaves the collection's page and the records as they were.
-- "New record" goes after a retouch, unless that score is still the word's record and just one find has it. It also goes once the win is no longer in the collection.
-- A win's save is tried before the finished screen is drawn, and before the game acts on any later key. Those keys then take effect, in order.
-- If a save fails, the game says so and goes on. It tries again on request, at the next win and on exit, and if that fails too, it prints the sentences and exits with 1.
-- With a damaged collection, the game says what's wrong at the start and exits with 2, as it does for a bad option or word list. Later on, the save fails, and the screen and the message at exit say the same.
-- A file counts as damaged if any find in it isn't a palindrome, has no letters, lacks its required word or has a character that can't be dug.
-- The message names the file, and gives the first bad find's number from 1, its sentence and one thing that's wrong with it or with its word. A sentence or a word is cut at 80 characters, and what can't be printed is shown as �. For damage that's in no one find, such as a missing comma, it gives the JSON reader's reason.
+
+### A round
+- A required word is drawn from those that can start or end a palindrome of listed words, if there are any. If possible, it has four letters or more and takes three words or more.
+- A word from `--word`, or from a find that's played again, joins the list for the rest of the game, and may not be winnable. It doesn't count as listed in the score of another word's sentence. A find's word is taken as the file spells it, less any spaces.
+- A typed word needn't be in the list. After a dig, the turn goes to the crew that has rock to match, or to the left crew if there's none.
+- The crew that's ahead may dig further ahead, but gets no suggestions. Suggestions have the required word first and dead ends last, and otherwise longer words come first.
+- When the picture can't show the whole sentence, an overview under it does, in up to two lines, or one on a low screen. A longer sentence is shown by its start and its end, in equal shares, with … where they're cut, which may be inside a word.
+- A breakthrough's offer tells its score. A sentence without the required word can break through too. It's shown but isn't saved, and the player can go back and dig on.
+- A round in progress isn't saved, and quitting drops it without asking. When Ctrl-N or Enter on a find asks first, n goes back to the same screen and line. Neither asks while a win is on the finished screen.
+
+### The finished screen
+- It has the sentence and the score that were dug, even after a retouch. It lists each different word in the order that it first comes, as the list spells it, or else as the sentence does. The sentence gets the room first, and the words that don't fit are counted.
+- Of a saved win, it goes by the file as this game last read or saved it. If that has the very sentence for that word, it says "It's in your collection." Otherwise it says "You've retouched it in your collection." if the file has the text that I last retouched that find to in this game, or else "It's no longer in your collection." Breaking through again collects the sentence again.
+- It says "New record" if the save added the win, with a score above 0 and above every other find for its word, including wins that were saved along with it. A retouch never brings those words up. They go once the win is no longer in the collection, or a retouch leaves that score anything but the word's record, held by just one find.
+
+### The collection
+- A sentence is collected once for each required word, however that word was spelled. With other capitals, spaces or punctuation, it's another sentence.
+- The page opens newest first, with the top find highlighted, and Tab highlights the top find too. Best first has the newer find first in a tie. The records go by the finds on this page, and a record of 0 is shown.
+- A long sentence wraps beside its score. The highlight always arrives at a find's start, and only leaves a tall find once that end of it is in view.
+
+### Retouching
+- The text is tidied as a dig is, and can only have characters that can be dug. It can't repeat a sentence that I have for that word, in the file or waiting to be saved. If it's unchanged, before or after tidying, Enter just closes the line.
+- The find is known by its sentence and its word, spelled as they were, so one whose word an editor has respelled is another find, and that retouch is refused. If the file has the find twice, the one at its old place changes, or else the first.
+- A retouched find keeps its word, its age and the highlight, and its place in best first and the record follow its new score at once. The page then shows all that the file holds. Wins that are waiting aren't saved with it.
+- While the line is open, the highlight and the order can't be changed. Esc, Ctrl-O and quitting drop the line.
+- If a retouch is refused or can't be saved, the reason is shown, the text stays on the line, and only Enter tries again. If it got as far as the file, that counts as a read for the finished screen, but the page and the records stay as they were. If a failed save reached the file all the same, trying the same text again succeeds, and changes nothing more.
+
+### Saving, and damaged files
+- A win's save is tried before the finished screen is drawn, and keys that were typed meanwhile then take effect in order. If it fails, the game says so and goes on. It tries again on request, at the next win and on exit, and if that fails too, it prints the sentences and exits with 1.
+- A file is damaged if it isn't a collection, or if any find in it isn't a palindrome, has no letters, lacks its required word or has a character that can't be dug. At the start, the game says what's wrong and exits with 2, as it does for a bad option or word list, or if it has no folder for the collection. Later on, the save fails, and the screen and the message at exit say the same.
+- That message names the file, and gives the first bad find's number from 1, its sentence and one thing that's wrong with it or with its word. A sentence or a word is cut at 80 characters, and what can't be printed is shown as �. For damage that's in no one find, such as a missing comma, it gives the JSON reader's reason.
