@@ -6,16 +6,10 @@ import extra/tui
 import server/scenarios {
   HostProcess, becomes_true, main_host, read_file, run_command, start_command, write_file,
 }
-
-const quit = "\x11"
-const hint = "\x07"
-const break_through = "\x14"
-const new_round = "\x0e"
-const browse = "\x0f"
-const retouch = "\x12"
-const down = "\x1b[B"
-const escape = "\x1b"
-const clear_line = "\x15"
+import ./keys {
+  backspace, break_through, browse, clear_line, down, escape, hint, interrupt, new_round, page_down,
+  page_up, quit, start_retouch,
+}
 
 const is_kept = "It's in your collection."
 const is_retouched = "You've retouched it in your collection."
@@ -63,13 +57,13 @@ test "a loaded list takes the place of the built-in one" with scenarios {
 test "Ctrl-C isn't a success" with scenarios {
   with_game(() => {
     game = start("--words words")
-    game.type_text("\x03")
+    game.type_text(interrupt)
     expect game.wait_for_exit(1s) == 130
   })
 }
 
 test "Esc and a quick Backspace are two keys" with scenarios {
-  with_game(() => press(start("--words words"), "live\rxyz\x1b\x7f", "Left crew ► live"))
+  with_game(() => press(start("--words words"), "live\rxyz{escape}{backspace}", "Left crew ► live"))
 }
 
 test "a seed repeats the required word" with scenarios {
@@ -90,12 +84,12 @@ fn saved_sentences() -> List<Text> {
 test "a win is in the collection of the next game, even after a kill" with scenarios {
   with_game(() => {
     first = start(evil_round)
-    press(first, "Live\revil!\r\r", "It's in your collection.")
+    press(first, "Live\revil!\r\r", is_kept)
     first.signal(:kill)
 
     second = start(evil_round)
     expect screen(second).contains("Collected: 1")
-    press(second, "\x0f", "Live evil!   evil · 8 letters")
+    press(second, browse, "Live evil!   evil · 8 letters")
   })
 }
 
@@ -105,7 +99,7 @@ test "a required word that follows a dash gets its ✓, and wins" with scenarios
     game = start("--word Panama")
     press(game, "{sentence}\r", "Panama ✓")
     press(game, hint, "You're there.")
-    press(game, break_through, "It's in your collection.")
+    press(game, break_through, is_kept)
     expect saved_sentences() == [sentence]
     expect screen(start("--word Panama")).contains("Collected: 1")
   })
@@ -116,7 +110,7 @@ test "a win is offered with its score, and finished with its medal and its words
     game = start("--word Panama")
     expect not screen(game).contains("Record")
     press(game, "A man, a plan, a canal—Panama!\r", "It scores 19.")
-    press(game, break_through, "It's in your collection.")
+    press(game, break_through, is_kept)
     expect screen(game).contains("Score: 19 bronze   New record!")
     expect screen(game).contains(" a 1   man 3   plan 4   canal 5   Panama 6\n")
     expect screen(start("--word PANAMA")).contains("Record: 19 ")
@@ -127,15 +121,15 @@ test "a win is offered with its score, and finished with its medal and its words
 test "a win that scores 0 is collected, and is its word's record until it's beaten" with scenarios {
   with_game(() => {
     first = start("--word cider")
-    press(first, "cider redic\r{break_through}", "It's in your collection.")
+    press(first, "cider redic\r{break_through}", is_kept)
     expect screen(first).contains("Score: 0\n")
     expect screen(first).contains(" cider 0   redic 0 (not listed)\n")
 
     second = start("--word cider")
     expect screen(second).contains("Record: 0 ")
-    press(second, "red I cider\r{break_through}", "It's in your collection.")
+    press(second, "red I cider\r{break_through}", is_kept)
     expect screen(second).contains("Score: 9   New record!\n")
-    press(second, "\x1b", "Record: 9 ")
+    press(second, escape, "Record: 9 ")
   })
 }
 
@@ -184,7 +178,7 @@ test "a word that punctuation sets apart is saved" with scenarios {
   )
   with_game(() => {
     game = start("--words words --word {word}")
-    press(game, "{sentence}\r{break_through}", "It's in your collection.")
+    press(game, "{sentence}\r{break_through}", is_kept)
     expect saved_sentences() == [sentence]
   })
 }
@@ -235,7 +229,7 @@ test "the collection page lists every find, with the newest first" with scenario
     write_file("data/collection.json", `{"finds":[{"sentence":"Noon!","word":"noon"}]}`)
     game = start(evil_round)
     press(game, "live\revil\r\r", "Collected: 2")
-    press(game, "\x0f", "Your collection")
+    press(game, browse, "Your collection")
     expect find_rows(game) == ["2 live evil evil · 8 letters", "1 Noon! noon · 4 letters"]
   })
 }
@@ -249,7 +243,7 @@ test "old finds have scores by the list in use, and sorting them leaves the file
   with_game(() => {
     write_file("data/collection.json", four_finds)
     game = start("")
-    press(game, "\x0f", "Your collection, newest first")
+    press(game, browse, "Your collection, newest first")
     newest_first = find_rows(game)
     expect newest_first == [
       "4 Step on no pets pets · 12 letters",
@@ -262,7 +256,7 @@ test "old finds have scores by the list in use, and sorting them leaves the file
 
     write_file("one", "top")
     other = start("--words one")
-    press(other, "\x0f", "Your collection")
+    press(other, browse, "Your collection")
     expect find_scores(other) == [0, 0, 0, 7]
 
     for each_game in [game, other] {
@@ -279,17 +273,17 @@ test "a find's word can be played again, once the player has agreed to drop the 
   with_game(() => {
     write_file("data/collection.json", four_finds)
     game = start("--word drawer")
-    press(game, "Reward\r\x0f\t\r", "Give up this tunnel?")
+    press(game, "Reward\r{browse}\t\r", "Give up this tunnel?")
     press(game, "n", "Your collection, best first")
-    press(game, "\x1b", " Reward ► ")
-    press(game, "\x0f\t\r", "Give up this tunnel?")
+    press(game, escape, " Reward ► ")
+    press(game, "{browse}\t\r", "Give up this tunnel?")
     press(game, "y", "Required word: jar  Record: 21 ")
     expect screen(game).contains("No leftover rock") and not screen(game).contains("Reward")
     expect read_file("data/collection.json") == four_finds
 
     press(game, "Murder for a jar of red rum!\r{break_through}", "Collected: 5")
     expect screen(game).contains("Score: 21 silver\n") and saved_sentences().size == 5
-    press(game, "\x0f\r", "No leftover rock")
+    press(game, "{browse}\r", "No leftover rock")
     expect screen(game).contains("Required word: jar ")
   })
 }
@@ -303,16 +297,16 @@ test "a word that the list lacks joins it for hints, and only counts for its own
         + `{"sentence":"Lonely Tylenol","word":"lonely"}]}`,
     )
     game = start("--word drawer")
-    press(game, "\x0f", "Your collection")
+    press(game, browse, "Your collection")
     expect find_scores(game) == [0, 13]
-    press(game, "\x1b[B\r", "Required word: Tylenol  Record: 13 ")
+    press(game, "{down}\r", "Required word: Tylenol  Record: 13 ")
     suggestions = screen(game).lines().first_where(line => line.starts_with("│"))
     expect suggestions is some(row) and row.starts_with("│ × Tylenol ")
     press(game, hint, "You can win in 2 words.")
     press(game, "\r{hint}\r", "★ Breakthrough! It scores 13.")
 
     for each_game in [game, start("--word Tylenol")] {
-      press(each_game, "\x0f", "Your collection")
+      press(each_game, browse, "Your collection")
       expect find_scores(each_game) == [0, 13]
     }
 
@@ -322,7 +316,7 @@ test "a word that the list lacks joins it for hints, and only counts for its own
 }
 
 test "a win is saved if the player quits in the same instant" with scenarios {
-  key = each(quit, "\x03")
+  key = each(quit, interrupt)
   with_game(() => {
     game = start(evil_round)
     game.type_text("live\revil\r\r{key}")
@@ -333,7 +327,7 @@ test "a win is saved if the player quits in the same instant" with scenarios {
 test "a win is in the collection for keys that are typed in the same instant" with scenarios {
   with_game(() => {
     game = start_with_bare_finds("--word noon")
-    press(game, "Noon\r\r{browse}{retouch}", "Retouch ► Noon\n")
+    press(game, "Noon\r\r{browse}{start_retouch}", "Retouch ► Noon\n")
     press(game, "?\r", "Noon?   noon")
     expect saved_sentences()[3..] == ["Top spot!", "Noon?"]
   })
@@ -342,7 +336,7 @@ test "a win is in the collection for keys that are typed in the same instant" wi
 table LaterKeys | keys: List<Text> {
   restart       | [new_round]
   play_again    | [browse, "\r"]
-  retouch_top   | [browse, retouch, "!", "\r"]
+  retouch_top   | [browse, start_retouch, "!", "\r"]
   win_again     | [escape, "a", "\r", "\r"]
   press_enter   | ["\r"]
   press_escape  | [escape]
@@ -386,9 +380,9 @@ test "a new record has to beat what another game has saved meanwhile" with scena
   with_game(() => {
     (first, second) = (start("--word spot"), start("--word Spot"))
     press(first, "Top, top spot, pot\r{break_through}", "Score: 8   New record!")
-    press(second, "{sentence}\r{break_through}", "It's in your collection.")
+    press(second, "{sentence}\r{break_through}", is_kept)
     expect screen(second).contains("Score: {points}\n") and saved_sentences().last() == sentence
-    press(second, "\x1b", "Leftover rock")
+    press(second, escape, "Leftover rock")
     expect screen(second).contains("Record: 8 ")
   })
 }
@@ -398,7 +392,7 @@ test "of two games that win with the same score at once, just one sets the recor
     games = [start("--word spot"), start("--word spot")]
     games[0].type_text("Top spot\r\r")
     games[1].type_text("Top spot{each("", "!")}\r\r")
-    for game in games { press(game, "", "It's in your collection.") }
+    for game in games { press(game, "", is_kept) }
     expect games.count(game => screen(game).contains("New record")) == 1
   })
 }
@@ -424,7 +418,7 @@ test "a new record has to beat a win that's saved along with it" with scenarios 
       _ = disk.files.swap_remove("data/collection.json")
     })
 
-    press(game, "\x1b\x7f\x1b{second}\r\r", "Collected: 2")
+    press(game, "{escape}{backspace}{escape}{second}\r\r", "Collected: 2")
     expect screen(game).contains(score_line) and screen(game).contains("Record: {record} ")
     expect saved_sentences() == [first, second]
   })
@@ -441,10 +435,10 @@ test "a record is new until the player leaves its screen, and not a second time"
   with_game(() => {
     game = start("--word spot")
     press(game, "Top spot\r\r", "New record")
-    press(game, "\x0f", "Your collection")
-    press(game, "\x1b", "New record")
-    press(game, "\x1b", "Leftover rock")
-    press(game, "\r", "It's in your collection.")
+    press(game, browse, "Your collection")
+    press(game, escape, "New record")
+    press(game, escape, "Leftover rock")
+    press(game, "\r", is_kept)
     expect not screen(game).contains("New record")
   })
 }
@@ -455,7 +449,7 @@ test "a sentence that lacks the word is no record, after one that was or as one 
   with_game(() => {
     game = start("--word spot")
     press(game, "Top spot\r\r", if is_saved_first { "New record" } else { "" })
-    press(game, "\x1b\x7f\x1bnotes set on\r\r", "It lacks")
+    press(game, "{escape}{backspace}{escape}notes set on\r\r", "It lacks")
     press(game, "", "Collected: 1")
     expect screen(game).contains("Score: 10 bronze\n")
   })
@@ -467,7 +461,7 @@ test "a save that fails can be tried again" with scenarios {
     main_host().edit_disk(disk => disk.free_bytes = 0)
     press(game, "live\revil\r\r", "Not saved")
     main_host().edit_disk(disk => disk.free_bytes = 1 << 20)
-    press(game, "\r", "It's in your collection.")
+    press(game, "\r", is_kept)
     expect saved_sentences() == ["live evil"]
   })
 }
@@ -478,7 +472,7 @@ test "a sentence that isn't saved sets no record" with scenarios {
     main_host().edit_disk(disk => disk.free_bytes = 0)
     press(game, "Top spot\r\r", "Not saved")
     expect screen(game).contains("Score: 7\n") and not screen(game).contains("ecord")
-    press(game, "\x1b", "Leftover rock")
+    press(game, escape, "Leftover rock")
     expect not screen(game).contains("ecord")
 
     press(game, "\r", "Not saved")
@@ -492,7 +486,7 @@ test "a find that can't be saved is printed at the end" with scenarios {
     game = start(evil_round)
     main_host().edit_disk(disk => disk.free_bytes = 0)
     press(game, "live\revil\r\r", "Not saved")
-    press(game, "\x0e", "Unsaved: 1")
+    press(game, new_round, "Unsaved: 1")
     game.type_text(quit)
     expect game.wait_for_exit(1s) == 1 and screen(game).contains("live evil")
   })
@@ -503,7 +497,7 @@ test "breaking through again doesn't make a second unsaved find" with scenarios 
     game = start(evil_round)
     main_host().edit_disk(disk => disk.free_bytes = 0)
     press(game, "live\revil\r\r", "Not saved")
-    press(game, "\x1b", "No leftover rock")
+    press(game, escape, "No leftover rock")
     press(game, "\r", "Not saved")
     expect screen(game).contains("Unsaved: 1")
     game.type_text(quit)
@@ -513,8 +507,8 @@ test "breaking through again doesn't make a second unsaved find" with scenarios 
 
 test "a sentence is collected once, however its required word was spelled" with scenarios {
   with_game(() => {
-    press(start(evil_round), "live\revil\r\r", "It's in your collection.")
-    press(start("--words words --word Evil"), "live\revil\r\r", "It's in your collection.")
+    press(start(evil_round), "live\revil\r\r", is_kept)
+    press(start("--words words --word Evil"), "live\revil\r\r", is_kept)
     expect saved_sentences() == ["live evil"]
   })
 }
@@ -537,8 +531,8 @@ test "the next win also saves a find whose save failed" with scenarios {
     main_host().edit_disk(disk => disk.free_bytes = 0)
     press(game, "live\revil\r\r", "Not saved")
     main_host().edit_disk(disk => disk.free_bytes = 1 << 20)
-    press(game, "\x1b", "No leftover rock")
-    press(game, "a\r\r", "It's in your collection.")
+    press(game, escape, "No leftover rock")
+    press(game, "a\r\r", is_kept)
     expect saved_sentences() == ["live evil", "live a evil"]
   })
 }
@@ -572,7 +566,7 @@ test "without --data, the collection is in the user's data folder" with scenario
   scenarios.run(main, autostart: false, settings: variables.words().list(), () => {
     game = start_command("--word noon", has_terminal: true)
     press(game, "", "Required word")
-    press(game, "noon\r\r", "It's in your collection.")
+    press(game, "noon\r\r", is_kept)
     expect read_file("{folder}/collection.json") is not none
   })
 }
@@ -641,12 +635,12 @@ test "the keys that are shown reach the start, the middle and the end of a tall 
   with_game(() => {
     write_file("data/collection.json", `{"finds":[{"sentence":"` + tall + `","word":"spot"}]}`)
     game = start("")
-    press(game, "\x0f", "↑↓ PgUp PgDn")
+    press(game, browse, "↑↓ PgUp PgDn")
     first_page = screen(game)
     expect not first_page.contains("noon")
-    press(game, "\x1b[6~", "noon")
-    press(game, "\x1b[6~".repeat(2), "spot · 2,804 letters")
-    press(game, "\x1b[5~".repeat(3), first_page)
+    press(game, page_down, "noon")
+    press(game, page_down.repeat(2), "spot · 2,804 letters")
+    press(game, page_up.repeat(3), first_page)
   })
 }
 
@@ -662,7 +656,7 @@ fn start_with_bare_finds(arguments: Str = "") -> HostProcess {
 // Opens the collection, and a line for "top spot".
 fn start_retouching() -> HostProcess {
   game = start_with_bare_finds()
-  press(game, browse + down.repeat(3) + retouch, "Retouch ► top spot\n")
+  press(game, browse + down.repeat(3) + start_retouch, "Retouch ► top spot\n")
   game
 }
 
@@ -676,7 +670,7 @@ test "a retouch takes its find's place, and is there after a kill" with scenario
   with_game(() => {
     game = start_with_bare_finds()
     press(game, browse + down, "^R retouch")
-    press(game, retouch, "Retouch ► madam im adam\n")
+    press(game, start_retouch, "Retouch ► madam im adam\n")
     expect screen(game).contains("Enter save  Esc cancel")
     press(game, "{clear_line}  Madam,  I'm Adam. \r", "11 bronze  Madam, I'm Adam.")
     rows = find_rows(game)
@@ -696,7 +690,7 @@ test "a find's score, its place in best first and the record follow a retouch" w
   with_game(() => {
     game = start_with_bare_finds("--word jar")
     expect screen(game).contains("Record: 9 ")
-    press(game, "{browse}\t{down}{retouch}", "Retouch ► murder for a jar of redrum\n")
+    press(game, "{browse}\t{down}{start_retouch}", "Retouch ► murder for a jar of redrum\n")
     press(game, "{clear_line}Murder for a jar of red rum.\r", "Record: 21 ")
     row = "21 silver Murder for a jar of red rum. jar · 21 letters"
     expect find_rows(game)[0] == row and highlighted(game) == row
@@ -704,7 +698,7 @@ test "a find's score, its place in best first and the record follow a retouch" w
     press(game, "\t", "Your collection, newest first")
     expect find_rows(game)[2] == row
 
-    press(game, "{down}{down}{retouch}{clear_line}Murder for a jar of redrum\r", "Record: 9 ")
+    press(game, "{down}{down}{start_retouch}{clear_line}Murder for a jar of redrum\r", "Record: 9 ")
   })
 }
 
@@ -732,13 +726,13 @@ test "a retouch can't repeat a find, and unchanged text just closes the line" wi
     game = start_retouching()
     press(game, "{clear_line}Top spot!\r", "you already have that sentence for “spot”.")
     expect read_file("data/collection.json") == bare_finds
-    press(game, "\x7f?\r", "Top spot?   spot")
+    press(game, "{backspace}?\r", "Top spot?   spot")
     expect saved_sentences()[0] == "Top spot?"
 
     // Nothing is saved, or this would be complained of.
     write_file("data/collection.json", "\{")
     before = screen(game)
-    press(game, retouch, "Retouch ► Top spot?")
+    press(game, start_retouch, "Retouch ► Top spot?")
     press(game, each("\r", "  \r"), before)
     expect read_file("data/collection.json") == "\{"
   })
@@ -771,7 +765,7 @@ test "a retouch leaves the round as it was" with scenarios {
     game = start_with_bare_finds("--word drawer")
     press(game, "Reward\rdra", "Right crew ◄ dra\n")
     before = screen(game)
-    press(game, "{browse}{retouch}{"\x7f".repeat(20)}TOP SPOT!\r", "TOP SPOT!   spot")
+    press(game, "{browse}{start_retouch}{backspace.repeat(20)}TOP SPOT!\r", "TOP SPOT!   spot")
     press(game, escape, before)
     expect before.contains(" Reward ► ")
   })
@@ -780,7 +774,7 @@ test "a retouch leaves the round as it was" with scenarios {
 test "in an empty collection, Ctrl-R does nothing" with scenarios {
   with_game(() => {
     game = start("")
-    press(game, browse + retouch + "\t", "Your collection, best first")
+    press(game, browse + start_retouch + "\t", "Your collection, best first")
     expect not is_line_open(game)
     game.type_text(quit)
     expect game.wait_for_exit(1s) == 0 and read_file("data/collection.json") is none
@@ -792,8 +786,8 @@ test "after a retouch, the finished screen keeps its sentence, and its new recor
   (keys, status, record, is_still_new) = each(
     ("{clear_line}Top, top spot, pot.", is_retouched, 8, true),
     ("{clear_line}Toptop spot pot", is_retouched, 7, false),
-    ("{escape}{down}{retouch}{clear_line}Top spot.", is_kept, 8, true),
-    ("{escape}{down}{down}{retouch}{clear_line}top top spot pot", is_kept, 8, false),
+    ("{escape}{down}{start_retouch}{clear_line}Top spot.", is_kept, 8, true),
+    ("{escape}{down}{down}{start_retouch}{clear_line}top top spot pot", is_kept, 8, false),
   )
   with_game(() => {
     write_file(
@@ -803,7 +797,7 @@ test "after a retouch, the finished screen keeps its sentence, and its new recor
     )
     game = start("--word spot")
     press(game, "Top, top spot, pot\r\r", "Score: 8   New record!")
-    press(game, "{browse}{retouch}{keys}\r", "^R retouch")
+    press(game, "{browse}{start_retouch}{keys}\r", "^R retouch")
     press(game, escape, status)
     expect screen(game).contains("Record: {record} ")
     expect screen(game).count(" Top, top spot, pot\n") == 2
@@ -816,7 +810,7 @@ test "a win that's retouched to a higher score isn't called a record, and can be
   with_game(() => {
     game = start("--word jar")
     press(game, "murder for a jar of redrum\r\r", "Score: 9   New record!")
-    press(game, "{browse}{retouch}{clear_line}Murder for a jar of red rum.\r", "Record: 21 ")
+    press(game, "{browse}{start_retouch}{clear_line}Murder for a jar of red rum.\r", "Record: 21 ")
     press(game, escape, "Score: 9\n")
     press(game, "{escape}\r", "Collected: 2")
     expect saved_sentences() == ["Murder for a jar of red rum.", "murder for a jar of redrum"]
@@ -829,15 +823,15 @@ test "the finished screen says so if a retouch shows that its win has left the f
     game = start_with_bare_finds("--word noon")
     press(game, "Noon\r\r", "New record")
     write_file("data/collection.json", bare_finds)
-    press(game, "{browse}{down}{retouch}!\r", "Collected: 4")
-    press(game, escape, "It's no longer in your collection.")
+    press(game, "{browse}{down}{start_retouch}!\r", "Collected: 4")
+    press(game, escape, is_gone)
     expect not screen(game).contains("ecord")
-    press(game, "{escape}\r", "It's in your collection.")
+    press(game, "{escape}\r", is_kept)
   })
 }
 
 test "a retouch is saved whatever key follows Enter in the same instant" with scenarios {
-  keys = each(quit, "\x03", "{escape}{quit}", "{browse}{quit}")
+  keys = each(quit, interrupt, "{escape}{quit}", "{browse}{quit}")
   with_game(() => {
     game = start_retouching()
     game.type_text(".\r{keys}")
@@ -851,7 +845,7 @@ test "a retouch keeps what another game has saved, and the highlight stays on it
     game = start_retouching()
     press(start("--word spot"), "top spot?\r\r", "Collected: 5")
     press(game, "?\r", "you already have that sentence")
-    press(game, "\x7f.\r", "Collected: 5")
+    press(game, "{backspace}.\r", "Collected: 5")
     expect highlighted(game) == "7 top spot. spot · 7 letters"
     expect saved_sentences()
       == ["top spot.", "murder for a jar of redrum", "madam im adam", "Top spot!", "top spot?"]
@@ -880,10 +874,10 @@ test "a retouch neither repeats nor saves a win that's waiting" with scenarios {
     main_host().edit_disk(disk => disk.free_bytes = 0)
     press(game, "Top spot!!\r\r", "Not saved")
     main_host().edit_disk(disk => disk.free_bytes = 1 << 20)
-    press(game, "{browse}{retouch}!\r", "you already have that sentence")
+    press(game, "{browse}{start_retouch}!\r", "you already have that sentence")
     press(game, "!\r", "Top spot!!!   spot")
     expect screen(game).contains("Unsaved: 1") and saved_sentences().size == 4
-    press(game, "{escape}\r", "It's in your collection.")
+    press(game, "{escape}\r", is_kept)
     expect saved_sentences()[3..] == ["Top spot!!!", "Top spot!!"]
   })
 }
@@ -908,9 +902,13 @@ test "a retouch can't repeat a find that has moved to its place" with scenarios 
     write_finds([bare_spot, loud_spot])
     game = start("")
     write_finds([loud_spot, bare_spot])
-    press(game, "{browse}{down}{retouch}{clear_line}Top spot!\r", "you already have that sentence")
+    press(
+      game,
+      "{browse}{down}{start_retouch}{clear_line}Top spot!\r",
+      "you already have that sentence",
+    )
     expect screen(game).contains("Retouch ► Top spot!\n")
-    press(game, "\x7f?\r", "^R retouch")
+    press(game, "{backspace}?\r", "^R retouch")
     expect highlighted(game) == "7 Top spot? spot · 7 letters"
     expect saved_sentences() == ["Top spot!", "Top spot?"]
   })
@@ -922,7 +920,7 @@ test "a find that's gone can't be retouched, even to the text that's in its plac
   with_game(() => {
     write_finds([bare_spot, loud_spot])
     game = start("")
-    press(game, "{browse}{down}{retouch}{clear_line}{typed}", "Retouch ► {typed}\n")
+    press(game, "{browse}{down}{start_retouch}{clear_line}{typed}", "Retouch ► {typed}\n")
     if has_failed_first {
       write_file("data/collection.json", "\{")
       press(game, "\r", "can't read collection.json")
@@ -940,7 +938,7 @@ test "a find is retouched after an earlier one has been deleted" with scenarios 
     write_finds([noon, bare_spot, loud_spot])
     game = start("")
     write_finds([bare_spot, loud_spot])
-    press(game, "{browse}{down}{retouch}.\r", "Collected: 2")
+    press(game, "{browse}{down}{start_retouch}.\r", "Collected: 2")
     expect find_rows(game) == ["7 Top spot! spot · 7 letters", "7 top spot. spot · 7 letters"]
     expect highlighted(game) == find_rows(game)[1] and not is_line_open(game)
     expect saved_sentences() == ["top spot.", "Top spot!"]
@@ -948,7 +946,7 @@ test "a find is retouched after an earlier one has been deleted" with scenarios 
 }
 
 test "a retouch can be tried again after a failure that came too late to stop it" with scenarios {
-  keys = each("\r", "!\x7f\r", "{escape}{retouch}.\r")
+  keys = each("\r", "!{backspace}\r", "{escape}{start_retouch}.\r")
   with_game(() => {
     game = start_retouching()
 
@@ -968,11 +966,11 @@ test "the finished screen says when its sentence has been retouched, and when it
   with_game(() => {
     game = start("--word jar")
     press(game, "{dug}\r\r", "Score: 9   New record!")
-    press(game, "{browse}{retouch}{clear_line}Murder for a jar of red rum.\r", "Record: 21 ")
+    press(game, "{browse}{start_retouch}{clear_line}Murder for a jar of red rum.\r", "Record: 21 ")
     press(game, escape, is_retouched)
     expect screen(game).count(" {dug}\n") == 2 and screen(game).contains("Score: 9\n")
     expect screen(game).contains("Record: 21 ") and not screen(game).contains("New record")
-    press(game, "{browse}{retouch}{clear_line}{dug}\r{escape}", is_kept)
+    press(game, "{browse}{start_retouch}{clear_line}{dug}\r{escape}", is_kept)
   })
 }
 
@@ -982,7 +980,7 @@ test "another find with the same letters doesn't stand in for a win that's gone"
     game = start("--word spot")
     press(game, "top spot\r\r", is_kept)
     write_finds([loud_spot, noon])
-    press(game, "{browse}{down}{retouch}!\r", "noon!   noon")
+    press(game, "{browse}{down}{start_retouch}!\r", "noon!   noon")
     press(game, escape, is_gone)
   })
 }
@@ -992,7 +990,7 @@ test "the finished screen says so if a retouch is refused because the win is gon
     game = start("--word spot")
     press(game, "top spot\r\r", "New record")
     write_finds([])
-    press(game, "{browse}{retouch}!\r", "this find has been changed or removed")
+    press(game, "{browse}{start_retouch}!\r", "this find has been changed or removed")
     press(game, browse, is_gone)
     expect screen(game).contains("Score: 7\n")
   })
@@ -1003,22 +1001,22 @@ test "the finished screen follows its own find when another takes the sentence t
   with_game(() => {
     write_finds([loud_spot, noon])
     game = start("--word spot")
-    press(game, "top spot\r\r{browse}{retouch}.\r{escape}", is_retouched)
-    press(game, "{browse}{down}{down}{retouch}{clear_line}top spot\r{escape}", is_kept)
-    press(game, "{browse}{down}{down}{retouch}?\r{escape}", is_retouched)
+    press(game, "top spot\r\r{browse}{start_retouch}.\r{escape}", is_retouched)
+    press(game, "{browse}{down}{down}{start_retouch}{clear_line}top spot\r{escape}", is_kept)
+    press(game, "{browse}{down}{down}{start_retouch}?\r{escape}", is_retouched)
     expect saved_sentences() == ["top spot?", "noon", "top spot."]
     write_finds([("top spot?", "spot"), noon])
-    press(game, "{browse}{down}{retouch}!\r{escape}", is_gone)
+    press(game, "{browse}{down}{start_retouch}!\r{escape}", is_gone)
   })
 }
 
 test "a win that's collected again isn't the find that was retouched before" with scenarios {
   with_game(() => {
     game = start("--word spot")
-    press(game, "top spot\r\r{browse}{retouch}.\r{escape}", is_retouched)
+    press(game, "top spot\r\r{browse}{start_retouch}.\r{escape}", is_retouched)
     press(game, "{escape}\r", is_kept)
     write_finds([("top spot.", "spot")])
-    press(game, "{browse}{retouch}!\r{browse}", is_gone)
+    press(game, "{browse}{start_retouch}!\r{browse}", is_gone)
   })
 }
 
@@ -1029,7 +1027,7 @@ test "after a retouch has failed, the finished screen says whether it reached th
     game = start("--word spot")
     press(game, "top spot\r\r", is_kept)
     main_host().edit_disk(disk => disk.syncs_before_failure = syncs)
-    press(game, "{browse}{retouch}.\r", "Not saved")
+    press(game, "{browse}{start_retouch}.\r", "Not saved")
     press(game, browse, status)
   })
 }
@@ -1045,7 +1043,7 @@ fn edit_finds(change: fn(List<(Str, Str)>) -> List<(Str, Str)>) {
 
 // Puts the find on this row on the line, and returns its sentence.
 fn open_row(game: HostProcess, row: Row) -> Text {
-  press(game, browse + down.repeat(Int(row)) + retouch, "Retouch ► ")
+  press(game, browse + down.repeat(Int(row)) + start_retouch, "Retouch ► ")
   (screen(game).cut_text("Retouch ► ").1 else panic("it's shown")).cut('\n').0
 }
 

@@ -1,21 +1,12 @@
 // A Session runs the view with no terminal.
 import json
 import ./collection { Find }
+import ./keys {
+  backspace, break_through, browse, down, escape, hint, new_round, other_backspace, page_down,
+  page_up, quit, start_retouch, up,
+}
 import ./referee { Referee }
 import ./word_list
-
-const down = "\x1b[B"
-const up = "\x1b[A"
-const page_down = "\x1b[6~"
-const page_up = "\x1b[5~"
-const backspace = "\x7f"
-const other_backspace = "\x08"
-const escape = "\x1b"
-const hint = "\x07"
-const break_through = "\x14"
-const browse = "\x0f"
-const new_round = "\x0e"
-const retouch = "\x12"
 
 const listed = "never odd or even seven eve step on no pets zebra"
 
@@ -172,7 +163,7 @@ test "after a win, a new round begins at once" {
 
 test "Ctrl-Q quits from every screen" {
   var game = Game.new("odd")
-  _ = game.press(each("", "step\r{new_round}", "eve\r\r", "eve\r\r{new_round}", browse) + "\x11")
+  _ = game.press(each("", "step\r{new_round}", "eve\r\r", "eve\r\r{new_round}", browse) + quit)
   expect game.session.has_quit()
 }
 
@@ -306,7 +297,7 @@ table Keys  | text: Str {
   finish    | break_through
   restart   | new_round
   look      | browse
-  rewrite   | retouch
+  rewrite   | start_retouch
 }
 
 test "whatever is pressed, on a screen of any size, the rules hold" (
@@ -689,7 +680,7 @@ test "the collection's keys all fit" {
 
 test "Ctrl-Q quits while a find's word is being asked about" {
   var game = Game.with_finds("odd", [("Noon", "noon")])
-  _ = game.press("step\r{browse}\r\x11")
+  _ = game.press("step\r{browse}\r{quit}")
   expect game.session.has_quit()
 }
 
@@ -741,8 +732,8 @@ test "the page doesn't move while the highlight is on it" {
 
 test "while a find is retouched, the collection's keys do nothing, and the cursor's keys work" {
   var game = Game.with_finds("odd", [("Eve", "eve"), ("Noon", "noon"), ("Eye", "eye")])
-  opened = game.frame_after("{browse}{down}{retouch}!")
-  expect game.frame_after(each(up, down, page_up, page_down, "\t", retouch, new_round)).runs()
+  opened = game.frame_after("{browse}{down}{start_retouch}!")
+  expect game.frame_after(each(up, down, page_up, page_down, "\t", start_retouch, new_round)).runs()
     == opened.runs()
 
   (home, end, left) = ("\x1b[H", "\x1b[F", "\x1b[D")
@@ -753,22 +744,22 @@ test "while a find is retouched, the collection's keys do nothing, and the curso
 test "Esc and Ctrl-O drop a retouch" {
   var game = Game.with_finds("odd", [("Eve", "eve"), ("Noon", "noon")])
   opened = game.frame_after(browse)
-  _ = game.press("{retouch}!")
+  _ = game.press("{start_retouch}!")
   expect game.frame_after(each(escape, browse.repeat(2)[..])).runs() == opened.runs()
-  expect game.press(retouch).contains("Retouch ► Noon\n")
+  expect game.press(start_retouch).contains("Retouch ► Noon\n")
 }
 
 test "Enter on unchanged text closes the line, even if a dig would have tidied it" {
   (sentence, word) = each((" Step  on no pets", "pets"), ("\u{958}", "\u{958}"))
   var game = Game.with_finds("odd", [(sentence, word)])
   opened = game.press(browse)
-  expect game.press("{retouch}\r") == opened
+  expect game.press("{start_retouch}\r") == opened
 }
 
 test "a tall find leaves room for its line, and a small screen for the reason" {
   var game = Game.with_finds("odd", [(tall_sentence(), "noon")])
   game.session = ui.Session.new(each((80, 24), (44, 14)))
-  screen = game.press("{browse}{retouch}x\r")
+  screen = game.press("{browse}{start_retouch}x\r")
   expect screen.contains("aaaéx") and screen.contains("same.") and screen.contains("Esc cancel")
 }
 
