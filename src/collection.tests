@@ -2,6 +2,7 @@ import sim
 import system { FakeDisk }
 import tasks
 import unicode
+import ./samples { file_of, file_with_entries }
 
 with Fs, Disk, FileInfo, FileControl = FakeDisk.new()
 
@@ -11,6 +12,44 @@ fn find_for(start: Str, required: Str) -> Find? {
 }
 
 fn won(word: Str) -> Find { find_for(word, word) else panic("{word} is a palindrome") }
+
+fn spot(sentence: Str) -> Find { find_for(sentence, "spot") else panic("{sentence} wins") }
+
+fn write_collection(contents: Str) {
+  io.make_folders("data")
+  io.save("data/collection.json", contents)
+}
+
+fn write_finds(finds: [Find]) {
+  write_collection(file_of(finds.map(find => (find.sentence, find.word))))
+}
+
+fn first_try(change: Retouch) -> Retouched {
+  var attempt: Attempt? = none
+  retouch("data", change, edit attempt)
+}
+
+// Every file of up to three of these finds.
+fn each_small_file() -> List<Find> {
+  var finds = List<Find>()
+  for _ in 0..each(0..=3) {
+    finds.push(each(spot("top spot"), spot("Top spot."), spot("TOP SPOT"), won("noon")))
+  }
+
+  finds
+}
+
+// Has a retouch fail before its file takes the old one's place, or just after.
+fn failed_attempt(change: Retouch, has_reached: Bool) -> Attempt? {
+  var attempt: Attempt? = none
+  Fs.syncs_before_failure = if has_reached { 1 } else { 0 }
+  expect retouch("data", change, edit attempt) fails io.Error(_)
+  Fs.syncs_before_failure = none
+  expect load("data").has(change.after) == has_reached
+  attempt
+}
+
+// Adding wins
 
 test "a find needs both a breakthrough and the required word" {
   expect find_for("Step on no pets!", "pets")?.sentence == "Step on no pets!"
@@ -36,42 +75,52 @@ test "a sentence is kept again for another required word, and for no other reaso
   expect add("data", finds).finds.map(find => find.word) == ["live", "evil"]
 }
 
-fn file_with(sentence: Str, word: Str) -> Text {
-  `{"finds":[{"sentence":"` + sentence + `","word":"` + word + `"}]}`
-}
-
 test "a saved word may be written differently from how its sentence has it" {
-  io.make_folders("data")
-  io.save("data/collection.json", file_with("Step on no “pets”!", "Pet's"))
+  write_collection(file_of([("Step on no “pets”!", "Pet's")]))
   expect load("data").map(find => find.word) == ["Pet's"]
 }
 
 test "a file that already has a win twice keeps both" {
-  io.make_folders("data")
-  io.save(
-    "data/collection.json",
-    `{"finds":[{"sentence":"noon","word":"noon"},{"sentence":"noon","word":"Noon"}]}`,
-  )
+  write_collection(file_of([("noon", "noon"), ("noon", "Noon")]))
   expect add("data", [won("noon"), won("eye")]).finds.map(find => find.word)
     == ["noon", "Noon", "eye"]
 }
+
+test "games that save at the same time keep each other's finds" {
+  finds = [won("noon"), won("level"), won("kayak")]
+  _ = tasks.map(finds, find => add("data", [find]))
+  expect load("data").size == 3 and finds.all(find => load("data").has(find))
+}
+
+test "no crash, disk fault or power cut loses a find that was saved" {
+  _ = add("data", [won("noon")])
+  is_saved = simulate(() => sim.with_crashes(() => {
+    _ = add("data", [won("level")]) catch _ { return false }
+    true
+  }))
+
+  Disk.restart(Sim.below(9))
+  expect load("data") == [won("noon"), won("level")]
+    or (not is_saved and load("data") == [won("noon")])
+}
+
+// Damaged files
 
 test "a file that isn't a collection of palindromes is left alone" {
   damaged = each(
     "",
     "\{}",
     "shopping list",
-    file_with("moon", "moon"),
-    file_with("noon", "zebra"),
-    file_with("noon", "no"),
-    file_with("?!", "?!"),
-    file_with("", ""),
-    file_with("noon !", "?"),
-    file_with("12 noon", "noon"),
-    file_with("noon", "noon2"),
+    file_of([("moon", "moon")]),
+    file_of([("noon", "zebra")]),
+    file_of([("noon", "no")]),
+    file_of([("?!", "?!")]),
+    file_of([("", "")]),
+    file_of([("noon !", "?")]),
+    file_of([("12 noon", "noon")]),
+    file_of([("noon", "noon2")]),
   )
-  io.make_folders("data")
-  io.save("data/collection.json", damaged)
+  write_collection(damaged)
   expect load("data") fails Damage(_)
   expect add("data", [won("noon")]) fails Damage(_)
   expect io.read_text("data/collection.json") == damaged
@@ -79,8 +128,7 @@ test "a file that isn't a collection of palindromes is left alone" {
 
 // What the player is told of this file. Loading and saving have to say the same, and not change it.
 fn complaint_about(contents: Str) -> Text? {
-  io.make_folders("data")
-  io.save("data/collection.json", contents)
+  write_collection(contents)
   _ = load("data") catch e {
     var on_saving = ""
     _ = add("data", [won("noon")]) catch again { on_saving = "{again}" }
@@ -116,13 +164,11 @@ test "of any finds in a file, the first bad one is told by number, sentence and 
   expected = entries
     .find_where(entry => entry.complaint is not none)
     .map(at => "find {at + 1}{entries[at].complaint else ""}")
-  expect complaint_about(`{"finds":[` + entries.map(entry => entry.written).join(",") + "]}")
-    == expected
+  expect complaint_about(file_with_entries(entries.map(entry => "{entry.written}"))) == expected
 }
 
 fn expect_safe_complaint(sentence: Str, word: Str) {
-  file = `{"finds":[{"sentence":` + json.quote(sentence) + `,"word":` + json.quote(word) + "}]}"
-  complaint = complaint_about(file) else return
+  complaint = complaint_about(file_of([(sentence, word)])) else return
   expect complaint.starts_with("find 1, “") and complaint.char_count() < 300
   expect complaint.char_list().all(c => unicode.is_printable(c) and not c.is_unsafe_to_print())
 }
@@ -141,35 +187,7 @@ test "a huge find, or one with terminal codes, is told briefly and safely" {
   expect_safe_complaint(sentence, word)
 }
 
-test "games that save at the same time keep each other's finds" {
-  finds = [won("noon"), won("level"), won("kayak")]
-  _ = tasks.map(finds, find => add("data", [find]))
-  expect load("data").size == 3 and finds.all(find => load("data").has(find))
-}
-
-test "no crash, disk fault or power cut loses a find that was saved" {
-  _ = add("data", [won("noon")])
-  is_saved = simulate(() => sim.with_crashes(() => {
-    _ = add("data", [won("level")]) catch _ { return false }
-    true
-  }))
-
-  Disk.restart(Sim.below(9))
-  expect load("data") == [won("noon"), won("level")]
-    or (not is_saved and load("data") == [won("noon")])
-}
-
-fn spot(sentence: Str) -> Find { find_for(sentence, "spot") else panic("{sentence} wins") }
-
-fn save_finds(finds: List<Find>) {
-  io.make_folders("data")
-  io.save("data/collection.json", json.encode(Saved { finds }))
-}
-
-fn first_try(change: Retouch) -> Retouched {
-  var attempt: Attempt? = none
-  retouch("data", change, edit attempt)
-}
+// Retouching
 
 test "a retouch is tidied as a dig is, and has to keep the letters and the word" {
   find = spot("top spot")
@@ -187,7 +205,7 @@ test "a retouch is tidied as a dig is, and has to keep the letters and the word"
 
 test "a retouch changes only the chosen find, even if the file has it twice" {
   var finds: List<Find> = [spot("top spot"), won("noon"), spot("top spot")]
-  save_finds(finds)
+  write_finds(finds)
   position = each(0, 2)
   saved = first_try(Retouch.new(position, finds[position], "Top spot."))
   finds[position] = spot("Top spot.")
@@ -197,7 +215,7 @@ test "a retouch changes only the chosen find, even if the file has it twice" {
 test "a retouch can't repeat a sentence for its own word, but can for another" {
   word = each("spot", "S-POT", "top")
   finds: List<Find> = [spot("top spot"), find_for("Top spot!", word) else panic("it wins")]
-  save_finds(finds)
+  write_finds(finds)
   change = Retouch.new(0, finds[0], "Top spot!")
   if word == "top" {
     expect first_try(change).finds == [spot("Top spot!"), finds[1]]
@@ -208,7 +226,7 @@ test "a retouch can't repeat a sentence for its own word, but can for another" {
 }
 
 test "a retouch follows a find that an editor has moved" {
-  save_finds([won("noon"), spot("top spot")])
+  write_finds([won("noon"), spot("top spot")])
   expect first_try(Retouch.new(each(0, 2), spot("top spot"), "Top spot."))
     == Retouched { finds: [won("noon"), spot("Top spot.")], position: 1 }
 }
@@ -216,26 +234,16 @@ test "a retouch follows a find that an editor has moved" {
 test "a retouch is refused if its find is gone or has changed" {
   respelled = find_for("top spot", "Spot") else panic("it wins")
   finds = each(List<Find>(), [won("noon")], [spot("TOP SPOT")], [respelled])
-  save_finds(finds)
+  write_finds(finds)
   expect first_try(Retouch.new(0, spot("top spot"), "Top spot.")) fails Refusal(:find_changed)
   expect load("data") == finds
-}
-
-// Every file of up to three of these finds.
-fn each_small_file() -> List<Find> {
-  var finds = List<Find>()
-  for _ in 0..each(0..=3) {
-    finds.push(each(spot("top spot"), spot("Top spot."), spot("TOP SPOT"), won("noon")))
-  }
-
-  finds
 }
 
 test "wherever the finds are by now, a retouch changes the chosen one or is refused" {
   (chosen, wanted) = (spot("top spot"), spot("Top spot."))
   old_place = each(0..3)
   var finds = each_small_file()
-  save_finds(finds)
+  write_finds(finds)
   change = Retouch.new(old_place, chosen, wanted.sentence)
   match if finds.get(old_place) == chosen { old_place } else { finds.find(chosen) } {
     none => expect first_try(change) fails Refusal(:find_changed)
@@ -250,7 +258,7 @@ test "wherever the finds are by now, a retouch changes the chosen one or is refu
 }
 
 test "games that retouch and add at the same time keep each other's work" {
-  save_finds([won("noon"), won("eye")])
+  write_finds([won("noon"), won("eye")])
   jobs: List<(Size, Text, Text)> = [
     (0, "noon", "Noon!"),
     (0, "noon", "NOON"),
@@ -304,24 +312,14 @@ test "after any disk fault, trying again works, whether or not the first try got
   expect load("data") == [change.after, won("noon")]
 }
 
-// Has a retouch fail before its file takes the old one's place, or just after.
-fn failed_attempt(change: Retouch, has_reached: Bool) -> Attempt? {
-  var attempt: Attempt? = none
-  Fs.syncs_before_failure = if has_reached { 1 } else { 0 }
-  expect retouch("data", change, edit attempt) fails io.Error(_)
-  Fs.syncs_before_failure = none
-  expect load("data").has(change.after) == has_reached
-  attempt
-}
-
 test "trying again changes just one find, even if the file has it twice or it had moved" {
   var finds = each_small_file()
   change = Retouch.new(each(0, 2), spot("top spot"), "Top spot?")
   if not finds.has(change.before) { return }
-  save_finds(finds)
+  write_finds(finds)
   expected = first_try(change)
 
-  save_finds(finds)
+  write_finds(finds)
   var attempt = failed_attempt(change, each(false, true))
   expect retouch("data", change, edit attempt) == expected and load("data") == expected.finds
 }
@@ -329,12 +327,12 @@ test "trying again changes just one find, even if the file has it twice or it ha
 test "a failed attempt doesn't excuse a repeat, or another retouch" {
   (chosen, wanted) = (spot("top spot"), spot("Top spot."))
   change = Retouch.new(0, chosen, wanted.sentence)
-  save_finds([chosen])
+  write_finds([chosen])
   var attempt = failed_attempt(change, false)
-  save_finds([wanted, chosen])
+  write_finds([wanted, chosen])
   expect retouch("data", change, edit attempt) fails Refusal(:repeated)
 
-  save_finds([chosen, chosen])
+  write_finds([chosen, chosen])
   attempt = failed_attempt(change, true)
   twin_change = Retouch.new(1, chosen, wanted.sentence)
   expect retouch("data", twin_change, edit attempt) fails Refusal(:repeated)

@@ -1,5 +1,4 @@
 // These tests run the real main on a simulated machine.
-import json
 import tasks
 import unix { SignalKind }
 import extra/tui
@@ -10,6 +9,7 @@ import ./keys {
   backspace, break_through, browse, clear_line, down, escape, hint, interrupt, new_round, page_down,
   page_up, quit, start_retouch,
 }
+import ./samples { file_of, finds_in }
 
 const is_kept = "It's in your collection."
 const is_retouched = "You've retouched it in your collection."
@@ -72,12 +72,16 @@ test "a seed repeats the required word" with scenarios {
 
 const evil_round = "--words words --word evil"
 
-fn finds_in(saved: Str) -> List<collection.Find> {
-  json.parse(saved).at("finds").decode<List<collection.Find>>()
-}
+const collection_file = "data/collection.json"
+
+fn write_collection(contents: Str) { write_file(collection_file, contents) }
+
+fn read_collection() -> Text? { read_file(collection_file) }
+
+fn write_finds(finds: [(Text, Text)]) { write_collection(file_of(finds)) }
 
 fn saved_sentences() -> List<Text> {
-  saved = read_file("data/collection.json") else return []
+  saved = read_collection() else return []
   finds_in(saved).map(find => find.sentence)
 }
 
@@ -154,7 +158,7 @@ test "a sentence that lacks the word has a score too, and isn't saved" with scen
     press(game, break_through, "It lacks “drawer”")
     expect screen(game).contains("Score: {points}{medal}\n") and screen(game).contains(words)
     game.type_text(quit)
-    expect game.wait_for_exit(1s) == 0 and read_file("data/collection.json") is none
+    expect game.wait_for_exit(1s) == 0 and read_collection() is none
   })
 }
 
@@ -194,17 +198,13 @@ test "a word that isn't set apart, or has a space in it, isn't saved" with scena
     game = start("--words words --word {word}")
     press(game, "{sentence}\r{break_through}", "It lacks “{word}”")
     game.type_text(quit)
-    expect game.wait_for_exit(1s) == 0 and read_file("data/collection.json") is none
+    expect game.wait_for_exit(1s) == 0 and read_collection() is none
   })
 }
 
 test "a collection whose words have punctuation inside them opens, and grows" with scenarios {
   with_game(() => {
-    write_file(
-      "data/collection.json",
-      `{"finds":[{"sentence":"Reward a dra,wer","word":"drawer"},`
-        + `{"sentence":"We'll, Lew","word":"well"}]}`,
-    )
+    write_finds([("Reward a dra,wer", "drawer"), ("We'll, Lew", "well")])
     game = start("--words words --word drawer")
     expect screen(game).contains("Collected: 2")
     press(game, "Reward,a,drawer\r{break_through}", "Collected: 3")
@@ -226,7 +226,7 @@ fn find_scores(game: HostProcess) -> List<Int> {
 
 test "the collection page lists every find, with the newest first" with scenarios {
   with_game(() => {
-    write_file("data/collection.json", `{"finds":[{"sentence":"Noon!","word":"noon"}]}`)
+    write_finds([("Noon!", "noon")])
     game = start(evil_round)
     press(game, "live\revil\r\r", "Collected: 2")
     press(game, browse, "Your collection")
@@ -234,14 +234,17 @@ test "the collection page lists every find, with the newest first" with scenario
   })
 }
 
-const four_finds = `{"finds":[{"sentence":"Top spot","word":"spot"},`
-  + `{"sentence":"Murder for a jar of red rum","word":"jar"},`
-  + `{"sentence":"we I view","word":"view"},{"sentence":"Step on no pets","word":"pets"}]}`
+const four_finds = file_of([
+  ("Top spot", "spot"),
+  ("Murder for a jar of red rum", "jar"),
+  ("we I view", "view"),
+  ("Step on no pets", "pets"),
+])
 
 test "old finds have scores by the list in use, and sorting them leaves the file alone"
     with scenarios {
   with_game(() => {
-    write_file("data/collection.json", four_finds)
+    write_collection(four_finds)
     game = start("")
     press(game, browse, "Your collection, newest first")
     newest_first = find_rows(game)
@@ -264,14 +267,14 @@ test "old finds have scores by the list in use, and sorting them leaves the file
       expect each_game.wait_for_exit(1s) == 0
     }
 
-    expect read_file("data/collection.json") == four_finds
+    expect read_collection() == four_finds
   })
 }
 
 test "a find's word can be played again, once the player has agreed to drop the tunnel"
     with scenarios {
   with_game(() => {
-    write_file("data/collection.json", four_finds)
+    write_collection(four_finds)
     game = start("--word drawer")
     press(game, "Reward\r{browse}\t\r", "Give up this tunnel?")
     press(game, "n", "Your collection, best first")
@@ -279,7 +282,7 @@ test "a find's word can be played again, once the player has agreed to drop the 
     press(game, "{browse}\t\r", "Give up this tunnel?")
     press(game, "y", "Required word: jar  Record: 21 ")
     expect screen(game).contains("No leftover rock") and not screen(game).contains("Reward")
-    expect read_file("data/collection.json") == four_finds
+    expect read_collection() == four_finds
 
     press(game, "Murder for a jar of red rum!\r{break_through}", "Collected: 5")
     expect screen(game).contains("Score: 21 silver\n") and saved_sentences().size == 5
@@ -291,11 +294,7 @@ test "a find's word can be played again, once the player has agreed to drop the 
 test "a word that the list lacks joins it for hints, and only counts for its own finds"
     with scenarios {
   with_game(() => {
-    write_file(
-      "data/collection.json",
-      `{"finds":[{"sentence":"Lonely Tylenol","word":"Tylenol"},`
-        + `{"sentence":"Lonely Tylenol","word":"lonely"}]}`,
-    )
+    write_finds([("Lonely Tylenol", "Tylenol"), ("Lonely Tylenol", "lonely")])
     game = start("--word drawer")
     press(game, browse, "Your collection")
     expect find_scores(game) == [0, 13]
@@ -409,13 +408,13 @@ test "a new record has to beat a win that's saved along with it" with scenarios 
     if is_disk_full {
       main_host().edit_disk(disk => disk.free_bytes = 0)
     } else {
-      write_file("data/collection.json", "\{")
+      write_collection("\{")
     }
 
     press(game, "{first}\r\r", "Not saved")
     main_host().edit_disk(disk => {
       disk.free_bytes = 1 << 20
-      _ = disk.files.swap_remove("data/collection.json")
+      _ = disk.files.swap_remove(collection_file)
     })
 
     press(game, "{escape}{backspace}{escape}{second}\r\r", "Collected: 2")
@@ -426,7 +425,7 @@ test "a new record has to beat a win that's saved along with it" with scenarios 
 
 test "a better find for another word doesn't stand in a record's way" with scenarios {
   with_game(() => {
-    write_file("data/collection.json", `{"finds":[{"sentence":"Top, top spot, pot","word":"top"}]}`)
+    write_finds([("Top, top spot, pot", "top")])
     press(start("--word spot"), "Top spot\r\r", "Score: 7   New record!")
   })
 }
@@ -542,19 +541,19 @@ test "a breakthrough without the required word saves nothing" with scenarios {
     game = start(evil_round)
     press(game, "lived\rdevil\r\r", "It lacks “evil”")
     game.type_text(quit)
-    expect game.wait_for_exit(1s) == 0 and read_file("data/collection.json") is none
+    expect game.wait_for_exit(1s) == 0 and read_collection() is none
   })
 }
 
 test "a collection that's damaged during a game is left alone" with scenarios {
   with_game(() => {
     game = start(evil_round)
-    write_file("data/collection.json", "oops")
+    write_collection("oops")
     press(game, "live\revil\r\r", "Not saved")
     game.type_text(quit)
     expect game.wait_for_exit(1s) == 1 and screen(game).contains("live evil")
     expect screen(game).contains("collection.json")
-    expect read_file("data/collection.json") == "oops"
+    expect read_collection() == "oops"
   })
 }
 
@@ -572,16 +571,15 @@ test "without --data, the collection is in the user's data folder" with scenario
 }
 
 test "a damaged collection stops the game from starting, and is left alone" with scenarios {
-  damaged = each("oops", `{"finds":[{"sentence":"noon","word":"zebra"}]}`)
+  damaged = each("oops", file_of([("noon", "zebra")]))
   with_game(() => {
-    write_file("data/collection.json", damaged)
+    write_collection(damaged)
     expect_refusal("--words words", 2, "can't read collection.json")
-    expect read_file("data/collection.json") == damaged
+    expect read_collection() == damaged
   })
 }
 
-const second_find_slipped = `{"finds":[{"sentence":"Reward a drawer.","word":"drawer"},`
-  + `{"sentence":"Step on no pet","word":"step"}]}`
+const second_find_slipped = file_of([("Reward a drawer.", "drawer"), ("Step on no pet", "step")])
 
 const what_slipped =
   "collection.json in data: find 2, “Step on no pet”, doesn't read the same both ways"
@@ -590,14 +588,14 @@ test "a damaged collection's message says which find to mend, and why" with scen
   (damaged, message) = each(
     (second_find_slipped[..], what_slipped),
     (
-      `{"finds":[{"sentence":"Reward a drawer.","word":"pets"}]}`,
+      file_of([("Reward a drawer.", "pets")]),
       "collection.json in data: find 1, “Reward a drawer.”, lacks “pets”",
     ),
   )
   with_game(() => {
-    write_file("data/collection.json", damaged)
+    write_collection(damaged)
     expect_refusal("--words words", 2, message)
-    expect read_file("data/collection.json") == damaged
+    expect read_collection() == damaged
   })
 }
 
@@ -605,13 +603,13 @@ test "a save that meets a damaged find names the file, and at exit says what to 
     with scenarios {
   with_game(() => {
     game = start("--words words --word drawer")
-    write_file("data/collection.json", second_find_slipped)
+    write_collection(second_find_slipped)
     press(game, "Reward a drawer!\r{break_through}", "Not saved")
     expect screen(game).contains("collection.json")
     game.type_text(quit)
     expect game.wait_for_exit(1s) == 1 and screen(game).contains("Reward a drawer!")
     expect game.terminal_output().contains(what_slipped)
-    expect read_file("data/collection.json") == second_find_slipped
+    expect read_collection() == second_find_slipped
   })
 }
 
@@ -633,7 +631,7 @@ test "the keys that are shown reach the start, the middle and the end of a tall 
     with scenarios {
   tall = "top spot ".repeat(200) + "noon" + " top spot".repeat(200)
   with_game(() => {
-    write_file("data/collection.json", `{"finds":[{"sentence":"` + tall + `","word":"spot"}]}`)
+    write_finds([(tall, "spot")])
     game = start("")
     press(game, browse, "↑↓ PgUp PgDn")
     first_page = screen(game)
@@ -644,12 +642,15 @@ test "the keys that are shown reach the start, the middle and the end of a tall 
   })
 }
 
-const bare_finds = `{"finds":[{"sentence":"top spot","word":"spot"},`
-  + `{"sentence":"murder for a jar of redrum","word":"jar"},`
-  + `{"sentence":"madam im adam","word":"Adam"},{"sentence":"Top spot!","word":"spot"}]}`
+const bare_finds = file_of([
+  ("top spot", "spot"),
+  ("murder for a jar of redrum", "jar"),
+  ("madam im adam", "Adam"),
+  ("Top spot!", "spot"),
+])
 
 fn start_with_bare_finds(arguments: Str = "") -> HostProcess {
-  write_file("data/collection.json", bare_finds)
+  write_collection(bare_finds)
   start(arguments)
 }
 
@@ -681,7 +682,7 @@ test "a retouch takes its find's place, and is there after a kill" with scenario
     next = start("")
     press(next, browse, "Your collection")
     expect find_rows(next) == rows
-    expect finds_in(read_file("data/collection.json") else "")
+    expect finds_in(read_collection() else "")
       == finds_in(bare_finds.replace("madam im adam", "Madam, I'm Adam."))
   })
 }
@@ -717,7 +718,7 @@ test "a retouch that's refused stays on the line, with the reason" with scenario
     expect screen(game).contains("Retouch ► {typed}".trim_end() + "\n")
     press(game, escape, "^R retouch")
     expect not is_line_open(game) and find_rows(game) == rows and highlighted(game) == rows[3]
-    expect read_file("data/collection.json") == bare_finds
+    expect read_collection() == bare_finds
   })
 }
 
@@ -725,16 +726,16 @@ test "a retouch can't repeat a find, and unchanged text just closes the line" wi
   with_game(() => {
     game = start_retouching()
     press(game, "{clear_line}Top spot!\r", "you already have that sentence for “spot”.")
-    expect read_file("data/collection.json") == bare_finds
+    expect read_collection() == bare_finds
     press(game, "{backspace}?\r", "Top spot?   spot")
     expect saved_sentences()[0] == "Top spot?"
 
     // Nothing is saved, or this would be complained of.
-    write_file("data/collection.json", "\{")
+    write_collection("\{")
     before = screen(game)
     press(game, start_retouch, "Retouch ► Top spot?")
     press(game, each("\r", "  \r"), before)
-    expect read_file("data/collection.json") == "\{"
+    expect read_collection() == "\{"
   })
 }
 
@@ -742,19 +743,19 @@ test "a retouch that can't be saved says why, and Enter tries again" with scenar
   (contents, free_bytes, reason) = each(
     ("\{", 1 << 20, "can't read collection.json in data: "),
     (bare_finds[..], 0, "full"),
-    (`{"finds":[]}`, 1 << 20, "this find has been changed or removed"),
+    (file_of([]), 1 << 20, "this find has been changed or removed"),
   )
   with_game(() => {
     game = start_retouching()
-    write_file("data/collection.json", contents)
+    write_collection(contents)
     main_host().edit_disk(disk => disk.free_bytes = free_bytes)
     press(game, "{clear_line}Top spot.\r", "Not saved: ")
     expect screen(game).contains(reason) and screen(game).contains("Retouch ► Top spot.\n")
     expect highlighted(game) == "7 top spot spot · 7 letters"
-    expect read_file("data/collection.json") == contents
+    expect read_collection() == contents
 
     main_host().edit_disk(disk => disk.free_bytes = 1 << 20)
-    write_file("data/collection.json", bare_finds)
+    write_collection(bare_finds)
     press(game, "\r", "Top spot.   spot")
     expect saved_sentences()[0] == "Top spot."
   })
@@ -777,7 +778,7 @@ test "in an empty collection, Ctrl-R does nothing" with scenarios {
     press(game, browse + start_retouch + "\t", "Your collection, best first")
     expect not is_line_open(game)
     game.type_text(quit)
-    expect game.wait_for_exit(1s) == 0 and read_file("data/collection.json") is none
+    expect game.wait_for_exit(1s) == 0 and read_collection() is none
   })
 }
 
@@ -790,11 +791,7 @@ test "after a retouch, the finished screen keeps its sentence, and its new recor
     ("{escape}{down}{down}{start_retouch}{clear_line}top top spot pot", is_kept, 8, false),
   )
   with_game(() => {
-    write_file(
-      "data/collection.json",
-      `{"finds":[{"sentence":"toptop spot pot","word":"spot"},`
-        + `{"sentence":"top spot","word":"spot"}]}`,
-    )
+    write_finds([("toptop spot pot", "spot"), ("top spot", "spot")])
     game = start("--word spot")
     press(game, "Top, top spot, pot\r\r", "Score: 8   New record!")
     press(game, "{browse}{start_retouch}{keys}\r", "^R retouch")
@@ -822,7 +819,7 @@ test "the finished screen says so if a retouch shows that its win has left the f
   with_game(() => {
     game = start_with_bare_finds("--word noon")
     press(game, "Noon\r\r", "New record")
-    write_file("data/collection.json", bare_finds)
+    write_collection(bare_finds)
     press(game, "{browse}{down}{start_retouch}!\r", "Collected: 4")
     press(game, escape, is_gone)
     expect not screen(game).contains("ecord")
@@ -882,17 +879,6 @@ test "a retouch neither repeats nor saves a win that's waiting" with scenarios {
   })
 }
 
-// Each find is a sentence and its word, and the oldest comes first.
-fn file_of(finds: [(Str, Str)]) -> Text {
-  entries = finds.map(((sentence, word)) => {
-    `{"sentence":` + json.quote(sentence) + `,"word":` + json.quote(word) + "}"
-  })
-
-  `{"finds":[` + entries.join(",") + "]}"
-}
-
-fn write_finds(finds: [(Str, Str)]) { write_file("data/collection.json", file_of(finds)) }
-
 const bare_spot = ("top spot", "spot")
 const loud_spot = ("Top spot!", "spot")
 const noon = ("noon", "noon")
@@ -922,14 +908,14 @@ test "a find that's gone can't be retouched, even to the text that's in its plac
     game = start("")
     press(game, "{browse}{down}{start_retouch}{clear_line}{typed}", "Retouch ► {typed}\n")
     if has_failed_first {
-      write_file("data/collection.json", "\{")
+      write_collection("\{")
       press(game, "\r", "can't read collection.json")
     }
 
     write_finds([loud_spot])
     press(game, "\r", "this find has been changed or removed")
     expect screen(game).contains("Retouch ► {typed}\n")
-    expect read_file("data/collection.json") == file_of([loud_spot])
+    expect read_collection() == file_of([loud_spot])
   })
 }
 
@@ -1036,9 +1022,9 @@ type Row = first | second | third
 type Meddling = add_mark(Row) | drop_marks(Row) | delete_win | restore_file | reverse_file
 type Meddlings = List<Meddling> where it.size <= 6
 
-fn edit_finds(change: fn(List<(Str, Str)>) -> List<(Str, Str)>) {
-  finds = finds_in(read_file("data/collection.json") else "")
-  write_finds(change(finds.map(find => (find.sentence[..], find.word[..]))))
+fn edit_finds(change: fn(List<(Text, Text)>) -> List<(Text, Text)>) {
+  finds = finds_in(read_collection() else "")
+  write_finds(change(finds.map(find => (find.sentence, find.word))))
 }
 
 // Puts the find on this row on the line, and returns its sentence.

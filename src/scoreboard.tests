@@ -1,5 +1,5 @@
-import json
 import ./referee
+import ./samples { finds_of }
 import ./word_list
 
 const listed = "top spot pot step on no pets"
@@ -14,14 +14,13 @@ table Win   | sentence: Str        | word: Str {
   unlisted  | "spot tops"          | "tops"
 }
 
-fn finds_of(wins: [Win]) -> List<Find> {
-  wins.map(win => {
-    json.decode<Find>(`{"sentence":"` + win.sentence + `","word":"` + win.word + `"}`)
-  })
-}
+fn Win.find(self) -> (Text, Text) { (@sentence, @word) }
 
 fn board_of(wins: [Win]) -> Scoreboard {
-  Scoreboard.new(Frozen.of(Lexicon.new(word_list.parse(listed).words)), finds_of(wins))
+  Scoreboard.new(
+    Frozen.of(Lexicon.new(word_list.parse(listed).words)),
+    finds_of(wins.map(win => win.find())),
+  )
 }
 
 fn Win.score(self) -> Int {
@@ -33,7 +32,7 @@ test "whatever the file held before, the scores and records are those of what it
   after: List<Win>,
 ) {
   wins = each(after, before + after)
-  board = board_of(before).with_finds(finds_of(wins))
+  board = board_of(before).with_finds(finds_of(wins.map(win => win.find())))
   expect board.scores == wins.map(win => win.score())
   for word in ["spot", "top", "tops", "pets", "pot"] {
     expect board.record(word.char_list())

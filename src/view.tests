@@ -1,30 +1,19 @@
 // A Session runs the view with no terminal.
-import json
-import ./collection { Find }
 import ./keys {
   backspace, break_through, browse, down, escape, hint, new_round, other_backspace, page_down,
   page_up, quit, start_retouch, up,
 }
 import ./referee { Referee }
+import ./samples { finds_of }
 import ./word_list
 
 const listed = "never odd or even seven eve step on no pets zebra"
 
 type Game { app: App, session: ui.Session }
 
-fn Game.new(required: Str, size: (Int, Int) = (80, 24)) -> Game {
-  words = word_list.parse(listed).words
-  Game { app: App.new(words, Phrase.parse(required), 1, []), session: ui.Session.new(size) }
-}
-
-// Each find is a sentence and its word, and the oldest comes first.
-fn Game.with_finds(required: Str, finds: [(Text, Text)]) -> Game {
-  saved = finds.map(((sentence, word)) => {
-    json.decode<Find>(`{"sentence":` + json.quote(sentence) + `,"word":` + json.quote(word) + "}")
-  })
-
-  app = App.new(word_list.parse(listed).words, Phrase.parse(required), 1, saved)
-  Game { app, session: ui.Session.new((80, 24)) }
+fn Game.new(required: Str, finds: [(Text, Text)] = [], size: (Int, Int) = (80, 24)) -> Game {
+  app = App.new(word_list.parse(listed).words, Phrase.parse(required), 1, finds_of(finds))
+  Game { app, session: ui.Session.new(size) }
 }
 
 fn Game.frame_after(edit self, keys: Str) -> Frame {
@@ -147,7 +136,7 @@ test "a new round asks before it throws away what's on the line" {
 }
 
 test "Enter on a find asks before it throws away what's on the line" {
-  var game = Game.with_finds("drawer", [("top spot", "spot")])
+  var game = Game.new("drawer", [("top spot", "spot")])
   typed = game.press("Reward a drawer")
   expect game.press("{browse}\r").contains("Give up this tunnel?")
   _ = game.press("n")
@@ -168,7 +157,7 @@ test "Ctrl-Q quits from every screen" {
 }
 
 test "a small screen still has the rock, the line and a suggestion" {
-  var game = Game.new("odd", (44, 14))
+  var game = Game.new("odd", size: (44, 14))
   screen = game.press("step\r")
   expect screen.contains("pets ◄") and screen.contains("Right crew ◄") and screen.contains("★ pets")
 }
@@ -233,7 +222,7 @@ test "at any length, the overview shows the whole sentence, or else both of its 
 
   // Both crews dig, or only the left one, or only the right one.
   keys = each("{word}\r{mirror}\r", "{word}\r\t", "\t{word}\r")
-  var game = Game.new("odd", (columns, rows))
+  var game = Game.new("odd", size: (columns, rows))
   while unicode.display_width(game.app.round.tunnel.start + game.app.round.tunnel.end)
       < 3 * columns {
     screen = game.press(keys)
@@ -305,7 +294,7 @@ test "whatever is pressed, on a screen of any size, the rules hold" (
   columns: u8,
   rows: u8,
 ) {
-  var game = Game.with_finds("odd", List.filled(each(0, 2), ("Noon", "noon")))
+  var game = Game.new("odd", List.filled(each(0, 2), ("Noon", "noon")))
   game.session = ui.Session.new((Int(columns), Int(rows) % 40))
   for keys in presses {
     _ = game.press(keys.text)
@@ -427,7 +416,7 @@ test "a crew is told the letters that it has to match next, as many as there's r
   // No two letters that are near each other are alike.
   dug = "abcdefghijklmnopqrstuvwxyz".repeat(2)[..size]
   owed = spell(dug.char_list().reversed())
-  var game = Game.new("odd", (columns, 24))
+  var game = Game.new("odd", size: (columns, 24))
   screen = game.press("{if is_left_behind { "\t" } else { "" }}{dug}\r")
   report =
     screen.lines().first_where(line => line.contains("Leftover rock")) else panic("it isn't shown")
@@ -442,7 +431,7 @@ test "a crew is told the letters that it has to match next, as many as there's r
 type Match { game: Game, judge: Referee, frame: Frame }
 
 fn Match.new(required: Str) -> Match {
-  var game = Game.new(required, paged_size)
+  var game = Game.new(required, size: paged_size)
   frame = game.frame_after("")
   Match { game, judge: Referee { list: listed.words().map(word => "{word}"), required }, frame }
 }
@@ -580,7 +569,7 @@ test "Down reaches each fitting word once, and Enter digs the one that's highlig
 
 test "the record and the counts are shown beside a long required word" {
   word = "a".repeat(each(1, 20, 45, 200))
-  var game = Game.with_finds(word, [(word, word)])
+  var game = Game.new(word, [(word, word)])
   screen = game.press("")
   expect screen.contains("Record: 1 ") and screen.contains("Collected: 1")
 }
@@ -597,7 +586,7 @@ test "the arrow and page keys move the highlight, and Tab puts it on the top fin
     finds.push(("Eve{"!".repeat(marks % 10)}{"?".repeat(marks / 10)}", "eve"))
   }
 
-  var game = Game.with_finds("odd", finds)
+  var game = Game.new("odd", finds)
   rows = finds.map(find => "1 {find.0} eve · 3 letters").reversed()
   best = "14 bronze Never odd or even odd · 14 letters"
 
@@ -613,7 +602,7 @@ test "the arrow and page keys move the highlight, and Tab puts it on the top fin
 }
 
 test "each time, the collection opens newest first, at the top" {
-  var game = Game.with_finds("odd", [("Never odd or even", "odd"), ("Eve", "eve"), ("Eve!", "eve")])
+  var game = Game.new("odd", [("Never odd or even", "odd"), ("Eve", "eve"), ("Eve!", "eve")])
   opened = game.frame_after(browse)
   expect opened.text().contains("newest first ─") and opened.text().contains("Tab best first")
   expect game.press("\t{down}{down}").contains("best first ─")
@@ -623,7 +612,7 @@ test "each time, the collection opens newest first, at the top" {
 
 test "a find's score and medal are shown beside a sentence of any length" {
   long = "Never odd or even. ".repeat(each(1, 4, 20, 200)).trim_end()
-  var game = Game.with_finds("odd", [("Eve", "eve"), (long, "odd"), ("Eve", "eve")])
+  var game = Game.new("odd", [("Eve", "eve"), (long, "odd"), ("Eve", "eve")])
   expect game.highlight_after(browse + down).starts_with("14 bronze Never odd or even.")
   expect game.highlight_after(down + up).starts_with("14 bronze Never odd or even.")
 }
@@ -631,7 +620,8 @@ test "a find's score and medal are shown beside a sentence of any length" {
 test "Enter on a find asks just when Ctrl-N would, and no changes nothing" {
   keys = each("", "ne", "never\rev", "noon\r\r", "eve\r", "eve\r\r", "eve\r\r{escape}")
   finds: List<(Text, Text)> = [("Noon", "noon"), ("Never odd or even", "odd"), ("Eye", "eye")]
-  var game = Game.with_finds("eve", finds), other = Game.with_finds("eve", finds)
+  var game = Game.new("eve", finds)
+  var other = Game.new("eve", finds)
   _ = other.press(keys)
   would_ask = other.press(new_round).contains("Give up")
   before = game.press(keys)
@@ -646,13 +636,13 @@ test "Enter on a find asks just when Ctrl-N would, and no changes nothing" {
     _ = game.press("{browse}\t{down}{down}\ry")
   }
 
-  var fresh = Game.with_finds("noon", finds)
+  var fresh = Game.new("noon", finds)
   expect game.press("") == fresh.press("")
   expect game.app.unsaved == unsaved and game.app.board == fresh.app.board
 }
 
 test "after no to a find's word, Ctrl-N still draws one" {
-  var game = Game.with_finds("odd", [("Noon", "noon")])
+  var game = Game.new("odd", [("Noon", "noon")])
   screen = game.press("step\r{browse}\rn{browse}{new_round}y")
   expect screen.contains("No leftover rock") and not screen.contains("noon")
 }
@@ -669,7 +659,7 @@ test "a word that was edited by hand can be played again, and won with" {
     ("\u{1100}\u{1161}\u{1100}", "\u{1100}\u{1161}\u{1100}"),
     ("\u{958}", "\u{958}"),
   )
-  var game = Game.with_finds("odd", [(sentence, word)])
+  var game = Game.new("odd", [(sentence, word)])
   expect game.press("{browse}\r").contains("Record: 1 ")
   expect game.press("{down}\r").contains("★ Breakthrough! It scores 1.")
 }
@@ -679,7 +669,7 @@ test "the collection's keys all fit" {
 }
 
 test "Ctrl-Q quits while a find's word is being asked about" {
-  var game = Game.with_finds("odd", [("Noon", "noon")])
+  var game = Game.new("odd", [("Noon", "noon")])
   _ = game.press("step\r{browse}\r{quit}")
   expect game.session.has_quit()
 }
@@ -693,7 +683,7 @@ fn tall_sentence() -> Text {
 test "every word of a tall find comes into view before the highlight leaves it" {
   (forward, back) = each((down, up), (page_down, page_up))
   tall = tall_sentence()
-  var game = Game.with_finds("odd", [("Eve", "eve"), (tall, "noon"), ("Eye", "eye")])
+  var game = Game.new("odd", [("Eve", "eve"), (tall, "noon"), ("Eye", "eye")])
   game.session = ui.Session.new(each((80, 24), (44, 14)))
   first_page = game.highlight_after(browse + down)
   var shown = copy first_page, seen = Set<Text>(), presses = 0
@@ -713,7 +703,7 @@ test "every word of a tall find comes into view before the highlight leaves it" 
 }
 
 test "a tall find stays put while a question is open, and fills a page that has grown" {
-  var game = Game.with_finds("odd", [(tall_sentence(), "noon")])
+  var game = Game.new("odd", [(tall_sentence(), "noon")])
   scrolled = game.press("step\r{browse}{page_down}")
   expect game.press("\r{down}{page_down}n") == scrolled
 
@@ -723,7 +713,7 @@ test "a tall find stays put while a question is open, and fills a page that has 
 }
 
 test "the page doesn't move while the highlight is on it" {
-  var game = Game.with_finds("odd", List.filled_by(50, at => ("Eve" + "!".repeat(at), "Eve")))
+  var game = Game.new("odd", List.filled_by(50, at => ("Eve" + "!".repeat(at), "Eve")))
   opened = game.press(browse)
   for key in [down, up] {
     for _ in 0..12 { expect game.press(key) == opened }
@@ -731,7 +721,7 @@ test "the page doesn't move while the highlight is on it" {
 }
 
 test "while a find is retouched, the collection's keys do nothing, and the cursor's keys work" {
-  var game = Game.with_finds("odd", [("Eve", "eve"), ("Noon", "noon"), ("Eye", "eye")])
+  var game = Game.new("odd", [("Eve", "eve"), ("Noon", "noon"), ("Eye", "eye")])
   opened = game.frame_after("{browse}{down}{start_retouch}!")
   expect game.frame_after(each(up, down, page_up, page_down, "\t", start_retouch, new_round)).runs()
     == opened.runs()
@@ -742,7 +732,7 @@ test "while a find is retouched, the collection's keys do nothing, and the curso
 }
 
 test "Esc and Ctrl-O drop a retouch" {
-  var game = Game.with_finds("odd", [("Eve", "eve"), ("Noon", "noon")])
+  var game = Game.new("odd", [("Eve", "eve"), ("Noon", "noon")])
   opened = game.frame_after(browse)
   _ = game.press("{start_retouch}!")
   expect game.frame_after(each(escape, browse.repeat(2)[..])).runs() == opened.runs()
@@ -751,13 +741,13 @@ test "Esc and Ctrl-O drop a retouch" {
 
 test "Enter on unchanged text closes the line, even if a dig would have tidied it" {
   (sentence, word) = each((" Step  on no pets", "pets"), ("\u{958}", "\u{958}"))
-  var game = Game.with_finds("odd", [(sentence, word)])
+  var game = Game.new("odd", [(sentence, word)])
   opened = game.press(browse)
   expect game.press("{start_retouch}\r") == opened
 }
 
 test "a tall find leaves room for its line, and a small screen for the reason" {
-  var game = Game.with_finds("odd", [(tall_sentence(), "noon")])
+  var game = Game.new("odd", [(tall_sentence(), "noon")])
   game.session = ui.Session.new(each((80, 24), (44, 14)))
   screen = game.press("{browse}{start_retouch}x\r")
   expect screen.contains("aaaéx") and screen.contains("same.") and screen.contains("Esc cancel")
@@ -767,7 +757,7 @@ test "at any width, a find wraps the same way whether or not it's highlighted" {
   sentence = each("Never odd or even. ", "上海自来水 水来自海上 odd-ddo 上海自来水 水来自海上 ")
     .repeat(3)
     .trim_end()
-  var game = Game.with_finds("odd", [(sentence, "odd"), ("Eve", "eve")])
+  var game = Game.new("odd", [(sentence, "odd"), ("Eve", "eve")])
   game.session = ui.Session.new((each(40..60), 24))
   plain = game.press(browse)
   expect game.press(down) == plain
