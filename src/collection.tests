@@ -2,13 +2,12 @@ import sim
 import system { FakeDisk }
 import tasks
 import unicode
-import ./samples { file_of, file_with_entries }
+import ./samples { dug, file_of, file_with_entries }
 
 with Fs, Disk, FileInfo, FileControl = FakeDisk.new()
 
 fn find_for(start: Str, required: Str) -> Find? {
-  dug = Tunnel.new().after(:left, Phrase.parse(start)) else panic("anything fits at first")
-  Find.of(dug, Phrase.parse(required))
+  Find.of(dug([(:left, start)]), Phrase.parse(required))
 }
 
 fn won(word: Str) -> Find { find_for(word, word) else panic("{word} is a palindrome") }

@@ -1,4 +1,5 @@
 import ./referee
+import ./samples { Mark, ascii_of, text_of }
 
 fn letters(text: Str) -> Text { spell(Phrase.parse(text).letters) }
 
@@ -56,22 +57,8 @@ test "a word has to stand by itself" {
   expect not has_word(each("", "start", "st ar", "rats"), star)
 }
 
-// The referee only reads ASCII, so it gets a stand-in for each of these.
-table Mark   | text: Str | in_ascii: Str {
-  a          | "a"       | "a"
-  big_a      | "A"       | "a"
-  accented   | "É"       | "e"
-  comma      | ","       | ","
-  dash       | "—"       | "-"
-  symbol     | "€"       | "$"
-  apostrophe | "'"       | "'"
-  curly      | "’"       | "'"
-  space      | " "       | " "
-}
-
 fn expect_words_as_the_referee_finds(marks: [Mark]) {
-  text = marks.map(mark => mark.text).join("")
-  in_ascii = marks.map(mark => mark.in_ascii).join("")
+  (text, in_ascii) = (text_of(marks), ascii_of(marks))
   for word in ["a", "é", "aa", "aé", "éa"] {
     expect has_word(text, word.char_list()) == referee.has_word(in_ascii, word.replace("é", "e"))
   }

@@ -1,6 +1,7 @@
+import ./samples { list_of }
+
 fn round_for(required: Str) -> Round {
-  words = word_list.parse("never odd or even eleven seven zebra n").words
-  Round.new(Frozen.of(WordList.new(words)), Phrase.parse(required))
+  Round.new(Frozen.of(list_of("never odd or even eleven seven zebra n")), Phrase.parse(required))
 }
 
 fn Round.dig_all(edit self, texts: [Str]) {

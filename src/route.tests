@@ -1,7 +1,6 @@
 import ./referee
+import ./samples { Letter, list_of, spelled }
 import ./tunnel { Tunnel }
-
-fn list_of(text: Str) -> WordList { WordList.new(word_list.parse(text).words) }
 
 // The sentence that the shortest route through this word makes, when it's really dug.
 fn solution(list: WordList, word: Phrase) -> Text? {
@@ -52,15 +51,14 @@ test "a poor list still gives a word" {
   expect draw_word(list_of("zebra"), edit rng).text == "zebra"
 }
 
-type Letter = a | b | c
 type FewWords = List<(Letter, List<Letter>)> where 1 <= it.size <= 5
 
-fn spelled(words: FewWords) -> Text {
-  words.map(((first, rest)) => first.name + rest.map(letter => letter.name).join("")).join(" ")
+fn list_of_few(words: FewWords) -> WordList {
+  list_of(words.map(((first, rest)) => first.name + spelled(rest)).join(" "))
 }
 
 test "a route is as short as the best that trying every sentence finds" (words: FewWords) {
-  list = list_of(spelled(words))
+  list = list_of_few(words)
   word = list.words[0]
   found = solution(list, word).map(sentence => sentence.words().count())
 
@@ -104,8 +102,8 @@ test "from any rock, a route fits, breaks through and is as short as a plain sea
   letters: List<Letter>,
   ahead: Crew,
 ) {
-  list = list_of(spelled(words))
-  var rock = Rock { ahead, letters: letters.map(letter => letter.name).join("").char_list() }
+  list = list_of_few(words)
+  var rock = Rock { ahead, letters: spelled(letters).char_list() }
   moves = shortest(list, rock, none)
   expect moves?.size == plain_words_to_break(list, rock)
   found = moves else return

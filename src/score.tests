@@ -1,4 +1,5 @@
 import ./referee
+import ./samples { Mark, ascii_of, text_of }
 import ./word_list
 
 fn lexicon_of(list: Str) -> Lexicon { Lexicon.new(word_list.parse(list).words) }
@@ -59,23 +60,10 @@ test medal {
   999 => :gold
 }
 
-// The referee only reads ASCII, so it gets a stand-in for each of these.
-table Mark   | text: Str | in_ascii: Str {
-  a          | "a"       | "a"
-  big_a      | "A"       | "a"
-  accented   | "É"       | "e"
-  space      | " "       | " "
-  dash       | "—"       | "-"
-  symbol     | "€"       | "$"
-  apostrophe | "'"       | "'"
-  curly      | "’"       | "'"
-}
-
 const small_list = "a aé éa é-é aéa"
 
 fn expect_card_as_the_referees(lexicon: Lexicon, marks: [Mark]) {
-  text = marks.map(mark => mark.text).join("")
-  in_ascii = marks.map(mark => mark.in_ascii).join("")
+  (text, in_ascii) = (text_of(marks), ascii_of(marks))
   list = small_list.words().map(word => word.replace("é", "e"))
   for required in ["a", "aa"] {
     found = earnings(lexicon, text, letters_in(required)).map(earning => {
@@ -104,7 +92,7 @@ test "every short sentence scores as the referee says" {
 test "writing words backward earns a point a word at most, even if they're all listed" (
   marks: List<Mark>,
 ) {
-  half = marks.map(mark => if mark is :dash | :symbol { " " } else { mark.text }).join("")
+  half = marks.map(mark => if mark is :comma | :dash | :symbol { " " } else { mark.text }).join("")
   sentence = "{half} {phrase.spell(half.char_list().reversed())}"
   expect earnings(lexicon_of(sentence), sentence, ['a']).all(earning => earning.points == 1)
 }

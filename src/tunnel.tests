@@ -1,11 +1,4 @@
-fn dug(moves: [(Crew, Str)]) -> Tunnel {
-  var tunnel = Tunnel.new()
-  for (crew, text) in moves {
-    tunnel = tunnel.after(crew, Phrase.parse(text)) else panic("{text} doesn't fit")
-  }
-
-  tunnel
-}
+import ./samples { dug }
 
 fn leftover(tunnel: Tunnel) -> Text {
   "{tunnel.rock.behind()} owes {phrase.spell(tunnel.rock.letters)}"

@@ -1,6 +1,5 @@
 import ./rock { Rock }
-
-fn list_of(text: Str) -> WordList { WordList.new(parse(text).words) }
+import ./samples { Letter, list_of, spelled }
 
 fn matches(list: WordList, crew: Crew, letters: Str) -> Text {
   list.matching(crew, letters.char_list()).map(at => list.words[at].text).join(" ")
@@ -26,10 +25,6 @@ test "a match may be shorter than the rock, as long, or longer" {
   expect matches(list, :right, "star") == "rats brats"
   expect matches(list, :right, "xyz") == ""
 }
-
-type Letter = a | b | c
-
-fn spelled(letters: [Letter]) -> Text { letters.map(letter => letter.name).join("") }
 
 test "the index finds the same words as trying each one" (
   words: List<List<Letter>>,
