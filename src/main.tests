@@ -1,4 +1,5 @@
-// These tests run the real main on a simulated machine.
+// Runs the real main on a simulated machine. These are the helpers for that, and the tests of
+// starting and stopping. The other tests of the whole game are in whole_game/, by subject.
 import tasks
 import unix { SignalKind }
 import extra/tui
@@ -9,13 +10,17 @@ import ./keys {
   backspace, break_through, browse, clear_line, down, escape, hint, interrupt, new_round, page_down,
   page_up, quit, start_retouch,
 }
-import ./samples { file_of, finds_in }
+import ./samples { dug, file_of, finds_in }
 
-const is_kept = "It's in your collection."
-const is_retouched = "You've retouched it in your collection."
-const is_gone = "It's no longer in your collection."
+// What the finished screen says of a win that was saved.
+pub const is_kept = "It's in your collection."
+pub const is_retouched = "You've retouched it in your collection."
+pub const is_gone = "It's no longer in your collection."
 
-fn with_game(scene: fn()) {
+// "live evil" wins this round.
+pub const evil_round = "--words words --word evil"
+
+pub fn with_game(scene: fn()) {
   scenarios.run(
     main,
     autostart: false,
@@ -24,24 +29,68 @@ fn with_game(scene: fn()) {
   )
 }
 
-fn frame(game: HostProcess) -> tui.Frame {
+pub fn start(arguments: Str) -> HostProcess {
+  game = start_command("{arguments} --data data", has_terminal: true)
+  expect becomes_true(1s, () => screen(game).contains("Required word"))
+  game
+}
+
+pub fn frame(game: HostProcess) -> tui.Frame {
   var pane = tui.Pane.new(80, 24, 0)
   _ = pane.push(game.terminal_output().bytes)
   pane.frame(0)
 }
 
-fn screen(game: HostProcess) -> Text { frame(game).text() }
+pub fn screen(game: HostProcess) -> Text { frame(game).text() }
 
 // Types the keys, and waits for the screen to show the text.
-fn press(game: HostProcess, keys: Str, expected: Str) {
+pub fn press(game: HostProcess, keys: Str, expected: Str) {
   game.type_text(keys)
   expect becomes_true(1s, () => screen(game).contains(expected))
 }
 
-fn start(arguments: Str) -> HostProcess {
-  game = start_command("{arguments} --data data", has_terminal: true)
-  expect becomes_true(1s, () => screen(game).contains("Required word"))
-  game
+// The collection's rows, with single spaces.
+pub fn find_rows(game: HostProcess) -> List<Text> {
+  screen(game)
+    .lines()
+    .filter(line => line.contains("letters"))
+    .map(line => line.replace("│", "").words().list().join(" "))
+}
+
+pub const collection_file = "data/collection.json"
+
+pub fn write_collection(contents: Str) { write_file(collection_file, contents) }
+
+pub fn read_collection() -> Text? { read_file(collection_file) }
+
+pub fn write_finds(finds: [(Text, Text)]) { write_collection(file_of(finds)) }
+
+pub fn saved_sentences() -> List<Text> {
+  saved = read_collection() else return []
+  finds_in(saved).map(find => find.sentence)
+}
+
+pub const bare_spot = ("top spot", "spot")
+pub const loud_spot = ("Top spot!", "spot")
+pub const noon = ("noon", "noon")
+
+pub const bare_finds = file_of([
+  ("top spot", "spot"),
+  ("murder for a jar of redrum", "jar"),
+  ("madam im adam", "Adam"),
+  ("Top spot!", "spot"),
+])
+
+pub fn start_with_bare_finds(arguments: Str = "") -> HostProcess {
+  write_collection(bare_finds)
+  start(arguments)
+}
+
+pub fn is_line_open(game: HostProcess) -> Bool { screen(game).contains("Retouch ►") }
+
+pub fn expect_refusal(arguments: Str, exit_code: Int, reason: Str) {
+  outcome = run_command("{arguments} --data data")
+  expect outcome.exit_code == exit_code and outcome.stderr.contains(reason)
 }
 
 test "a loaded list takes the place of the built-in one" with scenarios {
@@ -70,21 +119,6 @@ test "a seed repeats the required word" with scenarios {
   with_game(() => expect screen(start("--seed 7")) == screen(start("--seed 7")))
 }
 
-const evil_round = "--words words --word evil"
-
-const collection_file = "data/collection.json"
-
-fn write_collection(contents: Str) { write_file(collection_file, contents) }
-
-fn read_collection() -> Text? { read_file(collection_file) }
-
-fn write_finds(finds: [(Text, Text)]) { write_collection(file_of(finds)) }
-
-fn saved_sentences() -> List<Text> {
-  saved = read_collection() else return []
-  finds_in(saved).map(find => find.sentence)
-}
-
 test "a win is in the collection of the next game, even after a kill" with scenarios {
   with_game(() => {
     first = start(evil_round)
@@ -97,111 +131,6 @@ test "a win is in the collection of the next game, even after a kill" with scena
   })
 }
 
-test "a required word that follows a dash gets its ✓, and wins" with scenarios {
-  sentence = "A man, a plan, a canal{each("—", "-")}Panama!"
-  with_game(() => {
-    game = start("--word Panama")
-    press(game, "{sentence}\r", "Panama ✓")
-    press(game, hint, "You're there.")
-    press(game, break_through, is_kept)
-    expect saved_sentences() == [sentence]
-    expect screen(start("--word Panama")).contains("Collected: 1")
-  })
-}
-
-test "a win is offered with its score, and finished with its medal and its words" with scenarios {
-  with_game(() => {
-    game = start("--word Panama")
-    expect not screen(game).contains("Record")
-    press(game, "A man, a plan, a canal—Panama!\r", "It scores 19.")
-    press(game, break_through, is_kept)
-    expect screen(game).contains("Score: 19 bronze   New record!")
-    expect screen(game).contains(" a 1   man 3   plan 4   canal 5   Panama 6\n")
-    expect screen(start("--word PANAMA")).contains("Record: 19 ")
-    expect not screen(start("--word canal")).contains("Record")
-  })
-}
-
-test "a win that scores 0 is collected, and is its word's record until it's beaten" with scenarios {
-  with_game(() => {
-    first = start("--word cider")
-    press(first, "cider redic\r{break_through}", is_kept)
-    expect screen(first).contains("Score: 0\n")
-    expect screen(first).contains(" cider 0   redic 0 (not listed)\n")
-
-    second = start("--word cider")
-    expect screen(second).contains("Record: 0 ")
-    press(second, "red I cider\r{break_through}", is_kept)
-    expect screen(second).contains("Score: 9   New record!\n")
-    press(second, escape, "Record: 9 ")
-  })
-}
-
-test "a sentence that lacks the word has a score too, and isn't saved" with scenarios {
-  (sentence, points, medal, words) = each(
-    ("Step on no pets", 4, "", "step 1   on 1   no 1   pets 1\n"),
-    ("Step on no pets, step on no pets", 4, "", "step 1   on 1   no 1   pets 1\n"),
-    ("Top, top spot, pot", 8, "", "top 3   spot 4   pot 1\n"),
-    ("notes set on", 10, " bronze", "notes 5   set 3   on 2\n"),
-    ("Madam, I'm Adam", 11, " bronze", "madam 5   I'm 2   Adam 4\n"),
-    (
-      "Eva, can I see bees in a cave?",
-      14,
-      " bronze",
-      "Eva 3   can 3   I 1   see 0   bees 0 (not listed)   in 2   a 1   cave 4\n",
-    ),
-    ("Never odd or even. Murder for a jar of red rum? Never odd or even.", 35, " gold", "rum 3\n"),
-  )
-  with_game(() => {
-    game = start("--word drawer")
-    press(game, "{sentence}\r", "scores {points}, but won't be saved without “drawer”.")
-    press(game, break_through, "It lacks “drawer”")
-    expect screen(game).contains("Score: {points}{medal}\n") and screen(game).contains(words)
-    game.type_text(quit)
-    expect game.wait_for_exit(1s) == 0 and read_collection() is none
-  })
-}
-
-test "scores go by a loaded list" with scenarios {
-  (sentence, points, words) =
-    each(("Oy, oy, yo-yo", 6, " oy 2   yo-yo 4\n"), ("Oy,oy—yo-yo", 2, " oy 1   yo 1\n"))
-  with_game(() => {
-    write_file("toys", "oy yo yo-yo")
-    game = start("--words toys --word oy")
-    press(game, "{sentence}\r{break_through}", "Score: {points}")
-    expect screen(game).contains(words)
-  })
-}
-
-test "a word that punctuation sets apart is saved" with scenarios {
-  (sentence, word) = each(
-    ("Reward,a,drawer", "drawer"),
-    ("Live...evil", "live"),
-    ("Oy,oy—yo-yo!", "yo-yo"),
-    ("Dog's god", "god"),
-  )
-  with_game(() => {
-    game = start("--words words --word {word}")
-    press(game, "{sentence}\r{break_through}", is_kept)
-    expect saved_sentences() == [sentence]
-  })
-}
-
-test "a word that isn't set apart, or has a space in it, isn't saved" with scenarios {
-  (sentence, word) = each(
-    ("Dog's god", "dog"),
-    ("Dog’s god", "dog"),
-    ("Reward,a,drawer", "raw"),
-    ("Oy, oy, yo yo", "yo-yo"),
-  )
-  with_game(() => {
-    game = start("--words words --word {word}")
-    press(game, "{sentence}\r{break_through}", "It lacks “{word}”")
-    game.type_text(quit)
-    expect game.wait_for_exit(1s) == 0 and read_collection() is none
-  })
-}
-
 test "a collection whose words have punctuation inside them opens, and grows" with scenarios {
   with_game(() => {
     write_finds([("Reward a dra,wer", "drawer"), ("We'll, Lew", "well")])
@@ -210,14 +139,6 @@ test "a collection whose words have punctuation inside them opens, and grows" wi
     press(game, "Reward,a,drawer\r{break_through}", "Collected: 3")
     expect saved_sentences() == ["Reward a dra,wer", "We'll, Lew", "Reward,a,drawer"]
   })
-}
-
-// The collection's rows, with single spaces.
-fn find_rows(game: HostProcess) -> List<Text> {
-  screen(game)
-    .lines()
-    .filter(line => line.contains("letters"))
-    .map(line => line.replace("│", "").words().list().join(" "))
 }
 
 fn find_scores(game: HostProcess) -> List<Int> {
@@ -374,86 +295,6 @@ test "two games that win at once both keep their finds" with scenarios {
   })
 }
 
-test "a new record has to beat what another game has saved meanwhile" with scenarios {
-  (sentence, points) = each(("Top spot", 7), ("Top, top spot, pot", 8), ("Top top spot pot", 8))
-  with_game(() => {
-    (first, second) = (start("--word spot"), start("--word Spot"))
-    press(first, "Top, top spot, pot\r{break_through}", "Score: 8   New record!")
-    press(second, "{sentence}\r{break_through}", is_kept)
-    expect screen(second).contains("Score: {points}\n") and saved_sentences().last() == sentence
-    press(second, escape, "Leftover rock")
-    expect screen(second).contains("Record: 8 ")
-  })
-}
-
-test "of two games that win with the same score at once, just one sets the record" with scenarios {
-  with_game(() => {
-    games = [start("--word spot"), start("--word spot")]
-    games[0].type_text("Top spot\r\r")
-    games[1].type_text("Top spot{each("", "!")}\r\r")
-    for game in games { press(game, "", is_kept) }
-    expect games.count(game => screen(game).contains("New record")) == 1
-  })
-}
-
-test "a new record has to beat a win that's saved along with it" with scenarios {
-  (first, second, record, score_line) = each(
-    ("Top, top spot, pot", "Top spot", 8, "Score: 7\n"),
-    ("Top spot", "Top, top spot, pot", 8, "Score: 8   New record!\n"),
-    ("Top spot", "Top spot!", 7, "Score: 7\n"),
-  )
-  is_disk_full = each(false, true)
-  with_game(() => {
-    game = start("--word spot")
-    if is_disk_full {
-      main_host().edit_disk(disk => disk.free_bytes = 0)
-    } else {
-      write_collection("\{")
-    }
-
-    press(game, "{first}\r\r", "Not saved")
-    main_host().edit_disk(disk => {
-      disk.free_bytes = 1 << 20
-      _ = disk.files.swap_remove(collection_file)
-    })
-
-    press(game, "{escape}{backspace}{escape}{second}\r\r", "Collected: 2")
-    expect screen(game).contains(score_line) and screen(game).contains("Record: {record} ")
-    expect saved_sentences() == [first, second]
-  })
-}
-
-test "a better find for another word doesn't stand in a record's way" with scenarios {
-  with_game(() => {
-    write_finds([("Top, top spot, pot", "top")])
-    press(start("--word spot"), "Top spot\r\r", "Score: 7   New record!")
-  })
-}
-
-test "a record is new until the player leaves its screen, and not a second time" with scenarios {
-  with_game(() => {
-    game = start("--word spot")
-    press(game, "Top spot\r\r", "New record")
-    press(game, browse, "Your collection")
-    press(game, escape, "New record")
-    press(game, escape, "Leftover rock")
-    press(game, "\r", is_kept)
-    expect not screen(game).contains("New record")
-  })
-}
-
-test "a sentence that lacks the word is no record, after one that was or as one is saved"
-    with scenarios {
-  is_saved_first = each(true, false)
-  with_game(() => {
-    game = start("--word spot")
-    press(game, "Top spot\r\r", if is_saved_first { "New record" } else { "" })
-    press(game, "{escape}{backspace}{escape}notes set on\r\r", "It lacks")
-    press(game, "", "Collected: 1")
-    expect screen(game).contains("Score: 10 bronze\n")
-  })
-}
-
 test "a save that fails can be tried again" with scenarios {
   with_game(() => {
     game = start(evil_round)
@@ -462,21 +303,6 @@ test "a save that fails can be tried again" with scenarios {
     main_host().edit_disk(disk => disk.free_bytes = 1 << 20)
     press(game, "\r", is_kept)
     expect saved_sentences() == ["live evil"]
-  })
-}
-
-test "a sentence that isn't saved sets no record" with scenarios {
-  with_game(() => {
-    game = start("--word spot")
-    main_host().edit_disk(disk => disk.free_bytes = 0)
-    press(game, "Top spot\r\r", "Not saved")
-    expect screen(game).contains("Score: 7\n") and not screen(game).contains("ecord")
-    press(game, escape, "Leftover rock")
-    expect not screen(game).contains("ecord")
-
-    press(game, "\r", "Not saved")
-    main_host().edit_disk(disk => disk.free_bytes = 1 << 20)
-    press(game, "\r", "Score: 7   New record!")
   })
 }
 
@@ -504,14 +330,6 @@ test "breaking through again doesn't make a second unsaved find" with scenarios 
   })
 }
 
-test "a sentence is collected once, however its required word was spelled" with scenarios {
-  with_game(() => {
-    press(start(evil_round), "live\revil\r\r", is_kept)
-    press(start("--words words --word Evil"), "live\revil\r\r", is_kept)
-    expect saved_sentences() == ["live evil"]
-  })
-}
-
 test "a find that's still unsaved is saved when a signal stops the game" with scenarios {
   signal = each(SignalKind.term, :hup)
   with_game(() => {
@@ -533,15 +351,6 @@ test "the next win also saves a find whose save failed" with scenarios {
     press(game, escape, "No leftover rock")
     press(game, "a\r\r", is_kept)
     expect saved_sentences() == ["live evil", "live a evil"]
-  })
-}
-
-test "a breakthrough without the required word saves nothing" with scenarios {
-  with_game(() => {
-    game = start(evil_round)
-    press(game, "lived\rdevil\r\r", "It lacks “evil”")
-    game.type_text(quit)
-    expect game.wait_for_exit(1s) == 0 and read_collection() is none
   })
 }
 
@@ -613,11 +422,6 @@ test "a save that meets a damaged find names the file, and at exit says what to 
   })
 }
 
-fn expect_refusal(arguments: Str, exit_code: Int, reason: Str) {
-  outcome = run_command("{arguments} --data data")
-  expect outcome.exit_code == exit_code and outcome.stderr.contains(reason)
-}
-
 test "it says why it can't start" with scenarios {
   with_game(() => {
     expect_refusal("--words missing", 2, "can't read the word list")
@@ -642,18 +446,6 @@ test "the keys that are shown reach the start, the middle and the end of a tall 
   })
 }
 
-const bare_finds = file_of([
-  ("top spot", "spot"),
-  ("murder for a jar of redrum", "jar"),
-  ("madam im adam", "Adam"),
-  ("Top spot!", "spot"),
-])
-
-fn start_with_bare_finds(arguments: Str = "") -> HostProcess {
-  write_collection(bare_finds)
-  start(arguments)
-}
-
 // Opens the collection, and a line for "top spot".
 fn start_retouching() -> HostProcess {
   game = start_with_bare_finds()
@@ -664,8 +456,6 @@ fn start_retouching() -> HostProcess {
 fn highlighted(game: HostProcess) -> Text {
   ui.highlighted_text(frame(game)).words().list().join(" ")
 }
-
-fn is_line_open(game: HostProcess) -> Bool { screen(game).contains("Retouch ►") }
 
 test "a retouch takes its find's place, and is there after a kill" with scenarios {
   with_game(() => {
@@ -878,10 +668,6 @@ test "a retouch neither repeats nor saves a win that's waiting" with scenarios {
     expect saved_sentences()[3..] == ["Top spot!!!", "Top spot!!"]
   })
 }
-
-const bare_spot = ("top spot", "spot")
-const loud_spot = ("Top spot!", "spot")
-const noon = ("noon", "noon")
 
 test "a retouch can't repeat a find that has moved to its place" with scenarios {
   with_game(() => {
