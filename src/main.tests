@@ -1,14 +1,13 @@
 // Runs the real main on a simulated machine. These are the helpers for that, and the tests of
 // starting and stopping. The other tests of the whole game are in whole_game/, by subject.
 import tasks
-import unix { SignalKind }
 import extra/tui
 import server/scenarios {
   HostProcess, becomes_true, main_host, read_file, run_command, start_command, write_file,
 }
 import ./keys {
-  backspace, break_through, browse, clear_line, down, escape, hint, interrupt, new_round, page_down,
-  page_up, quit, start_retouch,
+  backspace, break_through, browse, clear_line, down, escape, hint, interrupt, page_down, page_up,
+  quit, start_retouch,
 }
 import ./samples { dug, file_of, finds_in }
 
@@ -119,28 +118,6 @@ test "a seed repeats the required word" with scenarios {
   with_game(() => expect screen(start("--seed 7")) == screen(start("--seed 7")))
 }
 
-test "a win is in the collection of the next game, even after a kill" with scenarios {
-  with_game(() => {
-    first = start(evil_round)
-    press(first, "Live\revil!\r\r", is_kept)
-    first.signal(:kill)
-
-    second = start(evil_round)
-    expect screen(second).contains("Collected: 1")
-    press(second, browse, "Live evil!   evil · 8 letters")
-  })
-}
-
-test "a collection whose words have punctuation inside them opens, and grows" with scenarios {
-  with_game(() => {
-    write_finds([("Reward a dra,wer", "drawer"), ("We'll, Lew", "well")])
-    game = start("--words words --word drawer")
-    expect screen(game).contains("Collected: 2")
-    press(game, "Reward,a,drawer\r{break_through}", "Collected: 3")
-    expect saved_sentences() == ["Reward a dra,wer", "We'll, Lew", "Reward,a,drawer"]
-  })
-}
-
 fn find_scores(game: HostProcess) -> List<Int> {
   find_rows(game).filter_map(row => row.cut(' ').0.to_int())
 }
@@ -235,137 +212,6 @@ test "a word that the list lacks joins it for hints, and only counts for its own
   })
 }
 
-test "a win is saved if the player quits in the same instant" with scenarios {
-  key = each(quit, interrupt)
-  with_game(() => {
-    game = start(evil_round)
-    game.type_text("live\revil\r\r{key}")
-    expect game.wait_for_exit(1s) is not none and saved_sentences() == ["live evil"]
-  })
-}
-
-test "a win is in the collection for keys that are typed in the same instant" with scenarios {
-  with_game(() => {
-    game = start_with_bare_finds("--word noon")
-    press(game, "Noon\r\r{browse}{start_retouch}", "Retouch ► Noon\n")
-    press(game, "?\r", "Noon?   noon")
-    expect saved_sentences()[3..] == ["Top spot!", "Noon?"]
-  })
-}
-
-table LaterKeys | keys: List<Text> {
-  restart       | [new_round]
-  play_again    | [browse, "\r"]
-  retouch_top   | [browse, start_retouch, "!", "\r"]
-  win_again     | [escape, "a", "\r", "\r"]
-  press_enter   | ["\r"]
-  press_escape  | [escape]
-  press_hint    | [hint]
-  press_browse  | [browse]
-}
-
-type FewLaterKeys = List<LaterKeys> where it.size <= 4
-
-// The screen and the saved sentences after a win and these keys.
-fn outcome_after_win(bursts: [Text]) -> (Text, List<Text>) {
-  game = start_with_bare_finds("{evil_round} --seed 1")
-  game.type_text("live\revil\r")
-  for burst in bursts {
-    game.type_text(burst)
-    _ = tasks.sleep(200ms)
-  }
-
-  (screen(game), saved_sentences())
-}
-
-test "keys that are typed ahead of a win's save do just what they'd do one at a time" (
-  later: FewLaterKeys,
-) with scenarios {
-  keys = [break_through] + later.flat_map(each_one => each_one.keys)
-  with_game(() => expect outcome_after_win([keys.join("")]) == outcome_after_win(keys))
-}
-
-test "two games that win at once both keep their finds" with scenarios {
-  with_game(() => {
-    games = [start(evil_round), start(evil_round)]
-    games[0].type_text("live\revil\r\r{quit}")
-    games[1].type_text("evil\rlive\r\r{quit}")
-    expect games.all(game => game.wait_for_exit(5s) == 0)
-    expect saved_sentences().sorted() == ["evil live", "live evil"]
-  })
-}
-
-test "a save that fails can be tried again" with scenarios {
-  with_game(() => {
-    game = start(evil_round)
-    main_host().edit_disk(disk => disk.free_bytes = 0)
-    press(game, "live\revil\r\r", "Not saved")
-    main_host().edit_disk(disk => disk.free_bytes = 1 << 20)
-    press(game, "\r", is_kept)
-    expect saved_sentences() == ["live evil"]
-  })
-}
-
-test "a find that can't be saved is printed at the end" with scenarios {
-  with_game(() => {
-    game = start(evil_round)
-    main_host().edit_disk(disk => disk.free_bytes = 0)
-    press(game, "live\revil\r\r", "Not saved")
-    press(game, new_round, "Unsaved: 1")
-    game.type_text(quit)
-    expect game.wait_for_exit(1s) == 1 and screen(game).contains("live evil")
-  })
-}
-
-test "breaking through again doesn't make a second unsaved find" with scenarios {
-  with_game(() => {
-    game = start(evil_round)
-    main_host().edit_disk(disk => disk.free_bytes = 0)
-    press(game, "live\revil\r\r", "Not saved")
-    press(game, escape, "No leftover rock")
-    press(game, "\r", "Not saved")
-    expect screen(game).contains("Unsaved: 1")
-    game.type_text(quit)
-    expect game.wait_for_exit(1s) == 1 and screen(game).count("live evil") == 1
-  })
-}
-
-test "a find that's still unsaved is saved when a signal stops the game" with scenarios {
-  signal = each(SignalKind.term, :hup)
-  with_game(() => {
-    game = start(evil_round)
-    main_host().edit_disk(disk => disk.free_bytes = 0)
-    press(game, "live\revil\r\r", "Not saved")
-    main_host().edit_disk(disk => disk.free_bytes = 1 << 20)
-    game.signal(signal)
-    expect game.wait_for_exit(10s) == 128 + signal.number and saved_sentences() == ["live evil"]
-  })
-}
-
-test "the next win also saves a find whose save failed" with scenarios {
-  with_game(() => {
-    game = start(evil_round)
-    main_host().edit_disk(disk => disk.free_bytes = 0)
-    press(game, "live\revil\r\r", "Not saved")
-    main_host().edit_disk(disk => disk.free_bytes = 1 << 20)
-    press(game, escape, "No leftover rock")
-    press(game, "a\r\r", is_kept)
-    expect saved_sentences() == ["live evil", "live a evil"]
-  })
-}
-
-test "a collection that's damaged during a game is left alone" with scenarios {
-  with_game(() => {
-    game = start(evil_round)
-    write_collection("oops")
-    press(game, "live\revil\r\r", "Not saved")
-    game.type_text(quit)
-    expect game.wait_for_exit(1s) == 1 and screen(game).contains("live evil")
-    expect screen(game).contains("collection.json")
-    expect read_collection() == "oops"
-  })
-}
-
 test "without --data, the collection is in the user's data folder" with scenarios {
   (variables, folder) = each(
     ("HOME=/me XDG_DATA_HOME=/shelf", "/shelf/tunnels"),
@@ -376,49 +222,6 @@ test "without --data, the collection is in the user's data folder" with scenario
     press(game, "", "Required word")
     press(game, "noon\r\r", is_kept)
     expect read_file("{folder}/collection.json") is not none
-  })
-}
-
-test "a damaged collection stops the game from starting, and is left alone" with scenarios {
-  damaged = each("oops", file_of([("noon", "zebra")]))
-  with_game(() => {
-    write_collection(damaged)
-    expect_refusal("--words words", 2, "can't read collection.json")
-    expect read_collection() == damaged
-  })
-}
-
-const second_find_slipped = file_of([("Reward a drawer.", "drawer"), ("Step on no pet", "step")])
-
-const what_slipped =
-  "collection.json in data: find 2, “Step on no pet”, doesn't read the same both ways"
-
-test "a damaged collection's message says which find to mend, and why" with scenarios {
-  (damaged, message) = each(
-    (second_find_slipped[..], what_slipped),
-    (
-      file_of([("Reward a drawer.", "pets")]),
-      "collection.json in data: find 1, “Reward a drawer.”, lacks “pets”",
-    ),
-  )
-  with_game(() => {
-    write_collection(damaged)
-    expect_refusal("--words words", 2, message)
-    expect read_collection() == damaged
-  })
-}
-
-test "a save that meets a damaged find names the file, and at exit says what to mend"
-    with scenarios {
-  with_game(() => {
-    game = start("--words words --word drawer")
-    write_collection(second_find_slipped)
-    press(game, "Reward a drawer!\r{break_through}", "Not saved")
-    expect screen(game).contains("collection.json")
-    game.type_text(quit)
-    expect game.wait_for_exit(1s) == 1 and screen(game).contains("Reward a drawer!")
-    expect game.terminal_output().contains(what_slipped)
-    expect read_collection() == second_find_slipped
   })
 }
 
