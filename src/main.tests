@@ -1,15 +1,11 @@
 // Runs the real main on a simulated machine. These are the helpers for that, and the tests of
 // starting and stopping. The other tests of the whole game are in whole_game/, by subject.
-import tasks
 import extra/tui
 import server/scenarios {
   HostProcess, becomes_true, main_host, read_file, run_command, start_command, write_file,
 }
-import ./keys {
-  backspace, break_through, browse, clear_line, down, escape, hint, interrupt, page_down, page_up,
-  quit, start_retouch,
-}
-import ./samples { dug, file_of, finds_in }
+import ./keys { backspace, browse, clear_line, down, escape, interrupt, quit, start_retouch }
+import ./samples { file_of, finds_in }
 
 // What the finished screen says of a win that was saved.
 pub const is_kept = "It's in your collection."
@@ -118,100 +114,6 @@ test "a seed repeats the required word" with scenarios {
   with_game(() => expect screen(start("--seed 7")) == screen(start("--seed 7")))
 }
 
-fn find_scores(game: HostProcess) -> List<Int> {
-  find_rows(game).filter_map(row => row.cut(' ').0.to_int())
-}
-
-test "the collection page lists every find, with the newest first" with scenarios {
-  with_game(() => {
-    write_finds([("Noon!", "noon")])
-    game = start(evil_round)
-    press(game, "live\revil\r\r", "Collected: 2")
-    press(game, browse, "Your collection")
-    expect find_rows(game) == ["2 live evil evil · 8 letters", "1 Noon! noon · 4 letters"]
-  })
-}
-
-const four_finds = file_of([
-  ("Top spot", "spot"),
-  ("Murder for a jar of red rum", "jar"),
-  ("we I view", "view"),
-  ("Step on no pets", "pets"),
-])
-
-test "old finds have scores by the list in use, and sorting them leaves the file alone"
-    with scenarios {
-  with_game(() => {
-    write_collection(four_finds)
-    game = start("")
-    press(game, browse, "Your collection, newest first")
-    newest_first = find_rows(game)
-    expect newest_first == [
-      "4 Step on no pets pets · 12 letters",
-      "7 we I view view · 7 letters",
-      "21 silver Murder for a jar of red rum jar · 21 letters",
-      "7 Top spot spot · 7 letters",
-    ]
-    press(game, "\t", "Your collection, best first")
-    expect find_rows(game) == [2, 1, 3, 0].map(row => newest_first[row])
-
-    write_file("one", "top")
-    other = start("--words one")
-    press(other, browse, "Your collection")
-    expect find_scores(other) == [0, 0, 0, 7]
-
-    for each_game in [game, other] {
-      each_game.type_text(quit)
-      expect each_game.wait_for_exit(1s) == 0
-    }
-
-    expect read_collection() == four_finds
-  })
-}
-
-test "a find's word can be played again, once the player has agreed to drop the tunnel"
-    with scenarios {
-  with_game(() => {
-    write_collection(four_finds)
-    game = start("--word drawer")
-    press(game, "Reward\r{browse}\t\r", "Give up this tunnel?")
-    press(game, "n", "Your collection, best first")
-    press(game, escape, " Reward ► ")
-    press(game, "{browse}\t\r", "Give up this tunnel?")
-    press(game, "y", "Required word: jar  Record: 21 ")
-    expect screen(game).contains("No leftover rock") and not screen(game).contains("Reward")
-    expect read_collection() == four_finds
-
-    press(game, "Murder for a jar of red rum!\r{break_through}", "Collected: 5")
-    expect screen(game).contains("Score: 21 silver\n") and saved_sentences().size == 5
-    press(game, "{browse}\r", "No leftover rock")
-    expect screen(game).contains("Required word: jar ")
-  })
-}
-
-test "a word that the list lacks joins it for hints, and only counts for its own finds"
-    with scenarios {
-  with_game(() => {
-    write_finds([("Lonely Tylenol", "Tylenol"), ("Lonely Tylenol", "lonely")])
-    game = start("--word drawer")
-    press(game, browse, "Your collection")
-    expect find_scores(game) == [0, 13]
-    press(game, "{down}\r", "Required word: Tylenol  Record: 13 ")
-    suggestions = screen(game).lines().first_where(line => line.starts_with("│"))
-    expect suggestions is some(row) and row.starts_with("│ × Tylenol ")
-    press(game, hint, "You can win in 2 words.")
-    press(game, "\r{hint}\r", "★ Breakthrough! It scores 13.")
-
-    for each_game in [game, start("--word Tylenol")] {
-      press(each_game, browse, "Your collection")
-      expect find_scores(each_game) == [0, 13]
-    }
-
-    press(game, "\ry", "Required word: lonely  Record: 0 ")
-    press(game, "Lonely Tylenol!\r", "It scores 0.")
-  })
-}
-
 test "without --data, the collection is in the user's data folder" with scenarios {
   (variables, folder) = each(
     ("HOME=/me XDG_DATA_HOME=/shelf", "/shelf/tunnels"),
@@ -231,21 +133,6 @@ test "it says why it can't start" with scenarios {
     expect_refusal("--words numbers", 2, "has no words in it")
     expect_refusal("--word r2d2", 2, "--word takes one word")
     expect_refusal("--words words", 1, "can't use the terminal")
-  })
-}
-
-test "the keys that are shown reach the start, the middle and the end of a tall find"
-    with scenarios {
-  tall = "top spot ".repeat(200) + "noon" + " top spot".repeat(200)
-  with_game(() => {
-    write_finds([(tall, "spot")])
-    game = start("")
-    press(game, browse, "↑↓ PgUp PgDn")
-    first_page = screen(game)
-    expect not first_page.contains("noon")
-    press(game, page_down, "noon")
-    press(game, page_down.repeat(2), "spot · 2,804 letters")
-    press(game, page_up.repeat(3), first_page)
   })
 }
 
@@ -375,51 +262,6 @@ test "in an empty collection, Ctrl-R does nothing" with scenarios {
   })
 }
 
-test "after a retouch, the finished screen keeps its sentence, and its new record if that stands"
-    with scenarios {
-  (keys, status, record, is_still_new) = each(
-    ("{clear_line}Top, top spot, pot.", is_retouched, 8, true),
-    ("{clear_line}Toptop spot pot", is_retouched, 7, false),
-    ("{escape}{down}{start_retouch}{clear_line}Top spot.", is_kept, 8, true),
-    ("{escape}{down}{down}{start_retouch}{clear_line}top top spot pot", is_kept, 8, false),
-  )
-  with_game(() => {
-    write_finds([("toptop spot pot", "spot"), ("top spot", "spot")])
-    game = start("--word spot")
-    press(game, "Top, top spot, pot\r\r", "Score: 8   New record!")
-    press(game, "{browse}{start_retouch}{keys}\r", "^R retouch")
-    press(game, escape, status)
-    expect screen(game).contains("Record: {record} ")
-    expect screen(game).count(" Top, top spot, pot\n") == 2
-    expect screen(game).contains(if is_still_new { "Score: 8   New record!" } else { "Score: 8\n" })
-  })
-}
-
-test "a win that's retouched to a higher score isn't called a record, and can be collected again"
-    with scenarios {
-  with_game(() => {
-    game = start("--word jar")
-    press(game, "murder for a jar of redrum\r\r", "Score: 9   New record!")
-    press(game, "{browse}{start_retouch}{clear_line}Murder for a jar of red rum.\r", "Record: 21 ")
-    press(game, escape, "Score: 9\n")
-    press(game, "{escape}\r", "Collected: 2")
-    expect saved_sentences() == ["Murder for a jar of red rum.", "murder for a jar of redrum"]
-  })
-}
-
-test "the finished screen says so if a retouch shows that its win has left the file"
-    with scenarios {
-  with_game(() => {
-    game = start_with_bare_finds("--word noon")
-    press(game, "Noon\r\r", "New record")
-    write_collection(bare_finds)
-    press(game, "{browse}{down}{start_retouch}!\r", "Collected: 4")
-    press(game, escape, is_gone)
-    expect not screen(game).contains("ecord")
-    press(game, "{escape}\r", is_kept)
-  })
-}
-
 test "a retouch is saved whatever key follows Enter in the same instant" with scenarios {
   keys = each(quit, interrupt, "{escape}{quit}", "{browse}{quit}")
   with_game(() => {
@@ -532,135 +374,5 @@ test "a retouch can be tried again after a failure that came too late to stop it
     main_host().edit_disk(disk => disk.syncs_before_failure = none)
     press(game, keys, "top spot.   spot")
     expect not is_line_open(game) and saved_sentences().size == 4
-  })
-}
-
-test "the finished screen says when its sentence has been retouched, and when it's back"
-    with scenarios {
-  dug = "murder for a jar of redrum"
-  with_game(() => {
-    game = start("--word jar")
-    press(game, "{dug}\r\r", "Score: 9   New record!")
-    press(game, "{browse}{start_retouch}{clear_line}Murder for a jar of red rum.\r", "Record: 21 ")
-    press(game, escape, is_retouched)
-    expect screen(game).count(" {dug}\n") == 2 and screen(game).contains("Score: 9\n")
-    expect screen(game).contains("Record: 21 ") and not screen(game).contains("New record")
-    press(game, "{browse}{start_retouch}{clear_line}{dug}\r{escape}", is_kept)
-  })
-}
-
-test "another find with the same letters doesn't stand in for a win that's gone" with scenarios {
-  with_game(() => {
-    write_finds([loud_spot, noon])
-    game = start("--word spot")
-    press(game, "top spot\r\r", is_kept)
-    write_finds([loud_spot, noon])
-    press(game, "{browse}{down}{start_retouch}!\r", "noon!   noon")
-    press(game, escape, is_gone)
-  })
-}
-
-test "the finished screen says so if a retouch is refused because the win is gone" with scenarios {
-  with_game(() => {
-    game = start("--word spot")
-    press(game, "top spot\r\r", "New record")
-    write_finds([])
-    press(game, "{browse}{start_retouch}!\r", "this find has been changed or removed")
-    press(game, browse, is_gone)
-    expect screen(game).contains("Score: 7\n")
-  })
-}
-
-test "the finished screen follows its own find when another takes the sentence that was dug"
-    with scenarios {
-  with_game(() => {
-    write_finds([loud_spot, noon])
-    game = start("--word spot")
-    press(game, "top spot\r\r{browse}{start_retouch}.\r{escape}", is_retouched)
-    press(game, "{browse}{down}{down}{start_retouch}{clear_line}top spot\r{escape}", is_kept)
-    press(game, "{browse}{down}{down}{start_retouch}?\r{escape}", is_retouched)
-    expect saved_sentences() == ["top spot?", "noon", "top spot."]
-    write_finds([("top spot?", "spot"), noon])
-    press(game, "{browse}{down}{start_retouch}!\r{escape}", is_gone)
-  })
-}
-
-test "a win that's collected again isn't the find that was retouched before" with scenarios {
-  with_game(() => {
-    game = start("--word spot")
-    press(game, "top spot\r\r{browse}{start_retouch}.\r{escape}", is_retouched)
-    press(game, "{escape}\r", is_kept)
-    write_finds([("top spot.", "spot")])
-    press(game, "{browse}{start_retouch}!\r{browse}", is_gone)
-  })
-}
-
-test "after a retouch has failed, the finished screen says whether it reached the file"
-    with scenarios {
-  (syncs, status) = each((0, is_kept), (1, is_retouched))
-  with_game(() => {
-    game = start("--word spot")
-    press(game, "top spot\r\r", is_kept)
-    main_host().edit_disk(disk => disk.syncs_before_failure = syncs)
-    press(game, "{browse}{start_retouch}.\r", "Not saved")
-    press(game, browse, status)
-  })
-}
-
-type Row = first | second | third
-type Meddling = add_mark(Row) | drop_marks(Row) | delete_win | restore_file | reverse_file
-type Meddlings = List<Meddling> where it.size <= 6
-
-fn edit_finds(change: fn(List<(Text, Text)>) -> List<(Text, Text)>) {
-  finds = finds_in(read_collection() else "")
-  write_finds(change(finds.map(find => (find.sentence, find.word))))
-}
-
-// Puts the find on this row on the line, and returns its sentence.
-fn open_row(game: HostProcess, row: Row) -> Text {
-  press(game, browse + down.repeat(Int(row)) + start_retouch, "Retouch ► ")
-  (screen(game).cut_text("Retouch ► ").1 else panic("it's shown")).cut('\n').0
-}
-
-// Only the win begins with a small t, however it's retouched.
-test "whatever is retouched or edited, the finished screen goes by the file as last read" (
-  steps: Meddlings,
-) with scenarios {
-  set_time_limit(120s)
-  with_game(() => {
-    write_finds([loud_spot, noon])
-    game = start("--words words --word spot")
-    press(game, "top spot\r\r", is_kept)
-    var last_read = saved_sentences(), retouched_to: Text? = none
-    for step in steps {
-      match step {
-        :delete_win => edit_finds(finds => finds.filter(find => not find.0.starts_with("t")))
-        :restore_file => write_finds([loud_spot, noon, bare_spot])
-        :reverse_file => edit_finds(finds => finds.reversed())
-        :add_mark(row) | :drop_marks(row) => {
-          chosen = open_row(game, row)
-          typed = if step is :add_mark(_) { "{chosen}." } else { chosen.replace(".", "") }
-          game.type_text("{clear_line}{typed}\r")
-          _ = tasks.sleep(200ms)
-          if typed != chosen { last_read = saved_sentences() }
-          if typed != chosen and chosen.starts_with("t") and not is_line_open(game) {
-            retouched_to = typed
-          }
-
-          press(game, browse, "The tunnels meet!")
-        }
-      }
-
-      has_retouch = retouched_to is some(text) and last_read.has(text)
-      expect screen(game).contains(
-        if last_read.has("top spot") {
-          is_kept
-        } else if has_retouch {
-          is_retouched
-        } else {
-          is_gone
-        }
-      )
-    }
   })
 }
