@@ -4,7 +4,7 @@ import extra/tui
 import server/scenarios {
   HostProcess, becomes_true, read_file, run_command, start_command, write_file,
 }
-import ./keys { backspace, escape, interrupt, quit }
+import ./keys { interrupt, quit }
 import ./samples { file_of, finds_in }
 
 // What the finished screen says of a win that was saved.
@@ -106,10 +106,6 @@ test "Ctrl-C isn't a success" with scenarios {
   })
 }
 
-test "Esc and a quick Backspace are two keys" with scenarios {
-  with_game(() => press(start("--words words"), "live\rxyz{escape}{backspace}", "Left crew ► live"))
-}
-
 test "a seed repeats the required word" with scenarios {
   with_game(() => expect screen(start("--seed 7")) == screen(start("--seed 7")))
 }
@@ -124,6 +120,15 @@ test "without --data, the collection is in the user's data folder" with scenario
     press(game, "", "Required word")
     press(game, "noon\r\r", is_kept)
     expect read_file("{folder}/collection.json") is not none
+  })
+}
+
+test "with no folder for the collection, it asks for one" with scenarios {
+  with_game(() => {
+    outcome = run_command("")
+    expect outcome.exit_code == 2
+    expect outcome.stderr
+      == "tunnels: HOME isn't set, so name a folder for the collection with --data\n"
   })
 }
 

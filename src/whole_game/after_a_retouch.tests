@@ -3,8 +3,8 @@ import tasks
 import server/scenarios { HostProcess, main_host }
 import ../keys { browse, clear_line, down, escape, start_retouch }
 import ../main {
-  bare_finds, bare_spot, is_gone, is_kept, is_line_open, is_retouched, loud_spot, noon, press,
-  read_collection, saved_sentences, screen, start, start_with_bare_finds, with_game,
+  bare_finds, bare_spot, find_rows, is_gone, is_kept, is_line_open, is_retouched, loud_spot, noon,
+  press, read_collection, saved_sentences, screen, start, start_with_bare_finds, with_game,
   write_collection, write_finds,
 }
 import ../samples { dug, finds_in }
@@ -111,6 +111,22 @@ test "the finished screen says so if a retouch is refused because the win is gon
     press(game, "{browse}{start_retouch}!\r", "this find has been changed or removed")
     press(game, browse, is_gone)
     expect screen(game).contains("Score: 7\n")
+  })
+}
+
+test "a refused retouch can show that the win is back, and leaves the page and the record alone"
+    with scenarios {
+  dug = "murder for a jar of redrum"
+  with_game(() => {
+    game = start("--word jar")
+    press(game, "{dug}\r\r", is_kept)
+    press(game, "{browse}{start_retouch}{clear_line}Murder for a jar of red rum.\r", "Record: 21 ")
+    write_finds([(dug, "jar")])
+    press(game, "{start_retouch}!\r", "changed or removed outside this game")
+    expect find_rows(game) == ["21 silver Murder for a jar of red rum. jar · 21 letters"]
+    press(game, browse, is_kept)
+    expect screen(game).contains("Score: 9\n") and screen(game).contains("Record: 21 ")
+    expect not screen(game).contains("New record")
   })
 }
 

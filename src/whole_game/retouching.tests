@@ -253,3 +253,14 @@ test "a find is retouched after an earlier one has been deleted" with scenarios 
     expect saved_sentences() == ["top spot.", "Top spot!"]
   })
 }
+
+test "a find whose word an editor has respelled is another find" with scenarios {
+  respelled = file_of([("top spot", "Spot")])
+  with_game(() => {
+    write_finds([bare_spot])
+    game = start("")
+    write_collection(respelled)
+    press(game, "{browse}{start_retouch}.\r", "changed or removed outside this game")
+    expect screen(game).contains("Retouch ► top spot.\n") and read_collection() == respelled
+  })
+}

@@ -4,7 +4,8 @@ import unix { SignalKind }
 import server/scenarios { main_host }
 import ../keys { break_through, browse, escape, hint, interrupt, new_round, quit, start_retouch }
 import ../main {
-  evil_round, is_kept, press, saved_sentences, screen, start, start_with_bare_finds, with_game,
+  bare_spot, collection_file, evil_round, is_kept, loud_spot, press, saved_sentences, screen, start,
+  start_with_bare_finds, with_game, write_finds,
 }
 
 test "a win is in the collection of the next game, even after a kill" with scenarios {
@@ -26,6 +27,16 @@ test "two games that win at once both keep their finds" with scenarios {
     games[1].type_text("evil\rlive\r\r{quit}")
     expect games.all(game => game.wait_for_exit(5s) == 0)
     expect saved_sentences().sorted() == ["evil live", "live evil"]
+  })
+}
+
+test "a collection that's deleted during a game counts as empty" with scenarios {
+  with_game(() => {
+    write_finds([bare_spot, loud_spot])
+    game = start("--word noon")
+    main_host().edit_disk(disk => _ = disk.files.swap_remove(collection_file))
+    press(game, "noon\r\r", is_kept)
+    expect screen(game).contains("Collected: 1\n") and saved_sentences() == ["noon"]
   })
 }
 
