@@ -328,6 +328,7 @@ fn save_report(edit app: App) {
   match app.save_status() {
     :lacks_word =>
       ui.text("It lacks “{app.round.required.text}”, so it isn't saved.", align: :center)
+    // Only a test without main shows this, since main tries the save before the screen is drawn.
     :saving => ui.text("Saving…", style: accent, align: :center)
     :collected => ui.text("It's in your collection.", style: accent, align: :center)
     :retouched => ui.text("You've retouched it in your collection.", style: accent, align: :center)

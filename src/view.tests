@@ -9,6 +9,10 @@ import ./word_list
 
 const listed = "never odd or even seven eve step on no pets zebra"
 
+// The sign of a win in these tests. A player never sees it, since main tries the save before the
+// screen is next drawn. Here there's no main, so a win waits for ever.
+const is_waiting = "Saving…"
+
 type Game { app: App, session: ui.Session }
 
 fn Game.new(required: Str, finds: [(Text, Text)] = [], size: (Int, Int) = (80, 24)) -> Game {
@@ -93,7 +97,7 @@ test "only a breakthrough with the required word is put up for saving" {
   expect game.press("never\reven\r\r").contains("It lacks “odd”") and not game.app.is_save_due()
 
   game = Game.new("odd")
-  expect game.press("never odd\ror even\r\r").contains("Saving…")
+  expect game.press("never odd\ror even\r\r").contains(is_waiting)
   expect game.app.unsaved.map(find => find.sentence) == ["never odd or even"]
 }
 
@@ -241,7 +245,7 @@ test "a finished sentence of any length has its score, and the words that fit, a
   words = "{half} odd ddo {spell(half.char_list().reversed())}".words().map(word => "{word}")
   var game = Game.new("odd")
   screen = game.press("{words.join(" ")}\r\r")
-  expect score_in(screen) == 0 and screen.contains("Saving…") and screen.contains("^Q quit")
+  expect score_in(screen) == 0 and screen.contains(is_waiting) and screen.contains("^Q quit")
 
   score_row = screen.lines().find_where(line => line.contains("Score")) else panic("it's shown")
   rows = screen.lines()[score_row + 1..23]
@@ -388,7 +392,7 @@ fn expect_agreement(app: App, frame: Frame, judge: Referee) {
       expect app.stage == :through(board.sentence())
       if board.sentence().size <= 56 {
         expect screen.lines().count(line => line.trim() == board.sentence()) == 2
-        expect screen.contains("Saving…") == has_word
+        expect screen.contains(is_waiting) == has_word
           and screen.contains("It lacks") == not has_word
         expect score_in(screen) == judge.score()
       }

@@ -40,12 +40,12 @@ test "a record is new until the player leaves its screen, and not a second time"
   })
 }
 
-test "a sentence that lacks the word is no record, after one that was or as one is saved"
+test "a sentence that lacks the word is no record after one that was, even if it's typed ahead"
     with scenarios {
-  is_saved_first = each(true, false)
+  is_typed_ahead = each(false, true)
   with_game(() => {
     game = start("--word spot")
-    press(game, "Top spot\r\r", if is_saved_first { "New record" } else { "" })
+    press(game, "Top spot\r\r", if is_typed_ahead { "" } else { "New record" })
     press(game, "{escape}{backspace}{escape}notes set on\r\r", "It lacks")
     press(game, "", "Collected: 1")
     expect screen(game).contains("Score: 10 bronze\n")
