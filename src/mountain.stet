@@ -3,10 +3,9 @@ import unicode
 import extra/tui { Frame, Run, Style }
 import ./phrase
 import ./rock { Crew }
+import ./styles { accent, muted, success_style, unmatched_style, width_of }
 import ./tunnel { Tunnel }
 
-pub const unmatched_style = Style { color: :yellow, bold: true }
-pub const success_style = Style { color: :green, bold: true }
 const owed_style = Style { color: :yellow, bold: true, reverse: true }
 const stone_style = Style { color: :numbered(95) }
 const slope_style = Style { color: :numbered(65) }
@@ -47,8 +46,6 @@ fn draw_rock(edit frame: Frame) {
   for row in skyline_rows..frame.rows { draw_stone(edit frame, row) }
 }
 
-pub fn width_of(runs: [Run]) -> Int { runs.sum(run => unicode.display_width(run.text)) }
-
 // The columns that each crew's words can take, beside its drill and their margins.
 fn room_for_words(columns: Int) -> Int { max((columns - thinnest_wall) / 2 - 4, 1) }
 
@@ -65,7 +62,7 @@ fn gallery(dug: Tunnel, crew: Crew, is_active: Bool, room: Int) -> List<Run> {
 
   drill = Run {
     text: if crew is :left { " ► " } else { " ◄ " },
-    style: if is_active { Style { color: :cyan, bold: true } } else { Style { dim: true } },
+    style: if is_active { accent } else { muted },
   }
 
   // This goes from the rock face outward, since that's where the unmatched letters are.

@@ -1,8 +1,8 @@
 // How a score and its words are written on the screen.
 import unicode
 import extra/tui { Run, Style }
-import ./mountain { width_of }
 import ./score { Earning, Lexicon, Medal }
+import ./styles { muted, width_of }
 
 table medal_style(medal: Medal) -> Style {
   :bronze => Style { color: :numbered(173), bold: true }
@@ -21,7 +21,7 @@ pub fn score_runs(points: Int) -> List<Run> {
 fn entry(lexicon: Lexicon, earning: Earning, columns: Int) -> Run {
   points = " {earning.points}{if earning.word.is_listed { "" } else { " (not listed)" }}"
   word = unicode.truncate(lexicon.spelling(earning.word), max(columns - points.size, 1))
-  Run { text: word + points, style: Style { dim: earning.points == 0 } }
+  Run { text: word + points, style: if earning.points == 0 { muted } else { Style {} } }
 }
 
 fn spaced(entries: [Run]) -> List<Run> {
@@ -68,4 +68,4 @@ pub fn word_rows(
   filled.map(row => spaced(row))
 }
 
-fn more(count: Int) -> Run { Run { text: "and {count} more", style: Style { dim: true } } }
+fn more(count: Int) -> Run { Run { text: "and {count} more", style: muted } }

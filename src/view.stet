@@ -4,17 +4,15 @@ import extra/term_ui as ui
 import extra/tui { Frame, Run, Style }
 import ./app { App, Browser, RetouchLine }
 import ./collection { Find, Refusal }
-import ./mountain { success_style, unmatched_style }
+import ./mountain
 import ./offers { Offer }
 import ./phrase { Phrase, spell }
 import ./score
 import ./score_card { score_runs }
 import ./scoreboard { Scoreboard }
+import ./styles { accent, alarm, muted, success_style, unmatched_style, width_of }
 import ./tunnel { Tunnel }
 
-const muted = Style { dim: true }
-const accent = Style { color: :cyan, bold: true }
-const alarm = Style { color: :red, bold: true }
 const suggestion_width = 25
 const page = 10
 
@@ -175,7 +173,7 @@ fn rock_line(dug: Tunnel, columns: Int) -> List<Run> {
   owed = mountain.owed_letters(dug)
   needed = match leftover.behind() {
     :left => "{owed}…"
-    :right => unicode.truncate_start("…{owed}", max(columns - mountain.width_of(lead_in), 1))
+    :right => unicode.truncate_start("…{owed}", max(columns - width_of(lead_in), 1))
   }
 
   lead_in + [Run { text: needed, style: unmatched_style }]
@@ -319,7 +317,7 @@ fn score_report(app: App, sentence: Str) {
     lexicon = app.board.lexicon.value
     earnings = score.earnings(lexicon, sentence, app.round.required.letters)
     for row, words in score_card.word_rows(lexicon, earnings, frame.columns, frame.rows) {
-      frame.put_row((frame.columns - mountain.width_of(words)) / 2, row, words)
+      frame.put_row((frame.columns - width_of(words)) / 2, row, words)
     }
   })
 }
@@ -422,7 +420,7 @@ fn find_row(board: Scoreboard, position: Size, show_text: fn(List<Run>)) {
   score_text = score_runs(board.scores[position])
   size = phrase.letters_in(find.sentence).size.with_noun("letter", "letters")
   ui.row(gap: 1, () => {
-    ui.styled_text(score_text, wraps: false, width: :fixed(max(mountain.width_of(score_text), 10)))
+    ui.styled_text(score_text, wraps: false, width: :fixed(max(width_of(score_text), 10)))
     show_text([Run { text: find.sentence }, Run { text: "   {find.word} · {size}", style: muted }])
   })
 }
