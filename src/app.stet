@@ -60,7 +60,7 @@ pub type App {
   // The last retouch whose save failed as it was written, until the collection is next saved.
   pub failed_retouch: Attempt? = none,
   // The collection's page, if it's open.
-  pub browser: Browser? = none,
+  pub readonly browser: Browser? = none,
 }
   // A finished sentence is a palindrome, and is the one that was dug.
   claim if @stage is :through(sentence) {
@@ -177,14 +177,29 @@ pub fn App.answer_giving_up(edit self, is_sure: Bool) {
   @giving_up_for = none
 }
 
+// The position of the highlighted find, if the collection is open and has any.
+fn App.highlighted_position(self) -> Size? {
+  browser = try @browser
+  if @board.finds.is_empty() { return none }
+  @board.position(browser.order, browser.highlighted)
+}
+
+// The highlight arrives at a find's start.
+pub fn App.move_highlight(edit self, row: Size) {
+  if edit @browser is some(browser) { (browser.highlighted, browser.scrolled) = (row, 0) }
+}
+
+// Puts this many rows of the highlighted find above the page.
+pub fn App.scroll_find(edit self, rows: Size) {
+  if edit @browser is some(browser) { browser.scrolled = rows }
+}
+
 // Asks for a round with the highlighted find's word.
 pub fn App.play_again(edit self) {
   claim @saves_as(old self)
 
-  browser = @browser else return
-  if @board.finds.is_empty() { return }
-  find = @board.finds[@board.position(browser.order, browser.highlighted)]
-  @request_new_round(:again(Phrase.of_saved_word(find.word)))
+  position = @highlighted_position() else return
+  @request_new_round(:again(Phrase.of_saved_word(@board.finds[position].word)))
 }
 
 pub fn App.toggle_collection(edit self) {
@@ -211,11 +226,11 @@ pub fn App.start_retouch(edit self) {
       and line.find == @board.finds[position]
   }
 
-  edit browser = @browser else return
-  if @board.finds.is_empty() { return }
-  position = @board.position(browser.order, browser.highlighted)
+  position = @highlighted_position() else return
   find = @board.finds[position]
-  browser.line = RetouchLine { position, find, typed: find.sentence }
+  if edit @browser is some(browser) {
+    browser.line = RetouchLine { position, find, typed: find.sentence }
+  }
 }
 
 pub fn App.close_retouch(edit self) {
@@ -292,7 +307,7 @@ pub fn App.record_retouch(edit self, change: Retouch, take saved: Retouched) {
   @follow_retouch(change)
   if @save_status() is :removed { @is_new_record = false }
   @close_retouch()
-  @highlight(position)
+  @keep_highlight_on(position)
 }
 
 // Takes the file's finds as they were read after this retouch was refused or failed.
@@ -329,7 +344,8 @@ fn App.last_read(self) -> [Find] {
   if @newer_finds is some(finds) { finds.value[..] } else { @board.finds[..] }
 }
 
-fn App.highlight(edit self, position: Size) {
+// Keeps the highlight, and how far it's scrolled, on a find whose row may have changed.
+fn App.keep_highlight_on(edit self, position: Size) {
   if edit @browser is some(browser) and @board.row(browser.order, position) is some(row) {
     browser.highlighted = row
   }

@@ -408,9 +408,7 @@ fn find_list(edit app: App, browser: Browser) {
       })
     })
 
-    if takes_focus and highlighted != browser.highlighted {
-      app.browser = Browser { ..browser, highlighted, scrolled: 0 }
-    }
+    if takes_focus and highlighted != browser.highlighted { app.move_highlight(highlighted) }
   })
 }
 
@@ -446,7 +444,7 @@ fn scrolling_text(edit app: App, browser: Browser, runs: [Run], page_rows: Size)
 
       scrolled = (first + step).clamp(0, hidden)
       if scrolled == first { return false }
-      app.browser = Browser { ..browser, scrolled }
+      app.scroll_find(scrolled)
       true
     })
   })
