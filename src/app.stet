@@ -4,12 +4,11 @@ import unicode
 import ./collection {
   Attempt, Extended, Find, Refusal, Retouch, Retouched, has_no_repeats, has_win, is_among,
 }
-import ./phrase { Phrase, Unreadable }
+import ./phrase { Phrase, Unreadable, letters, reads_both_ways }
 import ./round { Round }
 import ./route
 import ./score { Lexicon }
 import ./scoreboard { Order, Scoreboard }
-import ./tunnel { letters, reads_both_ways }
 import ./word_list { WordList, covers }
 
 pub type Stage = digging | through(sentence: Text)

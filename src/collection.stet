@@ -3,8 +3,10 @@ import io
 import json { Json }
 import unicode
 import ./damage { Damage }
-import ./phrase { Phrase, Unreadable, has_word, is_plain_writing, letters_in }
-import ./tunnel { Tunnel, letters, reads_both_ways }
+import ./phrase {
+  Phrase, Unreadable, has_word, is_plain_writing, letters, letters_in, reads_both_ways,
+}
+import ./tunnel { Tunnel }
 
 // A palindrome that won a round, and that round's required word.
 pub type Find { pub readonly sentence: Text, pub readonly word: Text }

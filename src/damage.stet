@@ -4,9 +4,9 @@ import json
 import system
 import unicode
 import ./phrase {
-  Unreadable, diggable_letters, has_word, holds_word, is_palindrome, is_plain_writing,
+  Unreadable, diggable_letters, has_word, holds_word, is_palindrome, is_plain_writing, letters,
+  reads_both_ways,
 }
-import ./tunnel { letters, reads_both_ways }
 
 type Flaw =
   | misshapen

@@ -1,18 +1,17 @@
 // Text that a player can dig with, and the letters in it that count.
 import unicode
 
-// The letters of a text, without its capitals, spaces and punctuation.
+// The letters of a text, without its capitals, spaces and punctuation. This is the definition that
+// claims go by. It takes characters, so that a proof can apply it to any part of a text.
 pub spec fn letters_of(text: [Char]) -> [Char] {
   text.filter(c => unicode.is_letter(c)).map(c => unicode.fold_char(unicode.lower_char(c)))
 }
 
-// Whether all that `letters_of` leaves out of this text is spaces and punctuation.
-pub spec fn is_plain_writing(text: Str) -> Bool {
-  every c in text.char_list() {
-    unicode.is_letter(c) or c == ' ' or unicode.is_punctuation_or_symbol(c)
-  }
-}
+// `letters_of` a whole text, which is what most claims want.
+pub spec fn letters(text: Str) -> [Char] { letters_of(text.char_list()) }
 
+// The one of the three that running code calls. It's proved to agree with them, and is written out
+// separately so that one slip can't change both the code and its claims.
 pub fn letters_in(text: Str) -> List<Char> {
   claim result == letters_of(text.char_list())
 
@@ -22,12 +21,23 @@ pub fn letters_in(text: Str) -> List<Char> {
     .map(c => unicode.fold_char(unicode.lower_char(c)))
 }
 
+// Whether all that `letters_of` leaves out of this text is spaces and punctuation.
+pub spec fn is_plain_writing(text: Str) -> Bool {
+  every c in text.char_list() {
+    unicode.is_letter(c) or c == ' ' or unicode.is_punctuation_or_symbol(c)
+  }
+}
+
 pub fn spell(letters: [Char]) -> Text {
   claim result.char_list() == letters
 
   var text = ""
   for letter in letters { text.push_char(letter) }
   text
+}
+
+pub spec fn reads_both_ways(sentence: Str) -> Bool {
+  letters(sentence) == letters(sentence).reversed()
 }
 
 pub fn is_palindrome(letters: [Char]) -> Bool {

@@ -1,11 +1,11 @@
 import ./referee
 import ./samples { Mark, ascii_of, text_of }
 
-fn letters(text: Str) -> Text { spell(Phrase.parse(text).letters) }
+fn parsed_letters(text: Str) -> Text { spell(Phrase.parse(text).letters) }
 
 test "capitals, spaces and punctuation don't count" {
-  expect letters("Madam, I'm Adam!") == "madamimadam"
-  expect letters("«Été» — à+") == "étéà"
+  expect parsed_letters("Madam, I'm Adam!") == "madamimadam"
+  expect parsed_letters("«Été» — à+") == "étéà"
 }
 
 fn all_letters() -> List<Char> {
@@ -37,7 +37,9 @@ test "a phrase keeps its spelling, with its spaces tidied" {
   expect Phrase.parse("  A man,\t a  plan ").text == "A man, a plan"
 }
 
-test "an accent is part of its letter, however it's encoded" { expect letters("e\u{301}") == "é" }
+test "an accent is part of its letter, however it's encoded" {
+  expect parsed_letters("e\u{301}") == "é"
+}
 
 test "a phrase needs a letter, and can't have digits or control characters" {
   expect Phrase.parse("") fails :no_letters

@@ -1,8 +1,7 @@
 // The collection with its scores. They're worked out when it's read, and never saved.
 import ./collection { Find }
-import ./phrase { letters_in }
+import ./phrase { letters, letters_in }
 import ./score { Lexicon }
-import ./tunnel { letters }
 
 pub type Order = newest_first | best_first
 

@@ -1,12 +1,6 @@
 // A sentence that's being dug from both ends.
-import ./phrase { Phrase, is_plain_writing, joined, letters_of }
+import ./phrase { Phrase, is_plain_writing, joined, letters, reads_both_ways }
 import ./rock { Crew, Rock }
-
-pub spec fn letters(text: Str) -> [Char] { letters_of(text.char_list()) }
-
-pub spec fn reads_both_ways(sentence: Str) -> Bool {
-  letters(sentence) == letters(sentence).reversed()
-}
 
 // Counting in from both ends, the letters are the same for as far as both crews have dug.
 spec fn ends_agree(start: [Char], end: [Char]) -> Bool {
