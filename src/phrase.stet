@@ -98,6 +98,9 @@ proof fn spaces_are_no_letters(text: [Char]) {
   if text.size > 0 { spaces_are_no_letters(text[..text.size - 1]) }
 }
 
+// Whether this divides two words, as a space does. The claims spell it out for themselves.
+pub fn is_divider(c: Char) -> Bool { unicode.is_punctuation_or_symbol(c) and c is not '\'' | '’' }
+
 // Whether a symbol, or punctuation other than an apostrophe, comes after this many letters.
 spec fn has_divider(text: [Char], count: Int) -> Bool {
   opaque
@@ -166,7 +169,7 @@ fn word_beginnings(text: [Char]) -> List<Bool> {
     invariant is_apart == (found.size == 0 or has_divider(text[..at], found.size))
 
     proof one_more_char(text[..at], c, text[..at + 1])
-    if unicode.is_punctuation_or_symbol(c) and c is not '\'' | '’' { is_apart = true }
+    if is_divider(c) { is_apart = true }
     if unicode.is_letter(c) {
       found.push(is_apart)
       is_apart = false

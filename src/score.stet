@@ -1,6 +1,6 @@
 // What a palindrome scores. That depends only on its text, its required word and the lexicon.
 import unicode
-import ./phrase { Phrase, letters_in }
+import ./phrase { Phrase, is_divider, letters_in }
 
 // The list that the game was started with. Unlike a round's list, no word ever joins it.
 pub type Lexicon { spellings: Map<List<Char>, Text> }
@@ -34,8 +34,6 @@ pub fn Lexicon.spelling(self, word: Word) -> Text {
   if @spellings.get(word.letters) is some(listed) { return listed }
   unicode.trim_where(word.written, c => not unicode.is_letter(c))
 }
-
-fn is_divider(c: Char) -> Bool { unicode.is_punctuation_or_symbol(c) and c is not '\'' | '’' }
 
 // Whether each word has letters, and begins where the one before it ends.
 spec fn are_in_a_row(words: [Word]) -> Bool {
