@@ -2,7 +2,7 @@
 import random { Rng }
 import unicode
 import ./collection {
-  Attempt, Extended, Find, Refusal, Retouch, Retouched, has_no_repeats, has_win, is_among,
+  Attempt, AfterAdding, Find, Refusal, Retouch, AfterRetouch, has_no_repeats, has_win, is_among,
 }
 import ./phrase { Phrase, Unreadable, letters, reads_both_ways }
 import ./round { Round }
@@ -14,7 +14,13 @@ import ./word_list { WordList, covers }
 pub type Stage = digging | through(sentence: Text)
 
 // What has become of the sentence that the crews broke through with.
-pub type SaveStatus = lacks_word | saving | failed(reason: Text) | collected | retouched | removed
+pub type SaveStatus =
+  | lacks_word
+  | saving
+  | failed(reason: Text)
+  | collected
+  | replaced_by_retouch
+  | removed
 
 // Where a new round's required word comes from.
 pub type NextWord = drawn | again(Phrase)
@@ -276,7 +282,7 @@ pub fn App.due_retouch(self) -> Retouch? {
 }
 
 // Takes the collection as a retouch has left it.
-pub fn App.record_retouch(edit self, change: Retouch, take saved: Retouched) {
+pub fn App.record_retouch(edit self, change: Retouch, take saved: AfterRetouch) {
   claim @board.finds == (old saved).finds and @last_read() == @board.finds
 
   // The round, its line and the waiting wins stay as they were, and no record is announced.
@@ -295,7 +301,7 @@ pub fn App.record_retouch(edit self, change: Retouch, take saved: Retouched) {
       and @board.position(browser.order, browser.highlighted) == (old saved).position
   }
 
-  Retouched { finds, position } = take saved
+  AfterRetouch { finds, position } = take saved
   (@board, @newer_finds) = (Frozen.of(@board.with_finds(finds)), none)
   if @stage is :through(sentence) {
     // "New record" goes if the retouch has tied, beaten or undone it.
@@ -448,7 +454,7 @@ pub fn App.score_of(self, sentence: Str) -> Int {
 pub fn App.is_save_due(self) -> Bool { not @unsaved.is_empty() and @save_error is none }
 
 // Takes the collection as a save has left it.
-pub fn App.record_save(edit self, take saved: Extended) {
+pub fn App.record_save(edit self, take saved: AfterAdding) {
   proved require not @unsaved.is_empty() and every find in @unsaved { has_win(saved.finds, find) }
   claim @board.finds == (old saved).finds and @last_read() == @board.finds
   claim if @stage is :through(_) and @round.has_required_word() { @save_status() is :collected }
@@ -462,7 +468,7 @@ pub fn App.record_save(edit self, take saved: Extended) {
     @is_new_record == (@round.has_required_word() and points > 0 and beats_other_finds)
   }
 
-  Extended { finds, old_count } = take saved
+  AfterAdding { finds, old_count } = take saved
   (@board, @unsaved, @save_error) = (Frozen.of(@board.with_finds(finds)), [], none)
   (@retouched_win, @newer_finds, @failed_retouch) = (none, none, none)
   @is_new_record = @stage is :through(sentence)
@@ -498,7 +504,11 @@ pub fn App.save_status(self) -> SaveStatus {
   if @save_error is some(reason) { return :failed(reason) }
   if not @unsaved.is_empty() { return :saving }
   if is_among(@last_read(), win) { return :collected }
-  if @retouched_win is some(find) and is_among(@last_read(), find) { :retouched } else { :removed }
+  if @retouched_win is some(find) and is_among(@last_read(), find) {
+    :replaced_by_retouch
+  } else {
+    :removed
+  }
 }
 
 // Whatever changes the tunnel calls this first, since a finished sentence has to match its tunnel.

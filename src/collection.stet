@@ -155,10 +155,10 @@ fn finds_in(contents: [u8]?) -> List<Find> {
 }
 
 // The whole collection after a save. The file held the first `old_count` finds just before it.
-pub data Extended { finds: List<Find>, old_count: Size } where old_count <= finds.size
+pub data AfterAdding { finds: List<Find>, old_count: Size } where old_count <= finds.size
 
 // The collection once these finds are added, and the file's new contents.
-fn extended(contents: [u8]?, new_finds: [Find]) -> (Extended, List<u8>) {
+fn file_after_adding(contents: [u8]?, new_finds: [Find]) -> (AfterAdding, List<u8>) {
   // What's written reads back as the whole collection. What was there stays, in its order.
   claim if succeeds {
     json.means_as_saved(result.1, Saved { finds: result.0.finds })
@@ -180,14 +180,18 @@ fn extended(contents: [u8]?, new_finds: [Find]) -> (Extended, List<u8>) {
   old_count = saved.finds.size
   saved.add(new_finds)
   bytes = saved.contents()
-  (Extended { finds: saved.finds, old_count }, bytes)
+  (AfterAdding { finds: saved.finds, old_count }, bytes)
 }
 
 // The whole collection after a retouch, and where the retouched find is in it.
-pub data Retouched { finds: List<Find>, position: Size }
+pub data AfterRetouch { finds: List<Find>, position: Size }
 
 // The collection once this retouch is made, and the file's new contents.
-fn retouched(contents: [u8]?, change: Retouch, earlier: Attempt?) -> (Retouched, List<u8>) {
+fn file_after_retouch(
+  contents: [u8]?,
+  change: Retouch,
+  earlier: Attempt?,
+) -> (AfterRetouch, List<u8>) {
   claim if succeeds {
     json.means_as_saved(result.1, Saved { finds: result.0.finds })
   }
@@ -234,7 +238,7 @@ fn retouched(contents: [u8]?, change: Retouch, earlier: Attempt?) -> (Retouched,
   var saved = Saved { finds: finds_in(contents) }
   position = made_at(earlier, change, saved.finds) else change.make_in(edit saved.finds)
   bytes = saved.contents()
-  (Retouched { finds: saved.finds, position }, bytes)
+  (AfterRetouch { finds: saved.finds, position }, bytes)
 }
 
 pub fn load(folder: Path) -> List<Find> {
@@ -244,7 +248,7 @@ pub fn load(folder: Path) -> List<Find> {
 
 // Adds to whatever the file holds by now, and returns the whole collection. A file that can't be
 // read is left as it is.
-pub fn add(folder: Path, new_finds: [Find]) -> Extended {
+pub fn add(folder: Path, new_finds: [Find]) -> AfterAdding {
   claim if succeeds { io.update returned _ }
   claim if succeeds {
     every find in new_finds { has_win(result.finds, find) }
@@ -253,9 +257,9 @@ pub fn add(folder: Path, new_finds: [Find]) -> Extended {
   claim never uses files except [io.make_folders, io.update]
 
   io.make_folders(folder)
-  var whole = Extended { finds: [], old_count: 0 }
+  var whole = AfterAdding { finds: [], old_count: 0 }
   io.update("{folder}/collection.json", wait: longest_wait, f: contents => {
-    (collection, bytes) = extended(contents, new_finds)
+    (collection, bytes) = file_after_adding(contents, new_finds)
     whole = collection
     bytes
   })
@@ -265,17 +269,17 @@ pub fn add(folder: Path, new_finds: [Find]) -> Extended {
 
 // Makes a retouch in whatever the file holds by now, and returns the whole collection. If writing
 // fails, `attempt` keeps what a retry needs.
-pub fn retouch(folder: Path, change: Retouch, edit attempt: Attempt?) -> Retouched {
+pub fn make_retouch(folder: Path, change: Retouch, edit attempt: Attempt?) -> AfterRetouch {
   claim if succeeds { io.update returned _ }
   claim if succeeds { result.finds.get(result.position) == change.after }
   claim never uses files except [io.update]
 
   earlier = copy attempt
-  var whole = Retouched { finds: [], position: 0 }
+  var whole = AfterRetouch { finds: [], position: 0 }
   io.update("{folder}/collection.json", wait: longest_wait, f: contents => {
     // If the file changes meanwhile, this runs again, and what it returned before isn't written.
     attempt = earlier
-    (collection, bytes) = retouched(contents, change, earlier)
+    (collection, bytes) = file_after_retouch(contents, change, earlier)
     twins = collection.finds.count(find => find == change.before)
     attempt = Attempt { change, position: collection.position, twins }
     whole = collection

@@ -23,9 +23,9 @@ fn write_finds(finds: [Find]) {
   write_collection(file_of(finds.map(find => (find.sentence, find.word))))
 }
 
-fn first_try(change: Retouch) -> Retouched {
+fn first_try(change: Retouch) -> AfterRetouch {
   var attempt: Attempt? = none
-  retouch("data", change, edit attempt)
+  make_retouch("data", change, edit attempt)
 }
 
 // Every file of up to three of these finds.
@@ -42,7 +42,7 @@ fn each_small_file() -> List<Find> {
 fn failed_attempt(change: Retouch, has_reached: Bool) -> Attempt? {
   var attempt: Attempt? = none
   Fs.syncs_before_failure = if has_reached { 1 } else { 0 }
-  expect retouch("data", change, edit attempt) fails io.Error(_)
+  expect make_retouch("data", change, edit attempt) fails io.Error(_)
   Fs.syncs_before_failure = none
   expect load("data").has(change.after) == has_reached
   attempt
@@ -65,7 +65,7 @@ test "finds are kept in order, and each only once" {
   expect load("data").is_empty()
   _ = add("data", [won("noon"), won("Été!")])
   expect add("data", [won("level"), won("noon")])
-    == Extended { finds: [won("noon"), won("Été!"), won("level")], old_count: 2 }
+    == AfterAdding { finds: [won("noon"), won("Été!"), won("level")], old_count: 2 }
   expect load("data") == [won("noon"), won("Été!"), won("level")]
 }
 
@@ -208,7 +208,7 @@ test "a retouch changes only the chosen find, even if the file has it twice" {
   position = each(0, 2)
   saved = first_try(Retouch.new(position, finds[position], "Top spot."))
   finds[position] = spot("Top spot.")
-  expect saved == Retouched { finds, position } and load("data") == finds
+  expect saved == AfterRetouch { finds, position } and load("data") == finds
 }
 
 test "a retouch can't repeat a sentence for its own word, but can for another" {
@@ -227,7 +227,7 @@ test "a retouch can't repeat a sentence for its own word, but can for another" {
 test "a retouch follows a find that an editor has moved" {
   write_finds([won("noon"), spot("top spot")])
   expect first_try(Retouch.new(each(0, 2), spot("top spot"), "Top spot."))
-    == Retouched { finds: [won("noon"), spot("Top spot.")], position: 1 }
+    == AfterRetouch { finds: [won("noon"), spot("Top spot.")], position: 1 }
 }
 
 test "a retouch is refused if its find is gone or has changed" {
@@ -249,7 +249,7 @@ test "wherever the finds are by now, a retouch changes the chosen one or is refu
     some(_) if finds.has(wanted) => expect first_try(change) fails Refusal(:repeated)
     some(position) => {
       finds[position] = wanted
-      expect first_try(change) == Retouched { finds, position }
+      expect first_try(change) == AfterRetouch { finds, position }
     }
   }
 
@@ -298,14 +298,14 @@ test "after any disk fault, trying again works, whether or not the first try got
   change = Retouch.new(0, spot("top spot"), "Top spot.")
   (is_saved, left) = simulate(() => {
     var attempt: Attempt? = none
-    _ = retouch("data", change, edit attempt) catch io.Error(_) { return (false, attempt) }
+    _ = make_retouch("data", change, edit attempt) catch io.Error(_) { return (false, attempt) }
     (true, attempt)
   })
 
   Disk.restart(Sim.below(9))
   if not is_saved {
     var attempt = copy left
-    expect retouch("data", change, edit attempt).position == 0
+    expect make_retouch("data", change, edit attempt).position == 0
   }
 
   expect load("data") == [change.after, won("noon")]
@@ -320,7 +320,7 @@ test "trying again changes just one find, even if the file has it twice or it ha
 
   write_finds(finds)
   var attempt = failed_attempt(change, each(false, true))
-  expect retouch("data", change, edit attempt) == expected and load("data") == expected.finds
+  expect make_retouch("data", change, edit attempt) == expected and load("data") == expected.finds
 }
 
 test "a failed attempt doesn't excuse a repeat, or another retouch" {
@@ -329,11 +329,11 @@ test "a failed attempt doesn't excuse a repeat, or another retouch" {
   write_finds([chosen])
   var attempt = failed_attempt(change, false)
   write_finds([wanted, chosen])
-  expect retouch("data", change, edit attempt) fails Refusal(:repeated)
+  expect make_retouch("data", change, edit attempt) fails Refusal(:repeated)
 
   write_finds([chosen, chosen])
   attempt = failed_attempt(change, true)
   twin_change = Retouch.new(1, chosen, wanted.sentence)
-  expect retouch("data", twin_change, edit attempt) fails Refusal(:repeated)
+  expect make_retouch("data", twin_change, edit attempt) fails Refusal(:repeated)
   expect load("data") == [wanted, chosen]
 }

@@ -56,7 +56,8 @@ fn save_report(edit app: App) {
     // Only a test without main shows this, since main tries the save before the screen is drawn.
     :saving => ui.text("Saving…", style: accent, align: :center)
     :collected => ui.text("It's in your collection.", style: accent, align: :center)
-    :retouched => ui.text("You've retouched it in your collection.", style: accent, align: :center)
+    :replaced_by_retouch =>
+      ui.text("You've retouched it in your collection.", style: accent, align: :center)
     :removed => ui.text("It's no longer in your collection.", style: alarm, align: :center)
     :failed(reason) => {
       ui.text("Not saved: {reason}. Enter tries again.", style: alarm, align: :center)

@@ -15,8 +15,8 @@ import ./phrase { Phrase }
 import ./view
 import ./word_list
 
-// Only `collection.add` and `collection.retouch` change any file.
-claim never uses files except [files.read, collection.add, collection.retouch]
+// Only `collection.add` and `collection.make_retouch` change any file.
+claim never uses files except [files.read, collection.add, collection.make_retouch]
 
 // Build a palindrome from both ends, and make the two tunnels meet.
 data Options {
@@ -63,14 +63,14 @@ fn save_finds(edit app: App, folder: Path) {
 fn save_retouch(edit app: App, folder: Path) {
   // The collection only shows a retouch once it's been saved.
   claim before App.record_retouch(_, _, shown) {
-    last collection.retouch returned written and written == shown
+    last collection.make_retouch returned written and written == shown
   }
 
-  claim identical(app.board, (old app).board) or collection.retouch returned _
+  claim identical(app.board, (old app).board) or collection.make_retouch returned _
   claim app.due_retouch() is none
 
   change = app.due_retouch() else return
-  saved = collection.retouch(folder, change, edit app.failed_retouch) catch e {
+  saved = collection.make_retouch(folder, change, edit app.failed_retouch) catch e {
     app.set_retouch_status(match e {
       Refusal(reason) => :refused(reason)
       Damage(damage) => :failed(cant_read(folder, "{damage}").unquoted())
