@@ -102,7 +102,9 @@ fn Retouch.make_in(self, edit finds: List<Find>) -> Size {
 pub type Attempt {
   change: Retouch,
   position: Size,
-  // How many other finds had the chosen one's sentence and word.
+  // How many other finds had the chosen one's sentence and word, as they may in an edited file.
+  // The new text in its place doesn't show that the attempt got there, since an editor may have
+  // put it there. The chosen find has to be gone too, and only a count tells it from its twins.
   twins: Int,
 }
 
@@ -125,9 +127,6 @@ data Saved { finds: List<Find> }
 Saved is Json { is_saved = true }
 
 fn Saved.contents(self) -> List<u8> { (json.pretty(json.encode(self)) + "\n").into_bytes() }
-
-// The screen freezes while this game waits for another to finish saving.
-const longest_wait = 3s
 
 fn Saved.add(edit self, new_finds: [Find]) {
   claim @finds.starts_with(old @finds)
@@ -241,9 +240,37 @@ fn file_after_retouch(
   (AfterRetouch { finds: saved.finds, position }, bytes)
 }
 
+fn file_in(folder: Path) -> Path { "{folder}/collection.json" }
+
 pub fn load(folder: Path) -> List<Find> {
-  bytes = io.read("{folder}/collection.json") catch io.Error { reason: :missing, .. } { return [] }
+  bytes = io.read(file_in(folder)) catch io.Error { reason: :missing, .. } { return [] }
   finds_in(bytes)
+}
+
+// The screen freezes while this game waits for another to finish saving.
+const longest_wait = 3s
+
+// Replaces the file with the contents that `prepare` makes from it, and returns the collection that
+// came with those. If writing them fails, they may have reached the file all the same, so
+// `on_failed_write` is given that collection.
+inline fn update<T: Owned, E>(
+  folder: Path,
+  prepare: readonly fn([u8]?) -> (T, List<u8>) fails E,
+  on_failed_write: fn(T),
+) -> T {
+  var prepared: T? = none
+  io.update(file_in(folder), wait: longest_wait, f: contents => {
+    // If the file changes meanwhile, this runs again, and what it returned before isn't written.
+    prepared = none
+    (collection, bytes) = prepare(contents)
+    prepared = collection
+    bytes
+  }) catch e {
+    if prepared is some(collection) { on_failed_write(collection) }
+    fail e
+  }
+
+  prepared else panic("an update that succeeds has prepared its contents")
 }
 
 // Adds to whatever the file holds by now, and returns the whole collection. A file that can't be
@@ -257,14 +284,7 @@ pub fn add(folder: Path, new_finds: [Find]) -> AfterAdding {
   claim never uses files except [io.make_folders, io.update]
 
   io.make_folders(folder)
-  var whole = AfterAdding { finds: [], old_count: 0 }
-  io.update("{folder}/collection.json", wait: longest_wait, f: contents => {
-    (collection, bytes) = file_after_adding(contents, new_finds)
-    whole = collection
-    bytes
-  })
-
-  whole
+  update(folder, contents => file_after_adding(contents, new_finds), _ => {})
 }
 
 // Makes a retouch in whatever the file holds by now, and returns the whole collection. If writing
@@ -275,17 +295,15 @@ pub fn make_retouch(folder: Path, change: Retouch, edit attempt: Attempt?) -> Af
   claim never uses files except [io.update]
 
   earlier = copy attempt
-  var whole = AfterRetouch { finds: [], position: 0 }
-  io.update("{folder}/collection.json", wait: longest_wait, f: contents => {
-    // If the file changes meanwhile, this runs again, and what it returned before isn't written.
-    attempt = earlier
-    (collection, bytes) = file_after_retouch(contents, change, earlier)
-    twins = collection.finds.count(find => find == change.before)
-    attempt = Attempt { change, position: collection.position, twins }
-    whole = collection
-    bytes
-  })
+  saved = update(
+    folder,
+    contents => file_after_retouch(contents, change, earlier),
+    written => {
+      twins = written.finds.count(find => find == change.before)
+      attempt = Attempt { change, position: written.position, twins }
+    },
+  )
 
   attempt = none
-  whole
+  saved
 }

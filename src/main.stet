@@ -43,17 +43,26 @@ fn cant_read(folder: Path, reason: LogLine) -> LogLine {
   "can't read collection.json in {folder.display()}: {reason}"
 }
 
+type NotSaved { reason: Text }
+
+// Runs a save, and puts a failure of the file into words for the player.
+inline fn explaining_failure<T, E>(folder: Path, save: fn() -> T fails Damage | io.Error | E) -> T {
+  save() catch e {
+    match e {
+      Damage(damage) => fail NotSaved { reason: cant_read(folder, "{damage}").unquoted() }
+      io.Error(error) => fail NotSaved { reason: "{error}" }
+      else => fail e
+    }
+  }
+}
+
 fn save_finds(edit app: App, folder: Path) {
   claim if not (old app).unsaved.is_empty() { collection.add called }
   claim not app.is_save_due() and app.browser == (old app).browser
 
   if app.unsaved.is_empty() { return }
-  saved = collection.add(folder, app.unsaved) catch e {
-    app.save_error = match e {
-      Damage(damage) => cant_read(folder, "{damage}").unquoted()
-      io.Error(error) => "{error}"
-    }
-
+  saved = explaining_failure(folder, () => collection.add(folder, app.unsaved)) catch e {
+    app.save_error = e.reason
     return
   }
 
@@ -70,11 +79,13 @@ fn save_retouch(edit app: App, folder: Path) {
   claim app.due_retouch() is none
 
   change = app.due_retouch() else return
-  saved = collection.make_retouch(folder, change, edit app.failed_retouch) catch e {
+  saved = explaining_failure(
+    folder,
+    () => collection.make_retouch(folder, change, edit app.failed_retouch),
+  ) catch e {
     app.set_retouch_status(match e {
       Refusal(reason) => :refused(reason)
-      Damage(damage) => :failed(cant_read(folder, "{damage}").unquoted())
-      io.Error(error) => :failed("{error}")
+      NotSaved(failure) => :failed(failure.reason)
     })
 
     // The finished screen goes by the file as it now is, if that can be read.
