@@ -2,8 +2,9 @@
 import random { Rng }
 import unicode
 import ./collection {
-  Attempt, AfterAdding, Find, Refusal, Retouch, AfterRetouch, has_no_repeats, has_win, is_among,
+  Attempt, AfterAdding, Find, Refusal, Retouch, AfterRetouch, has_win, is_among,
 }
+import ./ledger { Ledger, SaveStatus }
 import ./phrase { Phrase, Unreadable, letters, reads_both_ways }
 import ./round { Round }
 import ./route
@@ -12,15 +13,6 @@ import ./scoreboard { Order, Scoreboard }
 import ./word_list { WordList, covers }
 
 pub type Stage = digging | through(sentence: Text)
-
-// What has become of the sentence that the crews broke through with.
-pub type SaveStatus =
-  | lacks_word
-  | saving
-  | failed(reason: Text)
-  | collected
-  | replaced_by_retouch
-  | removed
 
 // Where a new round's required word comes from.
 pub type NextWord = drawn | again(Phrase)
@@ -50,20 +42,8 @@ pub type App {
   // A position in `suggestions()`, if the player has moved into them.
   pub readonly chosen: Size? = none,
   pub notice: Text = "",
-  // The collection as it was first read or last saved, and the finds that have yet to reach it.
-  pub readonly board: Frozen<Scoreboard>,
-  pub readonly unsaved: List<Find> = [],
-  // Why the last save failed. It's cleared to have the save tried again.
-  pub save_error: Text? = none,
-  // Whether the sentence on the finished screen set a record when it was saved.
-  pub readonly is_new_record: Bool = false,
-  // What the player last retouched that sentence's find to.
-  retouched_win: Find? = none,
-  // The file's finds, if they've been read since the board's were. A retouch that isn't saved
-  // leaves the board as it was, but may show that the finished screen's sentence is gone.
-  newer_finds: Frozen<List<Find>>? = none,
-  // The last retouch whose save failed as it was written, until the collection is next saved.
-  pub failed_retouch: Attempt? = none,
+  // All that's known of the collection's file.
+  pub readonly ledger: Ledger,
   // The collection's page, if it's open.
   pub readonly browser: Browser? = none,
 }
@@ -71,37 +51,29 @@ pub type App {
   claim if @stage is :through(sentence) {
     reads_both_ways(sentence) and @round.tunnel.breakthrough() == sentence
   }
-  // If it won the round, it's waiting to be saved, or else nothing is.
-  claim if @stage is :through(_) and Find.of(@round.tunnel, @round.required) is some(find) {
-    @unsaved.is_empty() or has_win(@unsaved, find)
-  }
-  // A sentence that isn't saved sets no record.
-  claim if @stage is :through(_) and @is_new_record {
-    @round.has_required_word() and @unsaved.is_empty()
-  }
-  // "New record" never stands beside a higher score for the word.
-  claim if @stage is :through(sentence) and @is_new_record {
-    every at, find in @board.finds {
-      if letters(find.word) == @round.required.letters {
-        @board.scores[at] <= score.total(@board.lexicon.value, sentence, @round.required.letters)
-      }
-    }
+  // The ledger follows the finished screen's win, and no other.
+  claim match @stage {
+    :through(sentence) if phrase.holds_word(sentence, @round.required.letters) =>
+      @ledger.followed_win() is some(win)
+        and win.sentence == sentence
+        and win.word == @round.required.text
+    else => @ledger.followed_win() is none
   }
   // Only a save or a read of the file changes what's known of it.
   claim every method except [record_save, record_retouch, record_read] {
-    identical(@board, old @board) and @newer_finds == old @newer_finds
+    identical(@ledger.board, old @ledger.board) and @ledger.last_read == old @ledger.last_read
   }
   // Scores go by the same list for the whole game, whichever words join the rounds' list.
-  claim every method { identical(@board.lexicon, old @board.lexicon) }
-  // No win waits twice.
-  claim has_no_repeats(@unsaved, 0)
+  claim every method { identical(@ledger.board.lexicon, old @ledger.board.lexicon) }
   // A find waits until it's in the collection, and only a winning breakthrough adds one.
   claim every method {
-    every find in old @unsaved { @unsaved.has(find) or has_win(@board.finds, find) }
+    every find in old @ledger.unsaved {
+      @ledger.unsaved.has(find) or has_win(@ledger.board.finds, find)
+    }
   }
   claim every method {
-    every find in @unsaved {
-      (old @unsaved).has(find)
+    every find in @ledger.unsaved {
+      (old @ledger.unsaved).has(find)
         or (@stage is :through(_) and Find.of(@round.tunnel, @round.required) == find)
     }
   }
@@ -114,8 +86,9 @@ pub fn App.new(
   take finds: List<Find>,
 ) -> App {
   require not words.is_empty()
-  claim result.board.finds == old finds and result.unsaved.is_empty()
-  claim identical(result.board.lexicon.value, Lexicon.new(old words))
+  claim result.ledger.board.finds == old finds and result.ledger.unsaved.is_empty()
+  claim result.ledger.last_read == old finds
+  claim identical(result.ledger.board.lexicon.value, Lexicon.new(old words))
   claim every word in old words { covers(result.round.list.words, word) }
   claim if first_word is some(word) {
     result.round.required == word and covers(result.round.list.words, word)
@@ -126,15 +99,15 @@ pub fn App.new(
   list = Frozen.of(WordList.new(words))
   var rng = random.new(seed)
   required = first_word else route.draw_word(list.value, edit rng)
-  App { round: Round.new(list, required), rng, board }
+  App { round: Round.new(list, required), rng, ledger: Ledger.new(board) }
 }
 
 // Whether the collection is as it was, and so is all that decides what the next save writes, and
 // when.
 spec fn App.saves_as(self, before: App) -> Bool {
-  identical(@board, before.board)
-    and @unsaved == before.unsaved
-    and @save_error == before.save_error
+  identical(@ledger.board, before.ledger.board)
+    and @ledger.unsaved == before.ledger.unsaved
+    and @ledger.save_error == before.ledger.save_error
 }
 
 pub fn App.is_giving_up(self) -> Bool { @giving_up_for is not none }
@@ -152,12 +125,13 @@ fn App.next_round(edit self, next: NextWord) {
       and every listed in (old @round).list.words { covers(@round.list.words, listed) }
   }
 
+  @keep_digging()
   @round = match next {
     :drawn => Round.new(@round.list, route.draw_word(@round.list.value, edit @rng))
     :again(word) => Round.new(word_list.joined_by(@round.list, word), word)
   }
 
-  (@stage, @browser) = (:digging, none)
+  @browser = none
   @set_line("")
 }
 
@@ -185,8 +159,8 @@ pub fn App.answer_giving_up(edit self, is_sure: Bool) {
 // The position of the highlighted find, if the collection is open and has any.
 fn App.highlighted_position(self) -> Size? {
   browser = try @browser
-  if @board.finds.is_empty() { return none }
-  @board.position(browser.order, browser.highlighted)
+  if @ledger.board.finds.is_empty() { return none }
+  @ledger.board.position(browser.order, browser.highlighted)
 }
 
 // The highlight arrives at a find's start.
@@ -204,7 +178,7 @@ pub fn App.play_again(edit self) {
   claim @saves_as(old self)
 
   position = @highlighted_position() else return
-  @request_new_round(:again(Phrase.of_saved_word(@board.finds[position].word)))
+  @request_new_round(:again(Phrase.of_saved_word(@ledger.board.finds[position].word)))
 }
 
 pub fn App.toggle_collection(edit self) {
@@ -224,15 +198,15 @@ pub fn App.switch_order(edit self) {
 // Puts the highlighted find's sentence on a line to be edited.
 pub fn App.start_retouch(edit self) {
   claim identical(self, App { ..old self, browser: @browser })
-  claim if old @browser is some(browser) and browser.highlighted < @board.finds.size {
-    position = @board.position(browser.order, browser.highlighted)
+  claim if old @browser is some(browser) and browser.highlighted < @ledger.board.finds.size {
+    position = @ledger.board.position(browser.order, browser.highlighted)
     @browser?.line is some(line)
       and line.position == position
-      and line.find == @board.finds[position]
+      and line.find == @ledger.board.finds[position]
   }
 
   position = @highlighted_position() else return
-  find = @board.finds[position]
+  find = @ledger.board.finds[position]
   if edit @browser is some(browser) {
     browser.line = RetouchLine { position, find, typed: find.sentence }
   }
@@ -248,7 +222,7 @@ pub fn App.set_retouch_text(edit self, take typed: Text) {
   }
 }
 
-pub fn App.set_retouch_status(edit self, take status: RetouchStatus) {
+fn App.set_retouch_status(edit self, take status: RetouchStatus) {
   if edit @browser is some(browser) and edit browser.line is some(line) { line.status = status }
 }
 
@@ -258,7 +232,7 @@ pub fn App.submit_retouch(edit self) {
   claim if (old @browser)?.line is some(line) and @due_retouch() is some(change) {
     change.position == line.position
       and change.before == line.find
-      and not has_win(@unsaved, change.after)
+      and not has_win(@ledger.unsaved, change.after)
   }
 
   line = copy @browser?.line else return
@@ -272,7 +246,7 @@ pub fn App.submit_retouch(edit self) {
   if change.after == line.find { return @close_retouch() }
 
   // The save looks for a repeat among the file's finds.
-  is_waiting = is_among(@unsaved, change.after)
+  is_waiting = is_among(@ledger.unsaved, change.after)
   @set_retouch_status(if is_waiting { :refused(:repeated) } else { :due(change) })
 }
 
@@ -283,75 +257,46 @@ pub fn App.due_retouch(self) -> Retouch? {
 
 // Takes the collection as a retouch has left it.
 pub fn App.record_retouch(edit self, change: Retouch, take saved: AfterRetouch) {
-  claim @board.finds == (old saved).finds and @last_read() == @board.finds
+  claim @ledger.board.finds == (old saved).finds and @ledger.last_read == @ledger.board.finds
 
   // The round, its line and the waiting wins stay as they were, and no record is announced.
-  claim identical(self, App {
-    ..old self,
-    board: @board,
-    browser: @browser,
-    retouched_win: @retouched_win,
-    newer_finds: none,
-    is_new_record: @is_new_record,
-  })
-
-  claim if @is_new_record { old @is_new_record }
-  claim if @browser is some(browser) and (old saved).position < @board.finds.size {
-    browser.highlighted < @board.finds.size
-      and @board.position(browser.order, browser.highlighted) == (old saved).position
+  claim identical(self, App { ..old self, ledger: @ledger, browser: @browser })
+  claim @ledger.unsaved == old @ledger.unsaved and @ledger.save_error == old @ledger.save_error
+  claim @due_retouch() is none
+  claim if @ledger.is_new_record() { (old @ledger).is_new_record() }
+  claim if @browser is some(browser) and (old saved).position < @ledger.board.finds.size {
+    browser.highlighted < @ledger.board.finds.size
+      and @ledger.board.position(browser.order, browser.highlighted) == (old saved).position
   }
 
   AfterRetouch { finds, position } = take saved
-  (@board, @newer_finds) = (Frozen.of(@board.with_finds(finds)), none)
-  if @stage is :through(sentence) {
-    // "New record" goes if the retouch has tied, beaten or undone it.
-    points = score.total(@board.lexicon.value, sentence, @round.required.letters)
-    @is_new_record = @is_new_record and @board.is_sole_record(points, @round.required.letters)
-  }
-
-  @follow_retouch(change)
-  if @save_status() is :removed { @is_new_record = false }
+  @ledger.record_retouch(change, finds)
   @close_retouch()
   @keep_highlight_on(position)
 }
 
+// Shows why the due retouch wasn't saved, and keeps what trying it again needs.
+pub fn App.record_retouch_failure(edit self, take status: RetouchStatus, take attempt: Attempt?) {
+  proved require status is :refused(_) | :failed(_)
+  claim @due_retouch() is none and @saves_as(old self)
+
+  @ledger.record_retouch_failure(attempt)
+  @set_retouch_status(status)
+}
+
 // Takes the file's finds as they were read after this retouch was refused or failed.
-pub fn App.record_read(edit self, change: Retouch, take finds: List<Find>) {
-  claim @last_read() == old finds
-  claim identical(self, App {
-    ..old self,
-    retouched_win: @retouched_win,
-    newer_finds: @newer_finds,
-    is_new_record: @is_new_record,
-  })
+pub fn App.record_read(edit self, change: Retouch, finds: [Find]) {
+  claim @ledger.last_read == finds
+  claim identical(self, App { ..old self, ledger: @ledger }) and @saves_as(old self)
+  claim @ledger.failed_attempt == old @ledger.failed_attempt
+  claim if @ledger.is_new_record() { (old @ledger).is_new_record() }
 
-  claim if @is_new_record { old @is_new_record }
-
-  has_reached_file = collection.made_at(@failed_retouch, change, finds) is not none
-  @newer_finds = Frozen.of(finds)
-  if has_reached_file { @follow_retouch(change) }
-  if @save_status() is :removed { @is_new_record = false }
-}
-
-// Keeps track of the find that the finished screen's sentence was saved as.
-fn App.follow_retouch(edit self, change: Retouch) {
-  win = Find.of(@round.tunnel, @round.required) else return
-
-  // While its retouched text is in the file, a find with the text that was dug is another one.
-  is_elsewhere = @retouched_win is some(find) and is_among(@last_read(), find)
-  if @retouched_win == change.before or (is_among([change.before], win) and not is_elsewhere) {
-    @retouched_win = change.after
-  }
-}
-
-// The file's finds, as this game last read or saved them.
-fn App.last_read(self) -> [Find] {
-  if @newer_finds is some(finds) { finds.value[..] } else { @board.finds[..] }
+  @ledger.record_read(change, finds)
 }
 
 // Keeps the highlight, and how far it's scrolled, on a find whose row may have changed.
 fn App.keep_highlight_on(edit self, position: Size) {
-  if edit @browser is some(browser) and @board.row(browser.order, position) is some(row) {
+  if edit @browser is some(browser) and @ledger.board.row(browser.order, position) is some(row) {
     browser.highlighted = row
   }
 }
@@ -423,8 +368,9 @@ pub fn App.break_through(edit self) {
   }
 
   claim match Find.of((old self).round.tunnel, (old self).round.required) {
-    some(find) if not has_win(old @unsaved, find) => @unsaved == old @unsaved + [find]
-    else => @unsaved == old @unsaved
+    some(find) if not has_win(old @ledger.unsaved, find) =>
+      @ledger.unsaved == old @ledger.unsaved + [find]
+    else => @ledger.unsaved == old @ledger.unsaved
   }
 
   sentence = @round.tunnel.breakthrough() else {
@@ -437,44 +383,40 @@ pub fn App.break_through(edit self) {
     return
   }
 
-  if Find.of(@round.tunnel, @round.required) is some(find) {
-    collection.push_if_new(edit @unsaved, find)
-    @save_error = none
-  }
-
-  (@stage, @is_new_record) = (:through(sentence), false)
+  if Find.of(@round.tunnel, @round.required) is some(find) { @ledger.add_win(find) }
+  @stage = :through(sentence)
   @set_line("")
 }
 
 // What a sentence scores in this round, whether or not it has the required word.
 pub fn App.score_of(self, sentence: Str) -> Int {
-  score.total(@board.lexicon.value, sentence, @round.required.letters)
+  score.total(@ledger.board.lexicon.value, sentence, @round.required.letters)
 }
-
-pub fn App.is_save_due(self) -> Bool { not @unsaved.is_empty() and @save_error is none }
 
 // Takes the collection as a save has left it.
 pub fn App.record_save(edit self, take saved: AfterAdding) {
-  proved require not @unsaved.is_empty() and every find in @unsaved { has_win(saved.finds, find) }
-  claim @board.finds == (old saved).finds and @last_read() == @board.finds
+  proved require not @ledger.unsaved.is_empty()
+    and every find in @ledger.unsaved { has_win(saved.finds, find) }
+  claim @ledger.board.finds == (old saved).finds and @ledger.last_read == @ledger.board.finds
   claim if @stage is :through(_) and @round.has_required_word() { @save_status() is :collected }
   claim if @stage is :through(sentence) {
     points = @score_of(sentence)
-    beats_other_finds = every at, find in @board.finds {
+    beats_other_finds = every at, find in @ledger.board.finds {
       is_other = at < (old saved).old_count or find.sentence != sentence
-      if is_other and letters(find.word) == @round.required.letters { @board.scores[at] < points }
+      if is_other and letters(find.word) == @round.required.letters {
+        @ledger.board.scores[at] < points
+      }
     }
 
-    @is_new_record == (@round.has_required_word() and points > 0 and beats_other_finds)
+    @ledger.is_new_record() == (@round.has_required_word() and points > 0 and beats_other_finds)
   }
 
-  AfterAdding { finds, old_count } = take saved
-  (@board, @unsaved, @save_error) = (Frozen.of(@board.with_finds(finds)), [], none)
-  (@retouched_win, @newer_finds, @failed_retouch) = (none, none, none)
-  @is_new_record = @stage is :through(sentence)
-    and @round.has_required_word()
-    and @board.is_new_record(sentence, @score_of(sentence), @round.required.letters, old_count)
+  @ledger.record_save(saved)
 }
+
+pub fn App.record_save_failure(edit self, take reason: Text) { @ledger.record_save_failure(reason) }
+
+pub fn App.retry_save(edit self) { @ledger.retry_save() }
 
 pub fn App.save_status(self) -> SaveStatus {
   claim if @stage is :through(sentence) {
@@ -484,35 +426,33 @@ pub fn App.save_status(self) -> SaveStatus {
   // It's in the collection just when it's been saved, and the file has that very sentence for this
   // word.
   claim if @stage is :through(sentence) {
-    is_saved = @round.has_required_word() and @unsaved.is_empty() and @save_error is none
+    is_saved =
+      @round.has_required_word() and @ledger.unsaved.is_empty() and @ledger.save_error is none
     (result is :collected)
-      == (is_saved and any find in @last_read() {
+      == (is_saved and any find in @ledger.last_read {
         find.sentence == sentence and letters(find.word) == @round.required.letters
       })
   }
 
   // Its score there is the one that was offered.
-  claim if @stage is :through(sentence) and result is :collected and @newer_finds is none {
-    any at, find in @board.finds {
+  claim if @stage is :through(sentence)
+      and result is :collected
+      and @ledger.last_read == @ledger.board.finds {
+    any at, find in @ledger.board.finds {
       find.sentence == sentence
         and letters(find.word) == @round.required.letters
-        and @board.scores[at] == @score_of(sentence)
+        and @ledger.board.scores[at] == @score_of(sentence)
     }
   }
 
-  win = Find.of(@round.tunnel, @round.required) else return :lacks_word
-  if @save_error is some(reason) { return :failed(reason) }
-  if not @unsaved.is_empty() { return :saving }
-  if is_among(@last_read(), win) { return :collected }
-  if @retouched_win is some(find) and is_among(@last_read(), find) {
-    :replaced_by_retouch
-  } else {
-    :removed
-  }
+  @ledger.status()
 }
 
 // Whatever changes the tunnel calls this first, since a finished sentence has to match its tunnel.
-pub fn App.keep_digging(edit self) { @stage = :digging }
+pub fn App.keep_digging(edit self) {
+  @ledger.stop_following()
+  @stage = :digging
+}
 
 // Puts the next word of the shortest win on the line.
 pub fn App.hint(edit self) {

@@ -11,7 +11,7 @@ import ./widgets { give_up_dialog, key_line }
 
 pub fn show(edit app: App, browser: Browser) {
   if app.is_giving_up() { give_up_dialog(edit app, "go back") }
-  board = copy app.board
+  board = copy app.ledger.board
   (order, other_order) = match browser.order {
     :newest_first => ("newest first", "best first")
     :best_first => ("best first", "newest first")
@@ -68,7 +68,7 @@ fn refusal_text(reason: Refusal, find: Find) -> Text {
 }
 
 fn find_list(edit app: App, browser: Browser) {
-  board = copy app.board
+  board = copy app.ledger.board
   ui.with_size((_, page_rows) => {
     takes_focus = browser.line is none
     highlighted = ui.list("finds", board.finds.size, browser.highlighted, takes_focus, row => {

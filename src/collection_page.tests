@@ -131,7 +131,7 @@ test "Enter on a find asks just when Ctrl-N would, and no changes nothing" {
   _ = other.press(keys)
   would_ask = other.press(new_round).contains("Give up")
   before = game.press(keys)
-  unsaved = copy game.app.unsaved
+  unsaved = copy game.app.ledger.unsaved
   page_before = game.frame_after("{browse}\t{down}{down}")
   expect game.press("\r").contains("Give up") == would_ask
 
@@ -144,7 +144,7 @@ test "Enter on a find asks just when Ctrl-N would, and no changes nothing" {
 
   var fresh = Game.new("noon", finds)
   expect game.press("") == fresh.press("")
-  expect game.app.unsaved == unsaved and game.app.board == fresh.app.board
+  expect game.app.ledger.unsaved == unsaved and game.app.ledger.board == fresh.app.ledger.board
 }
 
 test "after no to a find's word, Ctrl-N still draws one" {

@@ -35,13 +35,13 @@ pub fn show(edit app: App, sentence: Str, picture_height: ui.Length) {
 
 fn score_report(app: App, sentence: Str) {
   var runs = [Run { text: "Score: " }] + score_runs(app.score_of(sentence))
-  if app.is_new_record {
+  if app.ledger.is_new_record() {
     runs.push(Run { text: "   New record!", style: success_style })
   }
 
   ui.styled_text(runs, wraps: false, align: :center)
   ui.canvas((edit frame) => {
-    lexicon = app.board.lexicon.value
+    lexicon = app.ledger.board.lexicon.value
     earnings = score.earnings(lexicon, sentence, app.round.required.letters)
     for row, words in score_card.word_rows(lexicon, earnings, frame.columns, frame.rows) {
       frame.put_row((frame.columns - width_of(words)) / 2, row, words)
@@ -61,7 +61,7 @@ fn save_report(edit app: App) {
     :removed => ui.text("It's no longer in your collection.", style: alarm, align: :center)
     :failed(reason) => {
       ui.text("Not saved: {reason}. Enter tries again.", style: alarm, align: :center)
-      if ui.is_pressed(:enter) { app.save_error = none }
+      if ui.is_pressed(:enter) { app.retry_save() }
     }
   }
 }

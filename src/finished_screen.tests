@@ -9,11 +9,12 @@ test "after a breakthrough, the player can dig on or start again" {
 
 test "only a breakthrough with the required word is put up for saving" {
   var game = Game.new("odd")
-  expect game.press("never\reven\r\r").contains("It lacks “odd”") and not game.app.is_save_due()
+  expect game.press("never\reven\r\r").contains("It lacks “odd”")
+    and not game.app.ledger.is_save_due()
 
   game = Game.new("odd")
   expect game.press("never odd\ror even\r\r").contains(is_waiting)
-  expect game.app.unsaved.map(find => find.sentence) == ["never odd or even"]
+  expect game.app.ledger.unsaved.map(find => find.sentence) == ["never odd or even"]
 }
 
 test "a new round asks before it throws away a finished sentence that lacks the word" {
@@ -26,7 +27,7 @@ test "a new round asks before it throws away a finished sentence that lacks the 
 
   screen = game.press("{break_through}{new_round}y")
   expect game.app.round.tunnel.is_untouched() and screen.contains("No leftover rock")
-  expect game.app.unsaved.is_empty() and screen.contains("Collected: 0")
+  expect game.app.ledger.unsaved.is_empty() and screen.contains("Collected: 0")
 }
 
 test "after a win, a new round begins at once" {

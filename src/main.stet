@@ -8,8 +8,8 @@ import settings
 import system
 import terminal
 import extra/term_ui as ui
-import ./app { App }
-import ./collection { Refusal }
+import ./app { App, RetouchStatus }
+import ./collection { Refusal, Retouch }
 import ./damage { Damage }
 import ./phrase { Phrase }
 import ./view
@@ -57,16 +57,37 @@ inline fn explaining_failure<T, E>(folder: Path, save: fn() -> T fails Damage | 
 }
 
 fn save_finds(edit app: App, folder: Path) {
-  claim if not (old app).unsaved.is_empty() { collection.add called }
-  claim not app.is_save_due() and app.browser == (old app).browser
+  claim if not (old app).ledger.unsaved.is_empty() { collection.add called }
+  claim not app.ledger.is_save_due() and app.browser == (old app).browser
 
-  if app.unsaved.is_empty() { return }
-  saved = explaining_failure(folder, () => collection.add(folder, app.unsaved)) catch e {
-    app.save_error = e.reason
-    return
+  if app.ledger.unsaved.is_empty() { return }
+  saved = explaining_failure(folder, () => collection.add(folder, app.ledger.unsaved)) catch e {
+    return app.record_save_failure(e.reason)
   }
 
   app.record_save(saved)
+}
+
+// Returns whether the retouch was saved.
+fn try_retouch(edit app: App, change: Retouch, folder: Path) -> Bool {
+  claim app.due_retouch() is none
+
+  var attempt = copy app.ledger.failed_attempt
+  saved = explaining_failure(
+    folder,
+    () => collection.make_retouch(folder, change, edit attempt),
+  ) catch e {
+    status: RetouchStatus = match e {
+      Refusal(reason) => :refused(reason)
+      NotSaved(failure) => :failed(failure.reason)
+    }
+
+    app.record_retouch_failure(status, attempt)
+    return false
+  }
+
+  app.record_retouch(change, saved)
+  true
 }
 
 fn save_retouch(edit app: App, folder: Path) {
@@ -75,36 +96,26 @@ fn save_retouch(edit app: App, folder: Path) {
     last collection.make_retouch returned written and written == shown
   }
 
-  claim identical(app.board, (old app).board) or collection.make_retouch returned _
+  claim identical(app.ledger.board, (old app).ledger.board) or collection.make_retouch returned _
   claim app.due_retouch() is none
 
   change = app.due_retouch() else return
-  saved = explaining_failure(
-    folder,
-    () => collection.make_retouch(folder, change, edit app.failed_retouch),
-  ) catch e {
-    app.set_retouch_status(match e {
-      Refusal(reason) => :refused(reason)
-      NotSaved(failure) => :failed(failure.reason)
-    })
+  is_saved = try_retouch(edit app, change, folder)
+  if is_saved or app.ledger.followed_win() is none { return }
 
-    // The finished screen goes by the file as it now is, if that can be read.
-    if app.stage is :digging { return }
-    finds = collection.load(folder) catch _ { return }
-    return app.record_read(change, finds)
-  }
-
-  app.record_retouch(change, saved)
+  // The finished screen goes by the file as it now is, if that can be read.
+  finds = collection.load(folder) catch _ { return }
+  app.record_read(change, finds)
 }
 
 // One pass of the view, which acts on one key at most.
 fn run_pass(edit app: App, folder: Path) {
   // No save is left for later, where it would wait behind the keys that were typed ahead.
-  claim not app.is_save_due() and app.due_retouch() is none
+  claim not app.ledger.is_save_due() and app.due_retouch() is none
 
   view.show(edit app)
   save_retouch(edit app, folder)
-  if app.is_save_due() { save_finds(edit app, folder) }
+  if app.ledger.is_save_due() { save_finds(edit app, folder) }
 }
 
 // Takes over the terminal, runs the view until it ends, and then puts the terminal back.
@@ -188,9 +199,9 @@ fn main() -> u8 {
   exit_code = play(edit app, folder)
 
   // However the game ended, a find is either saved or left on the screen to be copied.
-  if app.unsaved.is_empty() { return exit_code }
+  if app.ledger.unsaved.is_empty() { return exit_code }
   save_finds(edit app, folder)
-  reason = app.save_error else return exit_code
-  for find in app.unsaved { Console.print(find.sentence) }
+  reason = app.ledger.save_error else return exit_code
+  for find in app.ledger.unsaved { Console.print(find.sentence) }
   io.report(1, "tunnels: the palindromes above weren't saved: {system.unquoted_line(reason)}")
 }

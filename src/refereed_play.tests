@@ -69,7 +69,7 @@ fn expect_agreement(app: App, frame: Frame, judge: Referee) {
   expect app.round.tunnel.start == board.left.join(" ")
   expect app.round.tunnel.end == board.right.join(" ")
   expect app.typed == judge.line
-  expect app.unsaved.map(find => (find.sentence, referee.plain(find.word))) == judge.wins
+  expect app.ledger.unsaved.map(find => (find.sentence, referee.plain(find.word))) == judge.wins
   expect screen.contains("Required word: {judge.required} ") and screen.contains("✓") == has_word
   expect screen.contains("Give up this tunnel?") == judge.is_asking
   expect screen.contains("The tunnels meet!") == (judge.screen is :finished)

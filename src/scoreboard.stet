@@ -22,7 +22,7 @@ pub type Scoreboard {
   claim @ranking == ranked(@scores)
   claim @ranking.size == @finds.size and every at in 0..@finds.size { @ranking.has(at) }
 
-fn score_of(lexicon: Lexicon, find: Find) -> Int {
+pub fn score_of(lexicon: Lexicon, find: Find) -> Int {
   score.total(lexicon, find.sentence, letters_in(find.word))
 }
 
@@ -153,6 +153,12 @@ pub fn Scoreboard.is_new_record(
 
 // Whether this score is the word's record, and just one find has it.
 pub fn Scoreboard.is_sole_record(self, points: Int, word: [Char]) -> Bool {
+  claim if result {
+    every at, find in @finds {
+      if letters(find.word) == word { @scores[at] <= points }
+    }
+  }
+
   var holders = 0
   for at, find in @finds {
     if @scores[at] == points and letters_in(find.word) == word { holders += 1 }

@@ -40,9 +40,9 @@ fn header(app: App) {
       Run { text: if is_dug { " ✓" } else { "" }, style: success_style },
     ]
     ui.styled_text(runs, wraps: false)
-    if app.board.record(round.required.letters) is some(record) { tally("Record", record) }
+    if app.ledger.board.record(round.required.letters) is some(record) { tally("Record", record) }
     ui.label("Tunnels That Meet Midway", style: muted, align: :center, width: :fill)
-    tally("Collected", app.board.finds.size)
-    if app.save_error is not none { tally("Unsaved", app.unsaved.size, alarm) }
+    tally("Collected", app.ledger.board.finds.size)
+    if app.ledger.save_error is not none { tally("Unsaved", app.ledger.unsaved.size, alarm) }
   })
 }
