@@ -434,14 +434,15 @@ pub fn App.save_status(self) -> SaveStatus {
       })
   }
 
-  // Its score there is the one that was offered.
-  claim if @stage is :through(sentence)
-      and result is :collected
-      and @ledger.last_read == @ledger.board.finds {
-    any at, find in @ledger.board.finds {
+  // Its score there is the one that was offered. After a retouch that wasn't saved, the board may
+  // be behind the file, so this says what the file's find scores, and that the board agrees.
+  claim if @stage is :through(sentence) and result is :collected {
+    board = @ledger.board
+    any at, find in @ledger.last_read {
       find.sentence == sentence
         and letters(find.word) == @round.required.letters
-        and @ledger.board.scores[at] == @score_of(sentence)
+        and scoreboard.score_of(board.lexicon.value, find) == @score_of(sentence)
+        and (board.finds.get(at) != find or board.scores[at] == @score_of(sentence))
     }
   }
 
