@@ -24,13 +24,13 @@
 - A list's entries that can't be dug, such as "3rd", are skipped, and the game says how many. Of entries with the same letters, the shortest spelling is kept.
 
 ### A round
-- A required word is drawn from those that can start or end a palindrome of listed words, if there are any. If possible, it has four letters or more and takes three words or more.
+- A required word is drawn from those that can start or end a palindrome of listed words. If possible, it has four letters or more and takes three words or more. If the list can't win with any, the player has to bring words of their own.
 - A word from `--word`, or from a find that's played again, joins the list for the rest of the game, and may not be winnable. It doesn't count as listed in the score of another word's sentence. A find's word is taken as the file spells it, less any spaces.
-- A typed word needn't be in the list. After a dig, the turn goes to the crew that has rock to match, or to the left crew if there's none.
+- After a dig, the turn goes to the crew that has rock to match, or to the left crew if there's none.
 - The crew that's ahead may dig further ahead, but gets no suggestions. Suggestions have the required word first and dead ends last, and otherwise longer words come first.
 - When the picture can't show the whole sentence, an overview under it does, in up to two lines, or one on a low screen. A longer sentence is shown by its start and its end, in equal shares, with … where they're cut, which may be inside a word.
 - A breakthrough's offer tells its score. A sentence without the required word can break through too. It's shown but isn't saved, and the player can go back and dig on.
-- A round in progress isn't saved, and quitting drops it without asking. When Ctrl-N or Enter on a find asks first, n goes back to the same screen and line. Neither asks while a win is on the finished screen.
+- A round in progress isn't saved, and quitting drops it without asking. When Ctrl-N or Enter on a find asks first, n goes back to the same screen and line. Neither asks after a win, unless the player has gone back to digging.
 
 ### The finished screen
 - It has the sentence and the score that were dug, even after a retouch. It lists each different word in the order that it first comes, as the list spells it, or else as the sentence does. The sentence gets the room first, and the words that don't fit are counted.

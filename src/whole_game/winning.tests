@@ -5,6 +5,17 @@ import ../main {
   evil_round, is_kept, press, read_collection, saved_sentences, screen, start, with_game,
 }
 
+test "the first round in README.md goes as it says" with scenarios {
+  with_game(() => {
+    game = start("--word drawer")
+    press(game, "Reward a\r", "Leftover rock: rewarda ")
+    expect screen(game).contains("Right crew ◄")
+    press(game, "drawer.\r", "Leftover rock: a ")
+    press(game, break_through, is_kept)
+    expect screen(game).contains("Score: 3 ") and saved_sentences() == ["Reward a drawer."]
+  })
+}
+
 test "a required word that follows a dash gets its ✓, and wins" with scenarios {
   sentence = "A man, a plan, a canal{each("—", "-")}Panama!"
   with_game(() => {
