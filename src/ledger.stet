@@ -1,8 +1,9 @@
 // What this game knows of the collection's file, what it has yet to save there, and so what the
 // finished screen says of its win. There are no ports here: main reports how each save went.
 //
-// The game sees the file at the start, at each save, and after a retouch that wasn't saved. The
-// first two replace the board. The last only brings the finished screen up to date.
+// The game sees the file at the start and at each save, and both replace the board. While a win is
+// on the finished screen, it also reads the file after a retouch that wasn't saved. That only
+// brings the finished screen up to date.
 import ./collection { AfterAdding, Attempt, Find, Retouch, has_no_repeats, has_win, is_among }
 import ./phrase { letters, letters_in }
 import ./scoreboard { Scoreboard, score_of }
