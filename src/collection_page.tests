@@ -1,4 +1,6 @@
-import ./keys { browse, down, escape, new_round, page_down, page_up, quit, start_retouch, up }
+import ./keys {
+  browse, down, end, escape, home, left, new_round, page_down, page_up, quit, start_retouch, up,
+}
 import ./phrase { spell }
 import ./view { Game, nonsense, screen_after }
 
@@ -184,7 +186,6 @@ test "while a find is retouched, the collection's keys do nothing, and the curso
   expect game.frame_after(each(up, down, page_up, page_down, "\t", start_retouch, new_round)).runs()
     == opened.runs()
 
-  (home, end, left) = ("\x1b[H", "\x1b[F", "\x1b[D")
   expect game.press("{home}¡{end}{left}?").contains("Retouch ► ¡Noon?!\n")
   expect game.highlight_after("") == "1 Noon noon · 4 letters"
 }

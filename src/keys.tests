@@ -3,6 +3,9 @@
 
 pub const down = "\x1b[B"
 pub const up = "\x1b[A"
+pub const left = "\x1b[D"
+pub const home = "\x1b[H"
+pub const end = "\x1b[F"
 pub const page_down = "\x1b[6~"
 pub const page_up = "\x1b[5~"
 pub const escape = "\x1b"
